@@ -1,0 +1,36 @@
+import ./board { Animal, Board, Side }
+import ./body { Body, Plumage, Stride, Weight }
+import ./land { Land, Square, squares }
+
+// A slope that rises from left to right, with a pond at d5.
+pub const slope = """
+  ~ . - - n n A
+  ~ . - - n n A
+  ~ . - ~ n n A
+  ~ . - - n n A
+  ~ . - - n n A
+  ~ . - - n n A
+  ~ . - - n n A
+  """
+
+pub fn at(name: Str) -> Square {
+  squares.first_where(square => square.name() == name) else panic("no such square")
+}
+
+pub fn animal(
+  side: Side,
+  square: Str,
+  size: Weight,
+  plumage: Plumage = :scales,
+  stride: Stride = 1,
+) -> Animal {
+  Animal { id: 0, side, body: Body { size, stride, plumage }, square: at(square) }
+}
+
+// The animals are given from the oldest to the youngest.
+pub fn board_of(animals: [Animal]) -> Board {
+  numbered = List.filled_by(animals.size, id => Animal { ..animals[id], id })
+  Board { land: Frozen.of(Land(slope)), animals: numbered }
+}
+
+pub fn names(found: [Square]) -> Text { found.map(square => square.name()).sorted().join(" ") }
