@@ -12,7 +12,7 @@ pub fn Side.other(self) -> Side {
 }
 
 // Animals are numbered in the order of their birth.
-pub data Animal { key id: Int, side: Side, body: Body, square: Square }
+pub data Animal { key id: Size, side: Side, body: Body, square: Square }
 
 pub data Board {
   land: Frozen<Land>,

@@ -1,0 +1,84 @@
+// Who dies at the end of an age, and why.
+import ./board { Animal, Board, Side }
+import ./calendar { Age }
+
+pub type Cause = taken | drowned | frozen | starved
+
+// An animal eats its size in food.
+pub fn appetite(animals: [Animal], side: Side) -> Int {
+  animals.sum(animal => if animal.side == side { Int(animal.body.size) } else { 0 })
+}
+
+// What the end of this age would do to the animal, or none if it would survive. The warnings on the
+// page and the extinction itself both come from here.
+pub fn fate(board: Board, age: Age, animal: Animal) -> Cause? {
+  spec is_sunk = Int(board.land.ground(animal.square)) <= Int(age.flood)
+  spec drowns = is_sunk and animal.body.plumage != :flight
+  claim (result == :drowned) == drowns
+  claim (result == :frozen) == (not drowns and age.has_frost and animal.body.plumage == :scales)
+  claim result != :taken
+
+  if exposure(board, age, animal) is some(cause) { return cause }
+  if food_needed(board, age, animal) > age.food { :starved } else { none }
+}
+
+fn exposure(board: Board, age: Age, animal: Animal) -> Cause? {
+  is_dry = board.land.ground(animal.square).is_above(age.flood)
+  if not is_dry and not animal.body.can_fly() { return :drowned }
+  if age.has_frost and animal.body.plumage == :scales { :frozen } else { none }
+}
+
+// A herd eats in order. This is how much it has eaten by the time that this animal is full.
+fn food_needed(board: Board, age: Age, animal: Animal) -> Int {
+  board.animals.sum(other => share(board, age, other, animal))
+}
+
+fn share(board: Board, age: Age, eater: Animal, last: Animal) -> Int {
+  eats =
+    eater.side == last.side and eats_no_later(eater, last) and exposure(board, age, eater) is none
+  if eats { eater.body.size } else { 0 }
+}
+
+// The small eat before the large, and among equals the young eat before the old.
+fn eats_no_later(a: Animal, b: Animal) -> Bool {
+  a.body.size < b.body.size or (a.body.size == b.body.size and a.id >= b.id)
+}
+
+pub fn survivors(board: Board, age: Age) -> List<Animal> {
+  claim every side: Side { appetite(result, side) <= age.food }
+
+  proof survivors_fit(board, age, :indigo)
+  proof survivors_fit(board, age, :rust)
+  board.animals.filter(animal => fate(board, age, animal) is none)
+}
+
+// The last survivor to eat was fed, and the food that it needed includes every other survivor's.
+proof fn survivors_fit(board: Board, age: Age, side: Side) {
+  claim appetite(board.animals.filter(animal => fate(board, age, animal) is none), side) <= age.food
+
+  fed = board.animals.filter(animal => fate(board, age, animal) is none)
+  prove appetite(fed, side) == board.animals.sum(animal => meal(board, age, side, animal))
+  if fed.filter(animal => animal.side == side).max_by(animal => (animal.body.size, -animal.id))
+      is some(last) {
+    sum_le(
+      board.animals,
+      animal => meal(board, age, side, animal),
+      animal => share(board, age, animal, last),
+    )
+  }
+}
+
+spec fn meal(board: Board, age: Age, side: Side, animal: Animal) -> Int {
+  if animal.side == side and fate(board, age, animal) is none { animal.body.size } else { 0 }
+}
+
+pub proof fn nobody_starves_amid_plenty(board: Board, age: Age, animal: Animal) {
+  require appetite(board.animals, animal.side) <= age.food
+  claim fate(board, age, animal) != :starved
+}
+
+pub proof fn the_biggest_starve_first(board: Board, age: Age, starved: Animal, fed: Animal) {
+  require starved.side == fed.side
+  require fate(board, age, starved) == :starved and fate(board, age, fed) is none
+  claim starved.body.size >= fed.body.size
+}
