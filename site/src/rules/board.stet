@@ -29,6 +29,8 @@ pub fn Board.herd(self, side: Side) -> List<Animal> {
   @animals.filter(animal => animal.side == side)
 }
 
+pub fn Board.head_count(self, side: Side) -> Int { @animals.count(animal => animal.side == side) }
+
 pub fn Board.is_dry(self, square: Square) -> Bool { @land.ground(square).is_above(@waterline) }
 
 // This is told nothing about the mover but its traits, its side and where it stands.

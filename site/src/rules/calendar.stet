@@ -19,3 +19,6 @@ pub data Age {
 }
 
 pub type Calendar = List<Age> where it.size == age_count
+
+// Each side gets this many at the start of an age, and can't save them for the next.
+pub const eggs_per_age = 3

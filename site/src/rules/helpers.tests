@@ -1,6 +1,7 @@
 import ./board { Animal, Board, Side }
-import ./body { Body, Plumage, Stride, Weight }
+import ./body { Body, Mutation, Plumage, Stride, Weight }
 import ./land { Land, Square, squares }
+import ./position { Play }
 
 // A slope that rises from left to right, with a pond at d5.
 pub const slope = """
@@ -34,3 +35,7 @@ pub fn board_of(animals: [Animal]) -> Board {
 }
 
 pub fn names(found: [Square]) -> Text { found.map(square => square.name()).sorted().join(" ") }
+
+pub fn move(from: Str, to: Str) -> Play { Play { from: at(from), to: at(to) } }
+
+pub fn hatch(from: Str, mutation: Mutation, to: Str) -> Play { Play { ..move(from, to), mutation } }

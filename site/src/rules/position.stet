@@ -1,0 +1,136 @@
+// One moment of a match, and how a turn leads to the next.
+import ./board { Animal, Board, Side }
+import ./body { Mutation, is_one_step_apart }
+import ./calendar { Age, Calendar, eggs_per_age, last_turn, turns_per_age }
+import ./extinction { survivors }
+import ./land { Square }
+
+// With a mutation, the animal stays where it is and hatches a child at `to`. Without one, it moves.
+pub data Play { from: Square, to: Square, mutation: Mutation? = none }
+
+pub type Turn = Int where 0 <= it <= last_turn
+
+pub type Position {
+  pub readonly board: Board,
+  pub readonly calendar: Frozen<Calendar>,
+  // The number of turns that have been taken.
+  pub readonly turn: Turn,
+  pub readonly next_id: Size,
+  // The side of each egg that has hatched in this age.
+  hatched: List<Side> = [],
+}
+
+pub fn Position.new(take board: Board, take calendar: Calendar, turn: Turn = 0) -> Position {
+  next_id = board.animals.size
+  Position { board, calendar: Frozen.of(calendar), turn, next_id }
+}
+
+// A match ends with the calendar, or as soon as a side has died out.
+pub fn Position.is_over(self) -> Bool {
+  @turn == last_turn or @board.head_count(:indigo) == 0 or @board.head_count(:rust) == 0
+}
+
+pub fn Position.mover(self) -> Side {
+  if @turn % 2 == 0 { :indigo } else { :rust }
+}
+
+// This is also the number of ages that have ended.
+pub fn Position.age_index(self) -> Int { @turn / turns_per_age }
+
+pub fn Position.eggs(self, side: Side) -> Int { eggs_per_age - @hatched.count(it => it == side) }
+
+pub fn Position.allows(self, play: Play) -> Bool {
+  animal = @board.animal_at(play.from) else return false
+  if @is_over() or animal.side != @mover() { return false }
+  mutation = play.mutation else return @board.can_move(animal.body, animal.side, play.from, play.to)
+  @eggs(animal.side) > 0
+    and animal.body.child(mutation) is not none
+    and @board.can_nest(play.from, play.to)
+}
+
+// Every move and every hatching that's open to the side whose turn it is.
+pub fn Position.plays(self) -> List<Play> {
+  if @is_over() { return [] }
+  @board.herd(@mover()).flat_map(animal => @moves(animal) + @hatchings(animal))
+}
+
+fn Position.moves(self, animal: Animal) -> List<Play> {
+  @board.destinations(animal).map(to => Play { from: animal.square, to })
+}
+
+fn Position.hatchings(self, parent: Animal) -> List<Play> {
+  if @eggs(parent.side) <= 0 { return [] }
+  nests = @board.nests(parent.square)
+  mutations = Mutation.all.filter(mutation => parent.body.child(mutation) is not none)
+  mutations.flat_map(mutation => nests.map(to => Play { from: parent.square, to, mutation }))
+}
+
+// The child that this play hatches, if it's a hatching.
+pub fn Position.hatchling(self, play: Play) -> Animal? {
+  claim if result is some(child) {
+    @board.animal_at(play.from) is some(parent)
+      and is_one_step_apart(parent.body, child.body)
+      and child.side == parent.side
+  }
+
+  mutation = try play.mutation
+  parent = try @board.animal_at(play.from)
+  Animal { id: @next_id, side: parent.side, body: try parent.body.child(mutation), square: play.to }
+}
+
+// The board once a play has been made, and before the calendar has had its say. None is a wait.
+pub fn Position.board_after(self, choice: Play?) -> Board {
+  play = choice else return @board
+  if @hatchling(play) is some(child) {
+    return Board { ..@board, animals: @board.animals + [child] }
+  }
+
+  spared = @board.animals.filter(animal => animal.square != play.to)
+  animals = spared.map(animal => {
+    if animal.square == play.from { Animal { ..animal, square: play.to } } else { animal }
+  })
+
+  Board { ..@board, animals }
+}
+
+// The age that will end with this turn, if one will.
+pub fn Position.closing_age(self) -> Age? {
+  if (@turn + 1) % turns_per_age == 0 { @calendar[@age_index()] } else { none }
+}
+
+pub fn Position.after(self, choice: Play?) -> Position {
+  require not @is_over() and (if choice is some(play) { @allows(play) })
+  claim result.turn == @turn + 1 and result.calendar == @calendar
+
+  // The calendar strikes after every tenth turn, with the age that it posted, and at no other time.
+  spec played = @board_after(choice)
+  claim if result.turn % 10 != 0 { result.board == played }
+  claim if result.turn % 10 == 0 {
+    age = @calendar[result.turn / 10 - 1]
+    result.board.animals == survivors(played, age) and result.board.waterline == age.flood
+  }
+
+  var next = Position { ..self, board: @board_after(choice), turn: @turn + 1 }
+  if choice is some(play) and play.mutation is not none {
+    next.next_id += 1
+    next.hatched.push(@mover())
+  }
+
+  if @closing_age() is some(age) {
+    next.board.animals = survivors(next.board, age)
+    next.board.waterline = age.flood
+    next.hatched.clear()
+  }
+
+  next
+}
+
+// The side with more animals alive, or none if they're level.
+pub fn Position.leader(self) -> Side? {
+  claim every side: Side {
+    (result == side) == (2 * @board.animals.count(it => it.side == side) > @board.animals.size)
+  }
+
+  lead = @board.head_count(:indigo) - @board.head_count(:rust)
+  if lead > 0 { :indigo } else if lead < 0 { :rust } else { none }
+}

@@ -1,0 +1,88 @@
+// The worlds that a match can be played in. Each has its own map and its own calendar.
+import ./board { Animal, Board }
+import ./body { founder }
+import ./calendar { Age, Calendar }
+import ./land { Land, Square }
+import ./position { Position }
+
+pub table World | title: Str | blurb: Str {
+  pangaea       | "Pangaea"  | "One mountain, and not room for everyone."
+  tethys        | "Tethys"   | "The sea comes early and splits the land. Grow wings."
+  gondwana      | "Gondwana" | "A long ridge, an early frost and little to eat."
+}
+
+fn World.map(self) -> Str {
+  match self {
+    :pangaea => """
+      ~ . . . . . ~
+      . . - - - - .
+      . - n A n - .
+      - n A A A n -
+      . - n A n - .
+      . - - - - . .
+      ~ . . . . . ~
+      """
+    :tethys => """
+      ~ - - . . . ~
+      n n - - . - -
+      A A n . - n n
+      A A - ~ - A A
+      n n - . n A A
+      - - . - - n n
+      ~ . . . - - ~
+      """
+    :gondwana => """
+      ~ . . - - - n
+      . . - - n A A
+      ~ - - n A A n
+      . - n A n - .
+      n A A n - - ~
+      A A n - - . .
+      n - - - . . ~
+      """
+  }
+}
+
+fn World.calendar(self) -> Calendar {
+  match self {
+    :pangaea => [
+      Age { name: "Triassic", flood: :sea, food: 22 },
+      Age { name: "Jurassic", flood: :marsh, food: 19 },
+      Age { name: "Cretaceous", flood: :plains, food: 16 },
+      Age { name: "Impact", flood: :plains, food: 13, has_frost: true },
+      Age { name: "Paleogene", flood: :hills, food: 10, has_frost: true },
+    ]
+    :tethys => [
+      Age { name: "Triassic", flood: :marsh, food: 22 },
+      Age { name: "Jurassic", flood: :plains, food: 20 },
+      Age { name: "Cretaceous", flood: :plains, food: 18 },
+      Age { name: "Impact", flood: :hills, food: 16, has_frost: true },
+      Age { name: "Paleogene", flood: :hills, food: 14, has_frost: true },
+    ]
+    :gondwana => [
+      Age { name: "Triassic", flood: :sea, food: 20 },
+      Age { name: "Jurassic", flood: :marsh, food: 17, has_frost: true },
+      Age { name: "Cretaceous", flood: :marsh, food: 14, has_frost: true },
+      Age { name: "Impact", flood: :plains, food: 11, has_frost: true },
+      Age { name: "Paleogene", flood: :hills, food: 8, has_frost: true },
+    ]
+  }
+}
+
+const homes = [
+  Square { column: 1, row: 0 },
+  Square { column: 3, row: 0 },
+  Square { column: 5, row: 0 },
+]
+
+pub fn World.opening(self) -> Position {
+  animals = List.filled_by(2 * homes.size, id => {
+    if id < homes.size {
+      Animal { id, side: :indigo, body: founder, square: homes[id] }
+    } else {
+      Animal { id, side: :rust, body: founder, square: homes[id - homes.size].opposite() }
+    }
+  })
+
+  Position(Board { land: Frozen.of(Land(@map())), animals }, @calendar())
+}
