@@ -91,6 +91,11 @@ pub fn Board.destinations(self, animal: Animal) -> List<Square> {
   squares.filter(to => @can_move(animal.body, animal.side, animal.square, to))
 }
 
+pub fn Board.can_take(self, hunter: Animal, prey: Animal) -> Bool {
+  hunter.body.size > prey.body.size
+    and @can_move(hunter.body, hunter.side, hunter.square, prey.square)
+}
+
 pub proof fn moves_follow_from_traits(board: Board, a: Animal, b: Animal) {
   require a.body == b.body and a.side == b.side and a.square == b.square
   claim board.destinations(a) == board.destinations(b)

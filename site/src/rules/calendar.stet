@@ -1,4 +1,5 @@
 // The ages of a match, and the hardships that arrive at the end of each.
+import ./body { Weight }
 import ./land { Ground }
 
 pub const age_count = 5
@@ -14,6 +15,8 @@ pub data Age {
   flood: Ground,
   // The total size that each side's herd can feed.
   food: Size,
+  // No single animal can feed a size greater than this.
+  largest: Weight = 5,
   // Frost kills every animal that has only scales.
   has_frost: Bool = false,
 }

@@ -1,5 +1,6 @@
 // Who dies at the end of an age, and why.
 import ./board { Animal, Board, Side }
+import ./body { Body }
 import ./calendar { Age }
 
 pub type Cause = taken | drowned | frozen | starved
@@ -16,16 +17,24 @@ pub fn fate(board: Board, age: Age, animal: Animal) -> Cause? {
   spec drowns = is_sunk and animal.body.plumage != :flight
   claim (result == :drowned) == drowns
   claim (result == :frozen) == (not drowns and age.has_frost and animal.body.plumage == :scales)
+  claim if animal.body.size > age.largest { result is not none }
   claim result != :taken
 
   if exposure(board, age, animal) is some(cause) { return cause }
   if food_needed(board, age, animal) > age.food { :starved } else { none }
 }
 
+// What would kill the animal even if it had no herd to share the food with.
 fn exposure(board: Board, age: Age, animal: Animal) -> Cause? {
   is_dry = board.land.ground(animal.square).is_above(age.flood)
   if not is_dry and not animal.body.can_fly() { return :drowned }
-  if age.has_frost and animal.body.plumage == :scales { :frozen } else { none }
+  unfitness(animal.body, age)
+}
+
+// What would kill this body wherever it stood.
+pub fn unfitness(body: Body, age: Age) -> Cause? {
+  if age.has_frost and body.plumage == :scales { return :frozen }
+  if body.size > age.largest { :starved } else { none }
 }
 
 // A herd eats in order. This is how much it has eaten by the time that this animal is full.
@@ -73,7 +82,7 @@ spec fn meal(board: Board, age: Age, side: Side, animal: Animal) -> Int {
 }
 
 pub proof fn nobody_starves_amid_plenty(board: Board, age: Age, animal: Animal) {
-  require appetite(board.animals, animal.side) <= age.food
+  require appetite(board.animals, animal.side) <= age.food and animal.body.size <= age.largest
   claim fate(board, age, animal) != :starved
 }
 

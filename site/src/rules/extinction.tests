@@ -35,6 +35,12 @@ test "the biggest starve first, and then the oldest" {
   expect fates(herd, food: 5) == "lives starved starved"
 }
 
+test "an animal that's too big for the age starves, however much food there is" {
+  board = board_of([animal(:indigo, "g1", 3), animal(:indigo, "g2", 4)])
+  age = Age { name: "Test", flood: :sea, food: 99, largest: 3 }
+  expect board.animals.map(one => fate(board, age, one)) == [none, :starved]
+}
+
 test "neither the enemy nor the drowned eat a herd's food" {
   animals = [animal(:indigo, "g1", 4), animal(:rust, "g2", 3), animal(:indigo, "b1", 1)]
   expect fates(animals, flood: :marsh, food: 4) == "lives lives drowned"

@@ -12,6 +12,9 @@ pub const squares: List<Square> = List.filled_by(board_width * board_width, inde
   Square { column: index % board_width, row: board_width - 1 - index / board_width }
 })
 
+// Its place in `squares`.
+pub fn Square.index(self) -> Int { (board_width - 1 - @row) * board_width + @column }
+
 pub fn Square.name(self) -> Text { "{"abcdefg"[@column..@column + 1]}{@row + 1}" }
 
 // A diagonal step counts as one.
@@ -50,6 +53,4 @@ pub fn Land.new(drawing: Str) -> Land {
   Land { grounds }
 }
 
-pub fn Land.ground(self, square: Square) -> Ground {
-  @grounds[(board_width - 1 - square.row) * board_width + square.column]
-}
+pub fn Land.ground(self, square: Square) -> Ground { @grounds[square.index()] }

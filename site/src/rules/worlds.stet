@@ -8,7 +8,7 @@ import ./position { Position }
 pub table World | title: Str | blurb: Str {
   pangaea       | "Pangaea"  | "One mountain, and not room for everyone."
   tethys        | "Tethys"   | "The sea comes early and splits the land. Grow wings."
-  gondwana      | "Gondwana" | "A long ridge, an early frost and little to eat."
+  gondwana      | "Gondwana" | "A long ridge and an early frost. Feathers first."
 }
 
 fn World.map(self) -> Str {
@@ -46,25 +46,25 @@ fn World.map(self) -> Str {
 fn World.calendar(self) -> Calendar {
   match self {
     :pangaea => [
-      Age { name: "Triassic", flood: :sea, food: 22 },
-      Age { name: "Jurassic", flood: :marsh, food: 19 },
-      Age { name: "Cretaceous", flood: :plains, food: 16 },
-      Age { name: "Impact", flood: :plains, food: 13, has_frost: true },
-      Age { name: "Paleogene", flood: :hills, food: 10, has_frost: true },
+      Age { name: "Triassic", flood: :sea, food: 24, largest: 5 },
+      Age { name: "Jurassic", flood: :marsh, food: 22, largest: 5 },
+      Age { name: "Cretaceous", flood: :plains, food: 20, largest: 4 },
+      Age { name: "Impact", flood: :plains, food: 18, largest: 3, has_frost: true },
+      Age { name: "Paleogene", flood: :hills, food: 16, largest: 2, has_frost: true },
     ]
     :tethys => [
-      Age { name: "Triassic", flood: :marsh, food: 22 },
-      Age { name: "Jurassic", flood: :plains, food: 20 },
-      Age { name: "Cretaceous", flood: :plains, food: 18 },
-      Age { name: "Impact", flood: :hills, food: 16, has_frost: true },
-      Age { name: "Paleogene", flood: :hills, food: 14, has_frost: true },
+      Age { name: "Triassic", flood: :marsh, food: 24, largest: 5 },
+      Age { name: "Jurassic", flood: :plains, food: 22, largest: 4 },
+      Age { name: "Cretaceous", flood: :plains, food: 20, largest: 4 },
+      Age { name: "Impact", flood: :hills, food: 18, largest: 3, has_frost: true },
+      Age { name: "Paleogene", flood: :hills, food: 17, largest: 2, has_frost: true },
     ]
     :gondwana => [
-      Age { name: "Triassic", flood: :sea, food: 20 },
-      Age { name: "Jurassic", flood: :marsh, food: 17, has_frost: true },
-      Age { name: "Cretaceous", flood: :marsh, food: 14, has_frost: true },
-      Age { name: "Impact", flood: :plains, food: 11, has_frost: true },
-      Age { name: "Paleogene", flood: :hills, food: 8, has_frost: true },
+      Age { name: "Triassic", flood: :sea, food: 22, largest: 5 },
+      Age { name: "Jurassic", flood: :marsh, food: 20, largest: 4, has_frost: true },
+      Age { name: "Cretaceous", flood: :marsh, food: 18, largest: 3, has_frost: true },
+      Age { name: "Impact", flood: :plains, food: 17, largest: 3, has_frost: true },
+      Age { name: "Paleogene", flood: :hills, food: 16, largest: 2, has_frost: true },
     ]
   }
 }

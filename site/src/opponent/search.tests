@@ -1,0 +1,66 @@
+import ../rules/board { Animal }
+import ../rules/calendar { Age }
+import ../rules/helpers { animal, board_of, move }
+import ../rules/worlds { World }
+
+const mild = Age { name: "Mild", flood: :sea, food: 99 }
+
+// The first turn of a match in which nothing happens until the last age.
+fn long_before(last_age: Age, animals: [Animal]) -> Position {
+  Position(board_of(animals), [mild, mild, mild, mild, last_age])
+}
+
+test "what it hatches today depends on an age that's four ages away" {
+  skill = each(Skill.keen, Skill.fierce)
+  animals = [animal(:indigo, "g1", 4), animal(:rust, "g7", 4)]
+  frost = long_before(Age { ..mild, has_frost: true }, animals)
+  famine = long_before(Age { ..mild, largest: 3 }, animals)
+  expect decide(frost, skill, 1).choice?.mutation == :more_plumage
+  expect decide(famine, skill, 1).choice?.mutation == :smaller
+}
+
+test "a doomed parent is worth more if its descendants could meet a coming age sooner" {
+  animals = [animal(:indigo, "g1", 3), animal(:rust, "g7", 4)]
+  famine = long_before(Age { ..mild, food: 14, largest: 2 }, animals)
+  plenty = long_before(mild, animals)
+  expect Outlook(famine).judge(famine) > 0.0
+  expect Outlook(plenty).judge(plenty) == 0.0
+}
+
+test "it takes the last enemy when it can" {
+  position = long_before(mild, [animal(:indigo, "e1", 4), animal(:rust, "e2", 3)])
+  expect decide(position, each(Skill.all), 1).choice == move("e1", "e2")
+}
+
+test "it climbs out of a flood on its last turn" {
+  board = board_of([animal(:indigo, "b1", 4), animal(:rust, "g7", 4)])
+  var position = Position(board, List.filled(5, Age { ..mild, flood: :marsh }), turn: 8)
+  position = position.after(decide(position, each(Skill.all), 1).choice).after(none)
+  expect position.board.head_count(:indigo) == 1
+}
+
+test "it weighs every move and every hatching" {
+  position = long_before(mild, [animal(:indigo, "g1", 4), animal(:rust, "g7", 4)])
+  decision = decide(position, :gentle, 1)
+
+  // A corner has three neighbors, a founder has four possible children, and it can also wait.
+  expect (decision.moves, decision.hatchings, decision.positions_judged) == (3, 12, 16)
+}
+
+test "a deeper search wins more matches than it loses" {
+  set_time_limit(120s)
+  var wins = 0
+  for world in World.all {
+    for seed in 0..4 {
+      var position = world.opening()
+      while not position.is_over() {
+        skill: Skill = if position.mover() == :indigo { :keen } else { :gentle }
+        position = position.after(decide(position, skill, seed).choice)
+      }
+
+      if position.leader() == :indigo { wins += 1 }
+    }
+  }
+
+  expect wins > 6
+}
