@@ -82,7 +82,7 @@ pub fn Position.hatchling(self, play: Play) -> Animal? {
 pub fn Position.board_after(self, choice: Play?) -> Board {
   play = choice else return @board
   if @hatchling(play) is some(child) {
-    return Board { ..@board, animals: @board.animals + [child] }
+    return Board { ..@board, animals: copy @board.animals + [child] }
   }
 
   spared = @board.animals.filter(animal => animal.square != play.to)
@@ -110,7 +110,7 @@ pub fn Position.after(self, choice: Play?) -> Position {
     result.board.animals == survivors(played, age) and result.board.waterline == age.flood
   }
 
-  var next = Position { ..self, board: @board_after(choice), turn: @turn + 1 }
+  var next = Position { ..copy self, board: @board_after(choice), turn: @turn + 1 }
   if choice is some(play) and play.mutation is not none {
     next.next_id += 1
     next.hatched.push(@mover())

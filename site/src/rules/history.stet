@@ -1,0 +1,123 @@
+// A match with its past: every animal that has lived, and what happened on every turn.
+import ./board { Animal, Side }
+import ./body { Body, Mutation, founder, is_one_step_apart }
+import ./calendar { Age }
+import ./extinction { Cause, fate }
+import ./land { Square }
+import ./position { Play, Position }
+import ./worlds { World }
+
+// `born` is the number of the turn, counting from 1. A founder has 0, and no parent.
+pub data Life { key id: Size, side: Side, body: Body, parent: Size?, born: Int }
+
+pub data Death { animal: Animal, cause: Cause }
+
+pub type Deed =
+  | waited
+  | moved(animal: Animal, to: Square)
+  | took(hunter: Animal, prey: Animal)
+  | hatched(parent: Animal, mutation: Mutation, child: Animal)
+
+pub data Extinction { age: Age, deaths: List<Death> }
+
+pub data Report { key turn: Int, side: Side, deed: Deed, extinction: Extinction? }
+
+pub type History {
+  pub readonly position: Position,
+  // An animal's id is its place in this list.
+  pub readonly lives: List<Life>,
+  pub readonly reports: List<Report> = [],
+}
+  // Every animal is a founder, or is exactly one trait step from an older one of its own side.
+  claim every id, life in @lives {
+    life.id == id and match life.parent {
+      some(parent) => parent < id and is_child_of(life, @lives[parent])
+      none => life.body == founder
+    }
+  }
+  // An animal on the board keeps the body and the side that it was born with.
+  claim every animal in @position.board.animals { is_recorded(animal, @lives) }
+  claim @position.next_id == @lives.size
+
+spec fn is_child_of(child: Life, parent: Life) -> Bool {
+  child.side == parent.side and is_one_step_apart(parent.body, child.body)
+}
+
+spec fn is_recorded(animal: Animal, lives: [Life]) -> Bool {
+  lives.get(animal.id) is some(life) and life.body == animal.body and life.side == animal.side
+}
+
+pub fn History.new(world: World) -> History {
+  position = world.opening()
+  lives = position.board.animals.map(animal => life_of(animal, none, 0))
+  History { position, lives }
+}
+
+fn life_of(animal: Animal, parent: Size?, born: Int) -> Life {
+  Life { id: animal.id, side: animal.side, body: animal.body, parent, born }
+}
+
+// Returns false, and changes nothing, if the rules don't allow it. None is a wait.
+pub fn History.take_turn(edit self, choice: Play?) -> Bool {
+  spec start = old @position
+  claim result == (not start.is_over() and (if choice is some(play) { start.allows(play) }))
+  claim if result { @position == start.after(choice) } else { identical(self, old self) }
+
+  if @position.is_over() { return false }
+  if choice is some(play) and not @position.allows(play) { return false }
+
+  report = report_of(@position, choice)
+  if report.deed is :hatched(parent, _, child) {
+    @lives.push(life_of(child, parent.id, report.turn))
+  }
+
+  @reports.push(report)
+  @position = @position.after(choice)
+  true
+}
+
+fn report_of(position: Position, choice: Play?) -> Report {
+  board = position.board_after(choice)
+  extinction = position.closing_age().map(age => {
+    deaths =
+      board.animals.filter_map(animal => Death { animal, cause: try fate(board, age, animal) })
+    Extinction { age, deaths }
+  })
+
+  Report {
+    turn: position.turn + 1,
+    side: position.mover(),
+    deed: deed_of(position, choice),
+    extinction,
+  }
+}
+
+fn deed_of(position: Position, choice: Play?) -> Deed {
+  play = choice else return :waited
+  animal = position.board.animal_at(play.from) else panic("a play starts from an animal")
+  if play.mutation is some(mutation) and position.hatchling(play) is some(child) {
+    return :hatched(animal, mutation, child)
+  }
+
+  match position.board.animal_at(play.to) {
+    some(prey) => :took(animal, prey)
+    none => :moved(animal, play.to)
+  }
+}
+
+pub fn Report.deaths(self) -> List<Death> {
+  var deaths = List<Death>()
+  if @deed is :took(_, prey) { deaths.push(Death { animal: prey, cause: :taken }) }
+  if @extinction is some(extinction) { deaths.extend(extinction.deaths) }
+  deaths
+}
+
+// Plays the choices in order. Saved ones can't be trusted, so it stops at the first that's illegal.
+pub fn replay(world: World, choices: [Play?]) -> History {
+  var history = History(world)
+  for choice in choices {
+    if not history.take_turn(choice) { break }
+  }
+
+  history
+}
