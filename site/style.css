@@ -2,6 +2,28 @@
 
 @palette { color: #27346e; gray: warm }
 
+:root {
+  --font-heading: "Iowan Old Style", "Palatino Linotype", Palatino, Georgia, "Liberation Serif", serif;
+  --paper: #f3ead6;
+  --sheet: #fffaf0;
+  --rule: #dccfb2;
+  --ink: #2b2412;
+  --faint-ink: #675c43;
+  --sea: #256d80;
+  --alarm: #b3261e;
+}
+
+body { background: var(--paper); color: var(--ink) }
+
 .indigo { --side: #232f68; --side-far: #4a5a9e; --side-plume: #6ea3e6 }
 .rust { --side: #932c14; --side-far: #bd5d3a; --side-plume: #f2a93b }
-main { --portrait: 112px }
+
+.sea { --ground: var(--sea) }
+.marsh { --ground: #86b38a }
+.plains { --ground: #c5cd84 }
+.hills { --ground: #dfb877 }
+.peaks { --ground: #f0e4d0 }
+
+@media (prefers-reduced-motion: reduce) {
+  * { animation-duration: 0s !important; transition-duration: 0s !important }
+}

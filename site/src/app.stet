@@ -1,18 +1,11 @@
-import ./rules/body { Body, Plumage }
-import ./views/creature { Portrait }
+import ./rules/worlds { World }
+import ./views/board_view { BoardView }
 
 view Page() {
-  <main>
-    for plumage in Plumage.all {
-      <div class="row">
-        for size in 1..=5 - Int(plumage) {
-          for stride in [1, 3] {
-            <div class={if stride == 1 { "indigo" } else { "rust" }}>
-              <Portrait body={Body { size, stride, plumage }}/>
-            </div>
-          }
-        }
-      </div>
-    }
-  </main>
+  <div class="page light">
+    <header><h1>"From Claws " <em>"to"</em> " Feathers"</h1></header>
+    <main class="table">
+      <div class="middle"><BoardView board={World.pangaea.opening().board}/></div>
+    </main>
+  </div>
 }

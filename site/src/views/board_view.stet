@@ -1,0 +1,33 @@
+// The board is a picture, with a grid of clear buttons laid over it.
+import ../art/coast { left_of, top_of }
+import ../rules/board { Board }
+import ../rules/land { squares }
+import ./pieces { Piece }
+import ./terrain { Terrain, motif }
+
+pub view BoardView(board: Board) {
+  <div class="board">
+    <svg viewBox="-32 -28 764 764" aria-hidden="true">
+      for square in squares key square.index() {
+        <path
+          class="wave"
+          d={motif(:sea)}
+          transform="translate({left_of(square)} {top_of(square)})"
+        />
+      }
+      <Terrain land={board.land} waterline={board.waterline}/>
+      <Graticule/>
+      for animal in board.animals { <Piece animal={animal}/> }
+    </svg>
+  </div>
+}
+
+// The lines between the squares, and the letters and numbers that name them.
+view Graticule() {
+  for square in squares.filter(it => it.column == it.row) key square.index() {
+    (x, y, name) = (left_of(square), top_of(square), square.name())
+    if x > 0 { <path class="line" d="M{x} 0V700M0 {x}H700"/> }
+    <text x={x + 50} y="730">{name[..1]}</text>
+    <text x="-21" y={y + 55}>{name[1..]}</text>
+  }
+}

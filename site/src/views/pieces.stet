@@ -1,0 +1,18 @@
+import ../art/coast { left_of, top_of }
+import ../art/silhouette { Form }
+import ../rules/board { Animal }
+import ./creature { Creature }
+
+// An animal on the board, with its size beside it.
+pub view Piece(animal: Animal) {
+  <g
+    class="piece {animal.side.name}"
+    data-square={animal.square.name()}
+    style.transform="translate({left_of(animal.square)}px, {top_of(animal.square)}px)"
+  >
+    <ellipse class="shadow" cx="50" cy="86" rx={16 + 4 * animal.body.size} ry="5"/>
+    <g class="figure"><Creature form={Form(animal.body)}/></g>
+    <circle class="tag" cx="17" cy="82" r="11"/>
+    <text x="17" y="87.5">"{animal.body.size}"</text>
+  </g>
+}
