@@ -1,4 +1,5 @@
-import test_tabs { css, open_tab }
+import test_tabs { css, open_tab, wait }
+import ./helpers { move_piece, square, squares_with }
 
 with test_tabs
 
@@ -7,4 +8,51 @@ test "a match opens with three heavy dinosaurs a side, on dry land" {
   expect tab.texts(css(".piece.indigo")) == ["4", "4", "4"]
   expect tab.texts(css(".piece.rust")) == ["4", "4", "4"]
   expect tab.count(css(".board .layer")) == 4 and tab.count(css(".board .sunk")) == 0
+}
+
+test "picking an animal marks its moves, and picking one of those makes it" {
+  tab = open_tab("/")
+  tab.click(square("b1"))
+  expect squares_with(tab, ".target") == "a2 b2 c1 c2"
+  tab.click(square("c2"))
+  expect squares_with(tab, ".piece.indigo") == "c2 d1 f1"
+  expect squares_with(tab, ".target") == ""
+}
+
+test "the opponent replies, and the player can't move meanwhile" {
+  tab = open_tab("/")
+  move_piece(tab, "b1", "c2")
+  expect tab.is_visible("Rust is thinking…") and tab.is_disabled("Wait")
+  move_piece(tab, "d1", "d2")
+  move_piece(tab, "d7", "d6")
+  expect squares_with(tab, ".piece") == "b7 c2 d1 d7 f1 f7"
+  wait(1s)
+  expect tab.is_visible("Indigo to play. Pick one of your animals.")
+  expect squares_with(tab, ".piece.rust") != "b7 d7 f7"
+}
+
+test "an enemy's moves can be looked at, but not made" {
+  tab = open_tab("/")
+  tab.click(square("d7"))
+  expect squares_with(tab, ".in-reach") == "c6 c7 d6 e6 e7"
+  tab.click(square("d6"))
+  expect squares_with(tab, ".piece.rust") == "b7 d7 f7"
+}
+
+test "Escape, a second press or a far square puts an animal down" {
+  tab = open_tab("/")
+  tab.click(square("d1"))
+  match each("escape", "d1", "d4") {
+    "escape" => tab.press("escape")
+    name => tab.click(square(name))
+  }
+
+  expect squares_with(tab, ".target") == "" and squares_with(tab, ".piece.indigo") == "b1 d1 f1"
+}
+
+test "a move can be made from the keyboard" {
+  tab = open_tab("/")
+  tab.focus(square("d1"))
+  for key in ["down", "enter", "up", "right", "enter"] { tab.press(key) }
+  expect squares_with(tab, ".piece.indigo") == "b1 e2 f1"
 }

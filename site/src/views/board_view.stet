@@ -3,6 +3,7 @@ import ../art/coast { left_of, top_of }
 import ../rules/board { Board }
 import ../rules/land { squares }
 import ./pieces { Piece }
+import ./square_buttons { SquareButtons }
 import ./terrain { Terrain, motif }
 
 pub view BoardView(board: Board) {
@@ -19,6 +20,7 @@ pub view BoardView(board: Board) {
       <Graticule/>
       for animal in board.animals { <Piece animal={animal}/> }
     </svg>
+    <SquareButtons/>
   </div>
 }
 

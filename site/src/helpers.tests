@@ -1,0 +1,20 @@
+import test_tabs { BrowserTab, css }
+
+pub fn square(name: Str) -> Text { css("button[data-square={name}]") }
+
+pub fn move_piece(tab: BrowserTab, from: Str, to: Str) {
+  tab.click(square(from))
+  tab.click(square(to))
+}
+
+// The names of the squares that have an element like this, such as "a1 b2".
+pub fn squares_with(tab: BrowserTab, selector: Str) -> Text {
+  var found = List<Text>()
+  for column in "abcdefg".chars {
+    for row in 1..=7 {
+      if tab.count(css("{selector}[data-square={column}{row}]")) > 0 { found.push("{column}{row}") }
+    }
+  }
+
+  found.join(" ")
+}

@@ -1,0 +1,26 @@
+// The line above the board, which says what to do next.
+import ../game
+import ../selection
+import ../words { species }
+
+pub view Prompt() {
+  <div class="prompt {game.now.mover().name}" class.thinking={game.is_opponents_turn}>
+    <p role="status">{instruction()}</p>
+    <button class="small" disabled={not game.is_players_turn} on.click={wait()}>"Wait"</button>
+  </div>
+}
+
+fn wait() {
+  game.take_turn(none)
+  selection.clear()
+}
+
+fn instruction() -> Text {
+  if game.now.is_over() { return "The match is over." }
+  if game.is_opponents_turn { return "Rust is thinking…" }
+  if selection.animal is some(animal) and selection.can_act {
+    return "Move your {species(animal.body)} to a marked square."
+  }
+
+  "{game.now.mover().title} to play. Pick one of your animals."
+}

@@ -1,0 +1,23 @@
+/* These fractions match the board's viewBox. */
+.squares {
+  position: absolute;
+  top: calc(100% * 28 / 764);
+  left: calc(100% * 32 / 764);
+  width: calc(100% * 700 / 764);
+  height: calc(100% * 700 / 764);
+  display: grid;
+  grid-template: repeat(7, minmax(0, 1fr)) / repeat(7, minmax(0, 1fr));
+}
+
+button { position: relative; min-width: 0; min-height: 0; border-radius: 14%; background: none }
+button:hover { background: #ffffff26 }
+button:focus-visible { outline: 3px solid var(--ink); outline-offset: -1px }
+button[aria-pressed="true"] { box-shadow: inset 0 0 0 3px #fff, 0 0 0 2px var(--ink) }
+
+button::after { position: absolute; inset: 37%; border-radius: 50% }
+.target::after { content: ""; background: var(--ink); border: 2px solid #fff; transition: scale 0.15s }
+.target:hover::after { scale: 1.15 }
+.in-reach::after { content: ""; inset: 40%; border: 2px solid var(--ink); background: #fff8 }
+
+.occupied::after { inset: 2%; background: none; border: 3px dashed var(--ink) }
+.occupied.target::after { border: 4px solid #ffd23f; box-shadow: 0 0 0 2px var(--ink) }

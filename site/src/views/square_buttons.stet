@@ -1,0 +1,52 @@
+// The clear buttons over the board. Tab stops at one of them, and the arrow keys reach the rest.
+import ../game
+import ../rules/board { Board }
+import ../rules/land { Square, squares }
+import ../selection
+import ../words { full_name, traits }
+
+pub view SquareButtons() {
+  var cursor = Square { column: 3, row: 0 }
+
+  fn step(across: Int, up: Int) {
+    next = @cursor.offset(across, up) else return
+    Window.focus("square-{next.index()}")
+  }
+
+  <div
+    class="squares"
+    role="group"
+    aria-label="Board"
+    on.keydown.left.prevent={step(-1, 0)}
+    on.keydown.right.prevent={step(1, 0)}
+    on.keydown.up.prevent={step(0, 1)}
+    on.keydown.down.prevent={step(0, -1)}
+  >
+    for square in squares key square.index() {
+      is_target = selection.targets.has(square)
+      <button
+        id="square-{square.index()}"
+        class="plain"
+        class.target={is_target and selection.can_act}
+        class.in-reach={is_target and not selection.can_act}
+        class.occupied={game.now.board.animal_at(square) is not none}
+        data-square={square.name()}
+        tabindex={if square == @cursor { 0 } else { -1 }}
+        aria-label="{offer(square)}{describe(game.now.board, square)}"
+        aria-pressed={selection.animal?.square == square}
+        on.focus={@cursor = square}
+        on.click={selection.press(square)}
+      ></button>
+    }
+  </div>
+}
+
+fn offer(square: Square) -> Str {
+  if selection.can_act and selection.targets.has(square) { "Move to " } else { "" }
+}
+
+fn describe(board: Board, square: Square) -> Text {
+  ground = if board.is_dry(square) { board.land.ground(square).name } else { "water" }
+  animal = board.animal_at(square) else return "{square.name()}, {ground}"
+  "{square.name()}, {ground}: {full_name(animal)}, {traits(animal.body)}"
+}
