@@ -13,7 +13,9 @@
   --alarm: #b3261e;
 }
 
-body { background: var(--paper); color: var(--ink) }
+html, body { background: var(--paper); color: var(--ink) }
+
+.panel { padding: 0.7rem 0.8rem; border: 1px solid var(--rule); border-radius: 12px; background: var(--sheet) }
 
 .indigo { --side: #232f68; --side-far: #4a5a9e; --side-plume: #6ea3e6 }
 .rust { --side: #932c14; --side-far: #bd5d3a; --side-plume: #f2a93b }

@@ -14,3 +14,4 @@ h1 em { color: #932c14; font-weight: 400 }
 }
 
 .middle { grid-area: middle; display: grid; gap: 0.5rem }
+.margin { grid-area: side; display: grid; gap: 0.6rem }

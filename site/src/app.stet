@@ -1,5 +1,6 @@
 import ./game
 import ./selection
+import ./views/inspector { Inspector }
 import ./views/prompt { Prompt }
 import ./views/board_view { BoardView }
 
@@ -8,6 +9,9 @@ view Page() {
     <header><h1>"From Claws " <em>"to"</em> " Feathers"</h1></header>
     <main class="table">
       <div class="middle"><Prompt/><BoardView board={game.now.board}/></div>
+      <aside class="margin">
+        if selection.animal is some(animal) { <Inspector animal={animal}/> }
+      </aside>
     </main>
   </div>
 }

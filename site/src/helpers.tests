@@ -18,3 +18,11 @@ pub fn squares_with(tab: BrowserTab, selector: Str) -> Text {
 
   found.join(" ")
 }
+
+pub fn egg(mutation: Str) -> Text { css("button[data-mutation={mutation}]") }
+
+pub fn hatch_child(tab: BrowserTab, from: Str, mutation: Str, to: Str) {
+  tab.click(square(from))
+  tab.click(egg(mutation))
+  tab.click(square(to))
+}

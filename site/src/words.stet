@@ -1,6 +1,7 @@
 // What the page calls things.
 import ./rules/board { Animal }
-import ./rules/body { Body, Plumage, Weight }
+import ./rules/body { Body, Mutation, Plumage, Weight }
+import ./rules/extinction { Cause }
 
 pub fn species(body: Body) -> Str { species_of(body.plumage, body.size) }
 
@@ -26,3 +27,23 @@ pub fn traits(body: Body) -> Text {
 }
 
 pub fn full_name(animal: Animal) -> Text { "{animal.side.title} {species(animal.body)}" }
+
+pub table mutation_name(mutation: Mutation, childs_plumage: Plumage) -> Str {
+  :smaller        | _         => "Smaller"
+  :bigger         | _         => "Bigger"
+  :longer_stride  | _         => "Longer stride"
+  :shorter_stride | _         => "Shorter stride"
+  :more_plumage   | :flight   => "Flight"
+  :more_plumage   | :gliding  => "Gliding"
+  :more_plumage   | _         => "Feathers"
+  :less_plumage   | :gliding  => "Only gliding"
+  :less_plumage   | :feathers => "No wings"
+  :less_plumage   | _         => "No feathers"
+}
+
+pub table dies(cause: Cause) -> Str {
+  :taken   => "Is taken"
+  :drowned => "Drowns"
+  :frozen  => "Freezes"
+  :starved => "Starves"
+}

@@ -37,6 +37,11 @@ pub fn unfitness(body: Body, age: Age) -> Cause? {
   if body.size > age.largest { :starved } else { none }
 }
 
+// The first of these ages that the body can't outlast, and what would kill it then.
+pub fn first_unfitness(body: Body, ages: [Age]) -> (Age, Cause)? {
+  ages.filter_map(age => (age, try unfitness(body, age))).first()
+}
+
 // A herd eats in order. This is how much it has eaten by the time that this animal is full.
 fn food_needed(board: Board, age: Age, animal: Animal) -> Int {
   board.animals.sum(other => share(board, age, other, animal))

@@ -37,6 +37,9 @@ pub fn Position.mover(self) -> Side {
 // This is also the number of ages that have ended.
 pub fn Position.age_index(self) -> Int { @turn / turns_per_age }
 
+// The present age, and those after it.
+pub fn Position.coming_ages(self) -> [Age] { @calendar[@age_index()..] }
+
 pub fn Position.eggs(self, side: Side) -> Int { eggs_per_age - @hatched.count(it => it == side) }
 
 pub fn Position.allows(self, play: Play) -> Bool {

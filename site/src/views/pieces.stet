@@ -12,6 +12,7 @@ pub view Piece(animal: Animal) {
   >
     <ellipse class="shadow" cx="50" cy="86" rx={16 + 4 * animal.body.size} ry="5"/>
     <g class="figure"><Creature form={Form(animal.body)}/></g>
+    <path class="shell" d="M50 34c12 0 19 20 19 31a19 19 0 0 1-38 0c0-11 7-31 19-31z"/>
     <circle class="tag" cx="17" cy="82" r="11"/>
     <text x="17" y="87.5">"{animal.body.size}"</text>
   </g>

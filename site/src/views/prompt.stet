@@ -19,7 +19,9 @@ fn instruction() -> Text {
   if game.now.is_over() { return "The match is over." }
   if game.is_opponents_turn { return "Rust is thinking…" }
   if selection.animal is some(animal) and selection.can_act {
-    return "Move your {species(animal.body)} to a marked square."
+    if selection.mutation is not none { return "Pick an egg on the board to hatch it." }
+    if game.now.eggs(animal.side) == 0 { return "Move your {species(animal.body)}." }
+    return "Move your {species(animal.body)}, or choose a child to hatch."
   }
 
   "{game.now.mover().title} to play. Pick one of your animals."

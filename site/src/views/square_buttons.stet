@@ -15,6 +15,7 @@ pub view SquareButtons() {
 
   <div
     class="squares"
+    class.nesting={selection.mutation is not none}
     role="group"
     aria-label="Board"
     on.keydown.left.prevent={step(-1, 0)}
@@ -42,7 +43,8 @@ pub view SquareButtons() {
 }
 
 fn offer(square: Square) -> Str {
-  if selection.can_act and selection.targets.has(square) { "Move to " } else { "" }
+  if not (selection.can_act and selection.targets.has(square)) { return "" }
+  if selection.mutation is none { "Move to " } else { "Hatch on " }
 }
 
 fn describe(board: Board, square: Square) -> Text {

@@ -1,0 +1,10 @@
+.specimen { --portrait: 6.2rem; display: flex; align-items: center; gap: 1rem }
+
+h2 { margin: 0 0 0.15rem; font-size: 1.35rem }
+h2 small { font: 0.8rem var(--font-sans); color: var(--faint-ink) }
+p { margin: 0.4rem 0 0; font-size: 0.85rem; line-height: 1.35 }
+
+.trait { display: flex; align-items: center; gap: 3px; font-size: 0.8rem }
+.trait span { width: 4.2rem; text-transform: capitalize }
+.trait i { width: 1rem; height: 0.45rem; border-radius: 1rem; background: var(--rule) }
+.trait .filled { background: var(--side) }

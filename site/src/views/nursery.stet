@@ -1,0 +1,66 @@
+// The children that the chosen animal could hatch.
+import ../game
+import ../rules/board { Animal }
+import ../rules/body { Body, Mutation }
+import ../rules/extinction { first_unfitness }
+import ../selection
+import ../words { dies, mutation_name }
+import ./creature { Portrait }
+
+pub view Nursery(parent: Animal) {
+  live eggs = game.now.eggs(parent.side)
+  live has_room = not game.now.board.nests(parent.square).is_empty()
+
+  <h3>
+    if @eggs == 0 {
+      "No eggs left in this age"
+    } else if not @has_room {
+      "No dry, empty square to nest on"
+    } else {
+      "Or hatch a child ({@eggs.with_noun("egg", "eggs")} left)"
+    }
+  </h3>
+  <div class="clutch">
+    for mutation in Mutation.all {
+      if parent.body.child(mutation) is some(child) {
+        <Egg mutation={mutation} child={child} can_hatch={@eggs > 0 and @has_room}/>
+      } else {
+        <p class="barred">{obstacle(parent.body, mutation)}</p>
+      }
+    }
+  </div>
+}
+
+view Egg(mutation: Mutation, child: Body, can_hatch: Bool) {
+  <button
+    class="plain egg"
+    data-mutation={mutation.name}
+    disabled={not can_hatch}
+    aria-pressed={selection.mutation == mutation}
+    on.click={selection.toggle(mutation)}
+  >
+    <Portrait body={child}/>
+    <strong>{mutation_name(mutation, child.plumage)}</strong>
+    match first_unfitness(child, game.now.coming_ages()) {
+      some((age, cause)) => <small>"{dies(cause)}: {age.name}"</small>
+      none => <small class="fit">"Fits every age"</small>
+    }
+  </button>
+}
+
+// Why this parent can't have this child.
+fn obstacle(parent: Body, mutation: Mutation) -> Str {
+  match mutation {
+    :smaller => "Can't be smaller"
+    :bigger => if parent.size == 5 { "Can't be bigger" } else { "Too feathered to be bigger" }
+    :longer_stride => "Stride can't be longer"
+    :shorter_stride => "Stride can't be shorter"
+    :less_plumage => "No feathers to lose"
+    :more_plumage => match parent.plumage {
+      :scales => "Too heavy for feathers"
+      :feathers => "Too heavy to glide"
+      :gliding => "Too heavy to fly"
+      :flight => "Already flies"
+    }
+  }
+}

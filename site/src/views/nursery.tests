@@ -1,0 +1,53 @@
+import test_tabs { css, open_tab, wait }
+import ../helpers { egg, hatch_child, square, squares_with }
+
+with test_tabs
+
+test "each possible child is offered, with the first age that it can't outlast" {
+  tab = open_tab("/")
+  tab.click(square("d1"))
+  expect tab.texts(css(".egg strong")) == ["Smaller", "Longer stride", "Feathers", "Bigger"]
+  expect tab.texts(css(".egg small"))
+    == ["Freezes: Impact", "Freezes: Impact", "Starves: Impact", "Starves: Cretaceous"]
+}
+
+test "a child hatches beside its parent, with the trait that was chosen" {
+  tab = open_tab("/")
+  hatch_child(tab, "d1", "more_plumage", "d2")
+  expect squares_with(tab, ".piece.indigo") == "b1 d1 d2 f1"
+  wait(1s)
+  tab.click(square("d2"))
+  expect tab.texts(css(".trait")) == ["Size 4", "Stride 1", "feathers"]
+  expect tab.count(css(".trait .filled")) == 6
+  expect tab.is_visible("Walks 1 square. Takes enemies under size 4.")
+  expect tab.is_visible("Too heavy to glide") and tab.is_visible("Or hatch a child (2 eggs left)")
+}
+
+test "a long stride reaches further than its nests do" {
+  tab = open_tab("/")
+  hatch_child(tab, "b1", "longer_stride", "a2")
+  wait(1s)
+  tab.click(square("a2"))
+  tab.click(egg("smaller"))
+  expect squares_with(tab, ".target") == "a3 b2 b3"
+  tab.click(egg("smaller"))
+  expect squares_with(tab, ".target") == "a3 a4 b2 b3 c2 c4"
+}
+
+test "picking another animal forgets the child that was chosen" {
+  tab = open_tab("/")
+  hatch_child(tab, "d1", "smaller", "b1")
+  tab.click(square("b2"))
+  expect squares_with(tab, ".piece.indigo") == "b2 d1 f1"
+}
+
+test "a fourth egg isn't offered" {
+  tab = open_tab("/")
+  for column in ["b", "d", "f"] {
+    hatch_child(tab, "{column}1", "smaller", "{column}2")
+    wait(1s)
+  }
+
+  tab.click(square("d1"))
+  expect tab.is_visible("No eggs left in this age") and tab.is_disabled(egg("smaller"))
+}
