@@ -1,35 +1,72 @@
-// The match that's being played. Only its choices are stored, and the rest is replayed from them.
+// The match that's being played. Only its choices are saved, and the rest is replayed from them.
+import json { Json }
+import storage
 import worker
 import ./opponent/search { Decision, Skill, decide }
 import ./rules/history { replay }
 import ./rules/position { Play, Position }
+import ./rules/worlds { World }
 
-var choices = List<Play?>()
-var seed = Random.below(1_000_000)
+pub data Record {
+  world: World = :pangaea,
+  // The skill with which the page plays Rust, or none if two people share the screen.
+  opponent: Skill?,
+  seed: Int = 0,
+  choices: List<Play?> = [],
+}
 
-pub live story = replay(:pangaea, @choices)
+pub Record is Json
+
+var first_seed = new_seed()
+live saved = storage.slot("match", Record { opponent: :gentle, seed: @first_seed })
+
+pub live record = @saved.value
+pub live story = replay(@record.world, @record.choices)
 pub live now = @story.position
-pub live is_opponents_turn = not @now.is_over() and @now.mover() == :rust
+
+pub live is_opponents_turn =
+  not @now.is_over() and @now.mover() == :rust and @record.opponent is not none
+
 pub live is_players_turn = not @now.is_over() and not @is_opponents_turn
+
+fn new_seed() -> Int { Random.below(1_000_000) }
+
+pub fn start(world: World, opponent: Skill?) {
+  @saved.set(Record { world, opponent, seed: new_seed() })
+}
 
 // Takes the player's turn, if the rules allow it. None is a wait.
 pub fn take_turn(choice: Play?) {
   if not @is_players_turn { return }
   if choice is some(play) and not @now.allows(play) { return }
-  @choices.push(choice)
+  save_choice(choice)
+}
+
+// This drops any saved choices that the replay refused, so that they can't block the new one.
+fn save_choice(choice: Play?) {
+  @saved.set(Record { ..@record, choices: @record.choices[..@now.turn] + [choice] })
+}
+
+// Takes back the player's last turn, along with the page's reply to it.
+pub fn undo() {
+  if @now.turn == 0 { return }
+  turns = if @record.opponent is not none and @now.mover() == :indigo { 2 } else { 1 }
+  @saved.set(Record { ..@record, choices: @record.choices[..@now.turn - turns] })
 }
 
 task reply {
   run while @is_opponents_turn
+  restart on @record
 
   // The player's own move is given time to play out.
+  skill = @record.opponent else return
   await sleep(700ms)
-  decision = await think(@now, :gentle, @seed)
-  @choices.push(decision.choice)
+  decision = await think(@now, skill, @record.seed)
+  save_choice(decision.choice)
 }
 
 // Searches in a worker so that the page stays lively, or here if no worker can be loaded.
-fn think(position: Position, skill: Skill, luck: Int) -> Decision {
-  found = await worker.run(() => decide(position, skill, luck))
-  found else decide(position, skill, luck)
+fn think(position: Position, skill: Skill, seed: Int) -> Decision {
+  found = await worker.run(() => decide(position, skill, seed))
+  found else decide(position, skill, seed)
 }

@@ -1,4 +1,4 @@
-import test_tabs { BrowserTab, css }
+import test_tabs { BrowserTab, css, open_tab }
 
 pub fn square(name: Str) -> Text { css("button[data-square={name}]") }
 
@@ -25,4 +25,18 @@ pub fn hatch_child(tab: BrowserTab, from: Str, mutation: Str, to: Str) {
   tab.click(square(from))
   tab.click(egg(mutation))
   tab.click(square(to))
+}
+
+pub fn begin(tab: BrowserTab, world: Str, opponent: Str) {
+  tab.click("New match")
+  tab.click(world)
+  tab.click(opponent)
+  tab.click("Begin")
+}
+
+// A match in which the test plays both sides.
+pub fn two_players(world: Str = "Pangaea") -> BrowserTab {
+  tab = open_tab("/")
+  begin(tab, world, "A friend")
+  tab
 }

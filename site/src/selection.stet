@@ -40,3 +40,10 @@ pub fn press(square: Square) {
   clear()
   if not was_chosen { @chosen_id = pressed }
 }
+
+// Another tab can move the match on while a child is waiting for its nest.
+task forget_child {
+  restart on game.record
+
+  @mutation = none
+}

@@ -1,4 +1,5 @@
 // The opponent's search. Moves and hatchings are branches of one tree, and compete at every level.
+import json { Json }
 import random
 import ../rules/position { Play, Position }
 import ./outlook { Outlook }
@@ -9,6 +10,8 @@ pub table Skill | depth: Int | whim: F64 {
   keen          | 2          | 0.1
   fierce        | 4          | 0.02
 }
+
+pub Skill is Json
 
 // A turn can have hundreds of plays. All are judged, and only the best few are followed further.
 const first_beam = 12

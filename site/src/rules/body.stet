@@ -1,4 +1,5 @@
 // An animal's three traits, and the single steps by which a child can differ from its parent.
+import json { Json }
 
 pub type Weight = Int where 1 <= it <= 5
 pub type Stride = Int where 1 <= it <= 3
@@ -17,6 +18,8 @@ pub table Mutation | size: Int | stride: Int | plumage: Int {
   shorter_stride   | 0         | -1          | 0
   less_plumage     | 0         | 0           | -1
 }
+
+pub Mutation is Json
 
 // The fewest generations that can separate two bodies.
 pub fn steps_between(a: Body, b: Body) -> Int {

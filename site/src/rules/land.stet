@@ -1,4 +1,5 @@
 // The squares of the board, and how high each one stands.
+import json { Json }
 
 pub const board_width = 7
 
@@ -6,6 +7,7 @@ pub type Coordinate = Int where 0 <= it < board_width
 
 // Row 0 is at the bottom of the board, as in chess.
 pub data Square { column: Coordinate, row: Coordinate }
+pub Square is Json
 
 // Every square in reading order, from the top left corner.
 pub const squares: List<Square> = List.filled_by(board_width * board_width, index => {

@@ -1,4 +1,5 @@
 // One moment of a match, and how a turn leads to the next.
+import json { Json }
 import ./board { Animal, Board, Side }
 import ./body { Mutation, is_one_step_apart }
 import ./calendar { Age, Calendar, eggs_per_age, last_turn, turns_per_age }
@@ -7,6 +8,7 @@ import ./land { Square }
 
 // With a mutation, the animal stays where it is and hatches a child at `to`. Without one, it moves.
 pub data Play { from: Square, to: Square, mutation: Mutation? = none }
+pub Play is Json
 
 pub type Turn = Int where 0 <= it <= last_turn
 

@@ -1,4 +1,5 @@
 // The worlds that a match can be played in. Each has its own map and its own calendar.
+import json { Json }
 import ./board { Animal, Board }
 import ./body { founder }
 import ./calendar { Age, Calendar }
@@ -10,6 +11,8 @@ pub table World | title: Str | blurb: Str {
   tethys        | "Tethys"   | "The sea comes early and splits the land. Grow wings."
   gondwana      | "Gondwana" | "A long ridge and an early frost. Feathers first."
 }
+
+pub World is Json
 
 fn World.map(self) -> Str {
   match self {

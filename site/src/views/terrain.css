@@ -12,3 +12,5 @@
   stroke-linecap: round;
   stroke-linejoin: round;
 }
+
+.minimap { display: block; width: 100%; border-radius: 8px; background: var(--sea) }

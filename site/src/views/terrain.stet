@@ -10,6 +10,12 @@ pub view Terrain(land: Frozen<Land>, waterline: Ground, has_detail: Bool = true)
   }
 }
 
+pub view Minimap(land: Frozen<Land>, waterline: Ground) {
+  <svg class="minimap" viewBox="-50 -50 800 800" aria-hidden="true">
+    <Terrain land={land} waterline={waterline} has_detail={false}/>
+  </svg>
+}
+
 view Layer(land: Frozen<Land>, level: Ground, has_detail: Bool) {
   live outline = contour(land, level)
 

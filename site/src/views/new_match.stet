@@ -1,0 +1,72 @@
+import widgets/dialog
+import ../game
+import ../opponent/search { Skill }
+import ../rules/worlds { World }
+import ../selection
+import ./terrain { Minimap }
+
+const opponents: List<Skill?> = [:gentle, :keen, :fierce, none]
+
+pub view NewMatch(on.close) {
+  var world = game.record.world
+  var opponent = game.record.opponent
+
+  fn begin() {
+    game.start(@world, @opponent)
+    selection.clear()
+    on.close()
+  }
+
+  <dialog.Dialog aria-label="New match" class="setup" on.close={on.close()}>
+    <form on.submit={begin()}>
+      <h2>"A new match"</h2>
+      <fieldset>
+        <legend>"World"</legend>
+        for choice in World.all {
+          <label>
+            <input
+              type="radio"
+              name="world"
+              aria-label={choice.title}
+              checked={@world == choice}
+              on.change={@world = choice}
+            />
+            <Minimap land={choice.opening().board.land} waterline={:sea}/>
+            <strong>{choice.title}</strong>
+            <small>{choice.blurb}</small>
+          </label>
+        }
+      </fieldset>
+      <fieldset class="opponents">
+        <legend>"Opponent"</legend>
+        for index, choice in opponents key index {
+          (title, blurb) = introduce(choice)
+          <label>
+            <input
+              type="radio"
+              name="opponent"
+              aria-label={title}
+              checked={@opponent == choice}
+              on.change={@opponent = choice}
+            />
+            <strong>{title}</strong>
+            <small>{blurb}</small>
+          </label>
+        }
+      </fieldset>
+      <footer>
+        <button type="button" on.click={on.close()}>"Cancel"</button>
+        <button class="primary">"Begin"</button>
+      </footer>
+    </form>
+  </dialog.Dialog>
+}
+
+fn introduce(opponent: Skill?) -> (Str, Str) {
+  match opponent {
+    some(:gentle) => ("Gentle", "Looks one turn ahead, and has whims.")
+    some(:keen) => ("Keen", "Expects your best reply.")
+    some(:fierce) => ("Fierce", "Looks four turns ahead.")
+    none => ("A friend", "Take turns on this screen.")
+  }
+}
