@@ -14,11 +14,18 @@
 }
 
 html, body { background: var(--paper); color: var(--ink) }
+h2, h3 { font-family: var(--font-heading) }
 
 .panel { padding: 0.7rem 0.8rem; border: 1px solid var(--rule); border-radius: 12px; background: var(--sheet) }
 
 .indigo { --side: #232f68; --side-far: #4a5a9e; --side-plume: #6ea3e6 }
 .rust { --side: #932c14; --side-far: #bd5d3a; --side-plume: #f2a93b }
+
+.era-0 { --era: #7d3f86 }
+.era-1 { --era: #17708c }
+.era-2 { --era: #44741f }
+.era-3 { --era: #4a4650 }
+.era-4 { --era: #a8500f }
 
 .sea { --ground: var(--sea) }
 .marsh { --ground: #86b38a }

@@ -40,3 +40,7 @@ pub fn two_players(world: Str = "Pangaea") -> BrowserTab {
   begin(tab, world, "A friend")
   tab
 }
+
+pub fn let_turns_pass(tab: BrowserTab, turns: Int) {
+  for _ in 0..turns { tab.click("Wait") }
+}

@@ -1,5 +1,6 @@
 // The board is a picture, with a grid of clear buttons laid over it.
 import ../art/coast { left_of, top_of }
+import ../forecast
 import ../rules/board { Board }
 import ../rules/land { squares }
 import ./pieces { Piece }
@@ -9,6 +10,9 @@ import ./terrain { Terrain, motif }
 pub view BoardView(board: Board) {
   <div class="board">
     <svg viewBox="-32 -28 764 764" aria-hidden="true">
+      <pattern id="tide" width="25" height="14" patternUnits="userSpaceOnUse">
+        <path class="ripple" d="M0 7q6.25-6 12.5 0t12.5 0"/>
+      </pattern>
       for square in squares key square.index() {
         <path
           class="wave"
@@ -16,9 +20,13 @@ pub view BoardView(board: Board) {
           transform="translate({left_of(square)} {top_of(square)})"
         />
       }
-      <Terrain land={board.land} waterline={board.waterline}/>
+      <Terrain
+        land={board.land}
+        waterline={board.waterline}
+        next_flood={forecast.age?.flood else :sea}
+      />
       <Graticule/>
-      for animal in board.animals { <Piece animal={animal}/> }
+      for animal in board.animals { <Piece animal={animal} doom={forecast.fate_of(animal)}/> }
     </svg>
     <SquareButtons/>
   </div>

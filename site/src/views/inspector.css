@@ -8,3 +8,5 @@ p { margin: 0.4rem 0 0; font-size: 0.85rem; line-height: 1.35 }
 .trait span { width: 4.2rem; text-transform: capitalize }
 .trait i { width: 1rem; height: 0.45rem; border-radius: 1rem; background: var(--rule) }
 .trait .filled { background: var(--side) }
+
+.doom { display: flex; gap: 0.4rem; align-items: center; font-size: 0.8rem; color: var(--alarm) }

@@ -2,7 +2,9 @@
 import ../rules/board { Animal }
 import ../rules/body { Body }
 import ../selection
-import ../words { full_name, species }
+import ../words { dies, full_name, species }
+import ../forecast
+import ./causes { CauseIcon }
 import ./creature { Portrait }
 import ./nursery { Nursery }
 
@@ -20,6 +22,11 @@ pub view Inspector(animal: Animal) {
       </div>
     </div>
     <p class="habits">"{gait(@body)} {diet(@body)}"</p>
+    if forecast.age is some(age) and forecast.fate_of(animal) is some(cause) {
+      <p class="doom">
+        <CauseIcon cause={cause}/>"{dies(cause)} as the {age.name} ends, as things stand."
+      </p>
+    }
     if selection.can_act { <Nursery parent={animal}/> }
   </section>
 }

@@ -1,10 +1,12 @@
 import ../art/coast { left_of, top_of }
 import ../art/silhouette { Form }
 import ../rules/board { Animal }
+import ../rules/extinction { Cause }
+import ./causes { CauseBadge }
 import ./creature { Creature }
 
-// An animal on the board, with its size beside it.
-pub view Piece(animal: Animal) {
+// An animal on the board, with its size, and a sign if it's in danger from the calendar.
+pub view Piece(animal: Animal, doom: Cause?) {
   <g
     class="piece {animal.side.name}"
     data-square={animal.square.name()}
@@ -15,5 +17,6 @@ pub view Piece(animal: Animal) {
     <path class="shell" d="M50 34c12 0 19 20 19 31a19 19 0 0 1-38 0c0-11 7-31 19-31z"/>
     <circle class="tag" cx="17" cy="82" r="11"/>
     <text x="17" y="87.5">"{animal.body.size}"</text>
+    if doom is some(cause) { <CauseBadge cause={cause} x={83} y={81}/> }
   </g>
 }

@@ -1,4 +1,5 @@
 // The line above the board, which says what to do next.
+import ../forecast
 import ../game
 import ../selection
 import ../words { species }
@@ -18,6 +19,10 @@ fn wait() {
 fn instruction() -> Text {
   if game.now.is_over() { return "The match is over." }
   if game.is_opponents_turn { return "Rust is thinking…" }
+  if forecast.previewed is some(index) {
+    return "Looking ahead to the end of the {game.now.calendar[index].name}."
+  }
+
   if selection.animal is some(animal) and selection.can_act {
     if selection.mutation is not none { return "Pick an egg on the board to hatch it." }
     if game.now.eggs(animal.side) == 0 { return "Move your {species(animal.body)}." }

@@ -2,6 +2,9 @@
 .layer.sunk { opacity: 0.07 }
 .sunk .motif { display: none }
 
+.tide { fill: none }
+.sinking .tide { fill: url(#tide) }
+
 .top { fill: var(--ground) }
 .cliff { fill: color-mix(in srgb, var(--ground), #2b2412 35%); transform: translateY(7px) }
 

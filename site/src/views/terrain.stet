@@ -1,10 +1,20 @@
 import ../art/coast { contour, left_of, top_of }
 import ../rules/land { Ground, Land, squares }
 
-// The island as a stack of layers, for use inside an <svg>. Those up to the waterline are sunk.
-pub view Terrain(land: Frozen<Land>, waterline: Ground, has_detail: Bool = true) {
+// The island as a stack of layers, for use inside an <svg>. Those up to the waterline are sunk, and
+// those up to the next flood are covered in the board's ripples.
+pub view Terrain(
+  land: Frozen<Land>,
+  waterline: Ground,
+  next_flood: Ground = :sea,
+  has_detail: Bool = true,
+) {
   for level in Ground.all[1..] {
-    <g class="layer {level.name}" class.sunk={not level.is_above(waterline)}>
+    <g
+      class="layer {level.name}"
+      class.sunk={not level.is_above(waterline)}
+      class.sinking={level.is_above(waterline) and not level.is_above(next_flood)}
+    >
       <Layer land={land} level={level} has_detail={has_detail}/>
     </g>
   }
@@ -22,6 +32,7 @@ view Layer(land: Frozen<Land>, level: Ground, has_detail: Bool) {
   <path class="cliff" d={@outline}/>
   <path class="top" d={@outline}/>
   if has_detail {
+    <path class="tide" d={@outline}/>
     for square in squares.filter(it => land.ground(it) == level) key square.index() {
       <path
         class="motif"
