@@ -3,6 +3,8 @@ import ./selection
 import ./views/inspector { Inspector }
 import ./views/toolbar { Toolbar }
 import ./views/calendar_view { CalendarView }
+import ./views/chronicle { Chronicle }
+import ./views/herds { Herds }
 import ./views/prompt { Prompt }
 import ./views/board_view { BoardView }
 
@@ -11,9 +13,13 @@ view Page() {
     <header><h1>"From Claws " <em>"to"</em> " Feathers"</h1><Toolbar/></header>
     <main class="table">
       <CalendarView/>
-      <div class="middle"><Prompt/><BoardView board={game.now.board}/></div>
+      <div class="middle">
+        <Prompt/><BoardView board={game.now.board} latest={game.story.reports.last()}/>
+      </div>
       <aside class="margin">
+        <Herds/>
         if selection.animal is some(animal) { <Inspector animal={animal}/> }
+        if game.now.turn > 0 { <Chronicle/> }
       </aside>
     </main>
   </div>

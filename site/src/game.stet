@@ -29,6 +29,15 @@ pub live is_opponents_turn =
 
 pub live is_players_turn = not @now.is_over() and not @is_opponents_turn
 
+// The page's latest search, and the record that it led to. It's shown only while that's current.
+var searched: (Decision, Record)? = none
+
+pub live last_search: Decision? = if @searched is some((decision, outcome)) and outcome == @record {
+  decision
+} else {
+  none
+}
+
 fn new_seed() -> Int { Random.below(1_000_000) }
 
 pub fn start(world: World, opponent: Skill?) {
@@ -63,6 +72,7 @@ task reply {
   await sleep(700ms)
   decision = await think(@now, skill, @record.seed)
   save_choice(decision.choice)
+  @searched = (decision, @record)
 }
 
 // Searches in a worker so that the page stays lively, or here if no worker can be loaded.

@@ -3,11 +3,13 @@ import ../art/coast { left_of, top_of }
 import ../forecast
 import ../rules/board { Board }
 import ../rules/land { squares }
+import ../rules/history { Report }
+import ./aftermath { TitleCard, Traces }
 import ./pieces { Piece }
 import ./square_buttons { SquareButtons }
 import ./terrain { Terrain, motif }
 
-pub view BoardView(board: Board) {
+pub view BoardView(board: Board, latest: Report?) {
   <div class="board">
     <svg viewBox="-32 -28 764 764" aria-hidden="true">
       <pattern id="tide" width="25" height="14" patternUnits="userSpaceOnUse">
@@ -26,9 +28,13 @@ pub view BoardView(board: Board) {
         next_flood={forecast.age?.flood else :sea}
       />
       <Graticule/>
+      if latest is some(report) { <Traces key={report.turn} report={report}/> }
       for animal in board.animals { <Piece animal={animal} doom={forecast.fate_of(animal)}/> }
     </svg>
     <SquareButtons/>
+    if latest is some(report) and report.extinction is some(extinction) {
+      <TitleCard extinction={extinction}/>
+    }
   </div>
 }
 

@@ -6,9 +6,10 @@ import ./causes { CauseBadge }
 import ./creature { Creature }
 
 // An animal on the board, with its size, and a sign if it's in danger from the calendar.
-pub view Piece(animal: Animal, doom: Cause?) {
+pub view Piece(animal: Animal, doom: Cause?, is_alive: Bool = true) {
   <g
-    class="piece {animal.side.name}"
+    class={animal.side.name}
+    class.piece={is_alive}
     data-square={animal.square.name()}
     style.transform="translate({left_of(animal.square)}px, {top_of(animal.square)}px)"
   >

@@ -1,0 +1,36 @@
+// The score, with what each herd eats and the eggs that it has left.
+import ../forecast
+import ../game
+import ../rules/board { Side }
+import ../rules/calendar { eggs_per_age }
+import ../rules/extinction { appetite }
+
+pub view Herds() {
+  <section class="panel herds" aria-label="Herds">
+    for side in Side.all { <Herd side={side}/> }
+  </section>
+}
+
+view Herd(side: Side) {
+  live eggs = game.now.eggs(side)
+  live eaten = appetite(game.now.board.animals, side)
+
+  <div class="herd {side.name}">
+    <h2>"{side.title} " <small>{player(side)}</small></h2>
+    <p class="alive"><b>"{game.now.board.head_count(side)}"</b>" alive"</p>
+    <span class="eggs" role="img" aria-label="{@eggs.with_noun("egg", "eggs")} left">
+      for index in 0..eggs_per_age { <i class.spent={index >= @eggs}></i> }
+    </span>
+    if forecast.age is some(age) {
+      <p class="food" class.short={@eaten > age.food}>
+        <span class="gauge"><span style.width="{min(100, 100 * @eaten / age.food)}%"></span></span>
+        "Eats {@eaten} of {age.food} food"
+      </p>
+    }
+  </div>
+}
+
+fn player(side: Side) -> Text {
+  skill = game.record.opponent else return ""
+  if side == :indigo { "you" } else { "the page, {skill.name}" }
+}
