@@ -1,5 +1,7 @@
 import ./board { Animal, Board, Side }
 import ./body { Body, Mutation, Plumage, Stride, Weight }
+import ./history { History }
+import ./worlds { World }
 import ./land { Land, Square, squares }
 import ./position { Play }
 
@@ -39,3 +41,14 @@ pub fn names(found: [Square]) -> Text { found.map(square => square.name()).sorte
 pub fn move(from: Str, to: Str) -> Play { Play { from: at(from), to: at(to) } }
 
 pub fn hatch(from: Str, mutation: Mutation, to: Str) -> Play { Play { ..move(from, to), mutation } }
+
+// Each pick chooses one of the plays that are open, or a wait.
+pub fn random_history(world: World, picks: [u16]) -> History {
+  var history = History(world)
+  for pick in picks {
+    plays = history.position.plays()
+    _ = history.take_turn(plays.get(Int(pick) % (plays.size + 1)))
+  }
+
+  history
+}

@@ -1,4 +1,4 @@
-import ./helpers { hatch, move }
+import ./helpers { hatch, move, random_history }
 
 test "a child's life names its parent and its turn" {
   history = replay(:pangaea, [hatch("d1", :smaller, "d2"), none, hatch("d2", :more_plumage, "d3")])
@@ -20,12 +20,7 @@ test "every animal that has lived is on the board, or has died once" (
   world: World,
   picks: [u16; 50],
 ) {
-  var history = History(world)
-  for pick in picks {
-    plays = history.position.plays()
-    _ = history.take_turn(plays.get(Int(pick) % (plays.size + 1)))
-  }
-
+  history = random_history(world, picks)
   living = history.position.board.animals.map(animal => animal.id)
   dead = history.reports.flat_map(report => report.deaths()).map(death => death.animal.id)
   expect (living + dead).sorted() == history.lives.map(life => life.id)
