@@ -2,6 +2,7 @@
 import ./rules/board { Animal }
 import ./rules/body { Body, Mutation, Plumage, Weight }
 import ./rules/extinction { Cause }
+import ./rules/position { Position }
 
 pub fn species(body: Body) -> Str { species_of(body.plumage, body.size) }
 
@@ -46,4 +47,11 @@ pub table dies(cause: Cause) -> Str {
   :drowned => "Drowns"
   :frozen  => "Freezes"
   :starved => "Starves"
+}
+
+pub fn verdict(position: Position) -> Text {
+  winner = position.leader() else :indigo
+  most = position.board.head_count(winner).with_noun("survivor", "survivors")
+  if position.leader() is none { return "A draw, with {most} each." }
+  "{winner.title} wins, with {most} to {position.board.head_count(winner.other())}."
 }

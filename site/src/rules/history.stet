@@ -112,6 +112,10 @@ pub fn Report.deaths(self) -> List<Death> {
   deaths
 }
 
+pub fn History.cause_of_death(self, id: Size) -> Cause? {
+  @reports.flat_map(report => report.deaths()).first_where(death => death.animal.id == id)?.cause
+}
+
 // Plays the choices in order. Saved ones can't be trusted, so it stops at the first that's illegal.
 pub fn replay(world: World, choices: [Play?]) -> History {
   var history = History(world)

@@ -2,10 +2,12 @@
 import ../forecast
 import ../game
 import ../selection
-import ../words { species }
+import ../words { species, verdict }
 
 pub view Prompt() {
-  <div class="prompt {game.now.mover().name}" class.thinking={game.is_opponents_turn}>
+  live side = if game.now.is_over() { game.now.leader() else :indigo } else { game.now.mover() }
+
+  <div class="prompt {@side.name}" class.thinking={game.is_opponents_turn}>
     <p role="status">{instruction()}</p>
     <button class="small" disabled={not game.is_players_turn} on.click={wait()}>"Wait"</button>
   </div>
@@ -17,7 +19,7 @@ fn wait() {
 }
 
 fn instruction() -> Text {
-  if game.now.is_over() { return "The match is over." }
+  if game.now.is_over() { return verdict(game.now) }
   if game.is_opponents_turn { return "Rust is thinking…" }
   if forecast.previewed is some(index) {
     return "Looking ahead to the end of the {game.now.calendar[index].name}."

@@ -1,21 +1,37 @@
+// The buttons in the header, and the dialogs that they open.
 import icons { Icon }
 import ../game
 import ../selection
+import ./families { Families }
 import ./new_match { NewMatch }
 
-pub view Toolbar() {
-  var is_setting_up = false
+type Popup = setup | families
 
-  <button class="ghost" disabled={game.now.turn == 0} on.click={undo()}>
-    <Icon name={icons.undo_2}/><span>"Undo"</span>
+var popup: Popup? = none
+
+// The trees wait until the last extinction has played out on the board.
+task finale {
+  run while game.now.is_over()
+
+  await sleep(3s)
+  if @popup is none { @popup = :families }
+}
+
+pub view Toolbar() {
+  <Tool icon={icons.undo_2} label="Undo" disabled={game.now.turn == 0} on.click={undo()}/>
+  <Tool icon={icons.network} label="Family trees" on.click={@popup = :families}/>
+  <Tool icon={icons.egg} label="New match" on.click={@popup = :setup}/>
+  match @popup {
+    some(:setup) => <NewMatch on.close={@popup = none}/>
+    some(:families) => <Families on.close={@popup = none} on.rematch={@popup = :setup}/>
+    none => {}
+  }
+}
+
+view Tool(icon: icons.Drawing, label: Str, ...button) {
+  <button class="ghost" aria-label={label} ...>
+    <Icon name={icon}/><span class="wide-only">{label}</span>
   </button>
-  <button
-    class={if game.now.is_over() { "primary" } else { "ghost" }}
-    on.click={@is_setting_up = true}
-  >
-    <Icon name={icons.egg}/><span>"New match"</span>
-  </button>
-  if @is_setting_up { <NewMatch on.close={@is_setting_up = false}/> }
 }
 
 fn undo() {

@@ -1,0 +1,77 @@
+// The dialog with both family trees, which is also how a match ends.
+import widgets/dialog
+import widgets/tooltips
+import ../art/family { breadth, longest_line, strata }
+import ../game
+import ../rules/board { Side }
+import ../rules/calendar { turns_per_age }
+import ../rules/extinction { Cause }
+import ../words { verdict }
+import ./causes { CauseIcon }
+import ./family_tree { FamilyTree }
+import ./morph { Morph, prefers_stillness }
+
+const column_width = 54
+const milliseconds_per_row = 380.0
+
+pub view Families(on.close, on.rematch) {
+  var growth = 0.0
+
+  live lives = game.story.lives
+  live layers = strata(@lives, max(1, game.now.turn.ceil_div(turns_per_age)))
+  live rows = F64(@layers.sum(layer => layer.rows))
+  live columns = max(breadth(@lives, :indigo), breadth(@lives, :rust))
+  live width = F64(max(8, @columns + 1) * column_width)
+
+  task grow {
+    restart on @rows
+
+    if prefers_stillness() { @growth = @rows }
+    start = await Window.next_frame()
+    while @growth < @rows {
+      now = await Window.next_frame()
+      @growth = (now - start) / milliseconds_per_row
+    }
+  }
+
+  <dialog.Dialog aria-label="Family trees" class="families" on.close={on.close()}>
+    <header>
+      <h2>
+        if game.now.is_over() { {verdict(game.now)} } else { "The families so far" }
+      </h2>
+      <button autofocus on.click={on.close()}>"Back to the board"</button>
+      if game.now.is_over() {
+        <button class="primary" on.click={on.rematch()}>"Play again"</button>
+      }
+    </header>
+    <div class="pair">
+      for side in Side.all {
+        <section class={side.name}>
+          <Summary side={side}/>
+          <FamilyTree side={side} strata={@layers} width={@width} growth={@growth}/>
+        </section>
+      }
+    </div>
+    <p class="key">
+      <span><i></i>"alive"</span>
+      for cause in Cause.all { <span><CauseIcon cause={cause}/>{cause.name}</span> }
+    </p>
+    <tooltips.Tooltips/>
+  </dialog.Dialog>
+}
+
+view Summary(side: Side) {
+  live line = longest_line(game.story.lives, side)
+  live born = game.story.lives.count(life => life.side == side)
+  live alive = game.now.board.head_count(side)
+
+  <div class="summary">
+    <Morph line={@line}/>
+    <div>
+      <h3>"The {side.title} family"</h3>
+      <p>
+        "{@alive} alive of {@born} born, in {@line.size.with_noun("generation", "generations")}"
+      </p>
+    </div>
+  </div>
+}

@@ -1,0 +1,71 @@
+import test_tabs { BrowserTab, css, role, wait }
+import ../helpers { hatch_child, let_turns_pass, move_piece, squares_with, two_players }
+
+with test_tabs
+
+// Indigo breeds two generations on dry ground, and everyone else drowns as the Jurassic ends.
+fn short_match() -> BrowserTab {
+  tab = two_players()
+  tab.set_frame_rate(4)
+  hatch_child(tab, "d1", "smaller", "d2")
+  hatch_child(tab, "b7", "bigger", "b6")
+  hatch_child(tab, "d2", "more_plumage", "d3")
+  let_turns_pass(tab, 1)
+  hatch_child(tab, "d1", "longer_stride", "e1")
+  let_turns_pass(tab, 15)
+  tab
+}
+
+test "a match ends with the verdict and both trees" {
+  tab = short_match()
+  expect tab.is_disabled("Wait")
+  wait(6s)
+  expect tab.texts(css("dialog h2")) == ["Indigo wins, with 2 survivors to 0."]
+  expect tab.texts(css(".summary p"))
+    == ["2 alive of 6 born, in 3 generations", "0 alive of 4 born, in 2 generations"]
+  expect tab.texts(css(".indigo .member"))[2..]
+    == ["Founder", "Smaller", "Feathers", "Longer stride"]
+  expect tab.texts(css(".rust .member"))[2..] == ["Founder", "Bigger"]
+  expect tab.texts(css(".rust .band")) == ["Triassic", "Jurassic"]
+  expect tab.texts(css(".member:not(.dead)")) == ["Smaller", "Feathers"]
+  expect tab.count(css(".member .drowned")) == 8
+  expect tab.is_visible(role(:img, "Raptor (size 3, stride 1, feathers): alive"))
+}
+
+test "a branch joins each child to its own parent" {
+  tab = short_match()
+  wait(6s)
+
+  // There are four columns, each 95.5 wide, and the middle founder stands over the second and
+  // third.
+  expect tab.attribute(css(".member", text: "Longer stride"), "transform")
+    == "translate(274.8 199.0)"
+  expect tab.count(css(`.indigo .branch[d^="M227.0 25.0"][d$="L274.8 199.0"]`)) == 1
+  expect tab.count(css(`.indigo .branch[d^="M227.0 25.0"]`)) == 2
+  expect tab.count(css(".indigo .branch")) == 3
+}
+
+test "Play again leads to a new match" {
+  tab = short_match()
+  wait(4s)
+  for button in ["Play again", "Begin"] { tab.click(button) }
+  expect squares_with(tab, ".piece") == "b1 b7 d1 d7 f1 f7" and tab.count(css("dialog")) == 0
+}
+
+test "the trees stay away if the last turn is taken back" {
+  tab = short_match()
+  tab.click("Undo")
+  wait(6s)
+  expect tab.count(css("dialog")) == 0
+  tab.click("Family trees")
+  expect tab.texts(css("dialog h2")) == ["The families so far"]
+}
+
+test "Rust can win, and equal herds draw" {
+  tab = two_players()
+  let_turns_pass(tab, 20)
+  expect tab.is_visible("A draw, with 0 survivors each.")
+  tab.click("Undo")
+  move_piece(tab, "d7", "d6")
+  expect tab.is_visible("Rust wins, with 1 survivor to 0.")
+}

@@ -1,0 +1,108 @@
+import ../art/family { Stratum, Twig, lay_out }
+import ../art/shapes { Point }
+import ../art/silhouette { Form }
+import ../game
+import ../rules/board { Side }
+import ../rules/body { Mutation }
+import ../words { mutation_name, species, traits }
+import ./causes { CauseBadge }
+import ./creature { Creature }
+
+const row_height = 58
+const left_margin = 36.0
+const right_margin = 14.0
+
+// `growth` is the number of rows that have hatched so far, and may have a fraction.
+pub view FamilyTree(side: Side, strata: [Stratum], width: F64, growth: F64) {
+  live twigs = lay_out(game.story.lives, side)
+  live height = (1 + strata.sum(stratum => stratum.rows)) * row_height + 12
+
+  <svg
+    class="tree {side.name}"
+    viewBox="0 -8 {width} {@height}"
+    role="group"
+    aria-label="{side.title}'s family tree"
+  >
+    for stratum in strata { <Band stratum={stratum} width={width}/> }
+    for twig in @twigs key twig.life.id {
+      parent = parent_of(@twigs, twig) else continue
+      <path
+        class="branch"
+        d={branch(center(parent, width), center(twig, width))}
+        pathLength="1"
+        stroke-dasharray="{grown(twig, growth)} 1"
+      />
+    }
+    for twig in @twigs key twig.life.id {
+      <Member
+        twig={twig}
+        parent={parent_of(@twigs, twig) else twig}
+        width={width}
+        amount={grown(twig, growth)}
+      />
+    }
+  </svg>
+}
+
+view Band(stratum: Stratum, width: F64) {
+  (top, height) = (stratum.first_row * row_height, stratum.rows * row_height)
+
+  <g class="band era-{stratum.age_index}">
+    <rect y={top} width={width} height={height - 2} rx="8"/>
+    <text transform="translate(17 {top + height / 2}) rotate(-90)">
+      {game.now.calendar[stratum.age_index].name}
+    </text>
+  </g>
+}
+
+// A child begins in its parent's place and shape, and changes into its own as `amount` nears 1.
+view Member(twig: Twig, parent: Twig, width: F64, amount: F64) {
+  live body = twig.life.body
+  live cause = game.story.cause_of_death(twig.life.id)
+  live label = "{species(@body)} ({traits(@body)}): {@cause?.name else "alive"}"
+  live place = center(parent, width).toward(center(twig, width), amount)
+
+  if amount == 0.0 { return }
+  <g
+    class="member"
+    class.dead={@cause is not none}
+    transform="translate({@place.text()})"
+    role="img"
+    aria-label={@label}
+    data-tip={@label}
+  >
+    <ellipse rx="30" ry="22"/>
+    <g class="figure" transform="translate(-28 -32) scale(0.56)">
+      <Creature form={Form(parent.life.body).toward(Form(@body), amount)}/>
+    </g>
+    <text y="28">{change(parent, twig)}</text>
+    if @cause is some(cause) {
+      <g transform="scale(0.62)"><CauseBadge cause={cause} x={38} y={12}/></g>
+    }
+  </g>
+}
+
+fn parent_of(twigs: [Twig], child: Twig) -> Twig? {
+  twigs.first_where(twig => twig.life.id == child.life.parent)
+}
+
+fn center(twig: Twig, width: F64) -> Point {
+  Point(
+    left_margin + twig.across * (width - left_margin - right_margin),
+    F64(twig.row * row_height + 25),
+  )
+}
+
+fn grown(twig: Twig, growth: F64) -> F64 { (growth - F64(twig.row - 1)).clamp(0.0, 1.0) }
+
+// A branch turns within one row and then drops straight down, so that it doesn't cross another.
+fn branch(from: Point, to: Point) -> Text {
+  "M{from.text()}Q{Point(to.x, from.y + 14.0).text()} {Point(to.x, from.y + F64(row_height)).text()}L{to.text()}"
+}
+
+fn change(parent: Twig, child: Twig) -> Str {
+  body = child.life.body
+  mutation =
+    Mutation.all.first_where(it => parent.life.body.child(it) == body) else return "Founder"
+  mutation_name(mutation, body.plumage)
+}
