@@ -4,6 +4,7 @@ import ./views/inspector { Inspector }
 import ./views/toolbar { Toolbar }
 import ./views/calendar_view { CalendarView }
 import ./views/chronicle { Chronicle }
+import ./views/guide { Welcome }
 import ./views/herds { Herds }
 import ./views/prompt { Prompt }
 import ./views/board_view { BoardView }
@@ -18,7 +19,11 @@ view Page() {
       </div>
       <aside class="margin">
         <Herds/>
-        if selection.animal is some(animal) { <Inspector animal={animal}/> }
+        if selection.animal is some(animal) {
+          <Inspector animal={animal}/>
+        } else if not game.now.is_over() {
+          <Welcome/>
+        }
         if game.now.turn > 0 { <Chronicle/> }
       </aside>
     </main>

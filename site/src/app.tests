@@ -56,3 +56,14 @@ test "a move can be made from the keyboard" {
   for key in ["down", "enter", "up", "right", "enter"] { tab.press(key) }
   expect squares_with(tab, ".piece.indigo") == "b1 e2 f1"
 }
+
+test "the introduction's dinosaur evolves, and the full rules can be read" {
+  tab = open_tab("/")
+  founder = tab.attribute(css(".morph .hide"), "d")
+  wait(2s)
+  expect tab.attribute(css(".morph .hide"), "d") != founder
+  tab.click("How to play")
+  expect tab.texts(css("dialog h3")) == ["Move", "Hatch", "Survive"]
+  tab.click("Got it")
+  expect tab.count(css("dialog")) == 0
+}

@@ -12,7 +12,7 @@ pub view Herds() {
 }
 
 view Herd(side: Side) {
-  live eggs = game.now.eggs(side)
+  live eggs = if game.now.is_over() { 0 } else { game.now.eggs(side) }
   live eaten = appetite(game.now.board.animals, side)
 
   <div class="herd {side.name}">

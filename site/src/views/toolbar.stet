@@ -3,9 +3,10 @@ import icons { Icon }
 import ../game
 import ../selection
 import ./families { Families }
+import ./guide { Rules }
 import ./new_match { NewMatch }
 
-type Popup = setup | families
+type Popup = setup | families | rules
 
 var popup: Popup? = none
 
@@ -20,10 +21,12 @@ task finale {
 pub view Toolbar() {
   <Tool icon={icons.undo_2} label="Undo" disabled={game.now.turn == 0} on.click={undo()}/>
   <Tool icon={icons.network} label="Family trees" on.click={@popup = :families}/>
+  <Tool icon={icons.book_open} label="How to play" on.click={@popup = :rules}/>
   <Tool icon={icons.egg} label="New match" on.click={@popup = :setup}/>
   match @popup {
     some(:setup) => <NewMatch on.close={@popup = none}/>
     some(:families) => <Families on.close={@popup = none} on.rematch={@popup = :setup}/>
+    some(:rules) => <Rules on.close={@popup = none}/>
     none => {}
   }
 }
