@@ -76,7 +76,7 @@ task reply {
 }
 
 // Searches in a worker so that the page stays lively, or here if no worker can be loaded.
-fn think(position: Position, skill: Skill, seed: Int) -> Decision {
+pub fn think(position: Position, skill: Skill, seed: Int) -> Decision {
   found = await worker.run(() => decide(position, skill, seed))
   found else decide(position, skill, seed)
 }

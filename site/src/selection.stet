@@ -19,12 +19,44 @@ pub live targets: List<Square> = match @animal {
   none => []
 }
 
+// Where a hint says to go, with the animal and the child that it chose.
+pub var hinted: Square? = none
+pub var is_told_to_wait = false
+
+pub fn is_risky(target: Square) -> Bool {
+  chosen = @animal else return false
+  @can_act
+    and @targets.has(target)
+    and game.now.is_risky(Play { from: chosen.square, to: target, mutation: @mutation })
+}
+
+// Sets up the play that the page would make, and leaves the last press to the player.
+pub action hint() {
+  skip if running
+
+  if not game.is_players_turn { return }
+  decision = await game.think(game.now, :fierce, game.record.seed)
+  @is_told_to_wait = decision.choice is none
+  play = decision.choice else return
+  @chosen_id = game.now.board.animal_at(play.from)?.id
+  @mutation = play.mutation
+  @hinted = play.to
+}
+
+fn drop_hint() {
+  hint.stop()
+  @hinted = none
+  @is_told_to_wait = false
+}
+
 pub fn clear() {
+  drop_hint()
   @chosen_id = none
   @mutation = none
 }
 
 pub fn toggle(wanted: Mutation) {
+  drop_hint()
   @mutation = if @mutation == wanted { none } else { wanted }
 }
 
@@ -42,8 +74,9 @@ pub fn press(square: Square) {
 }
 
 // Another tab can move the match on while a child is waiting for its nest.
-task forget_child {
+task forget_plan {
   restart on game.record
 
+  drop_hint()
   @mutation = none
 }

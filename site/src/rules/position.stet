@@ -98,6 +98,13 @@ pub fn Position.board_after(self, choice: Play?) -> Board {
   Board { ..@board, animals }
 }
 
+// Whether an enemy could take the animal that this play moves or hatches, where it ends up.
+pub fn Position.is_risky(self, play: Play) -> Bool {
+  board = @board_after(play)
+  arrival = board.animal_at(play.to) else return false
+  board.animals.any(hunter => board.can_take(hunter, arrival))
+}
+
 // The age that will end with this turn, if one will.
 pub fn Position.closing_age(self) -> Age? {
   if (@turn + 1) % turns_per_age == 0 { @calendar[@age_index()] } else { none }

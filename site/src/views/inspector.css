@@ -10,3 +10,4 @@ p { margin: 0.4rem 0 0; font-size: 0.85rem; line-height: 1.35 }
 .trait .filled { background: var(--side) }
 
 .doom { display: flex; gap: 0.4rem; align-items: center; font-size: 0.8rem; color: var(--alarm) }
+.red-mark { width: 0.7rem; height: 0.7rem; margin: 0 0.15rem; border-radius: 50%; background: #e5372c }

@@ -27,6 +27,9 @@ pub view Inspector(animal: Animal) {
         <CauseIcon cause={cause}/>"{dies(cause)} as the {age.name} ends, as things stand."
       </p>
     }
+    if selection.targets.any(square => selection.is_risky(square)) {
+      <p class="doom"><i class="red-mark"></i>"A red mark is in reach of a bigger enemy."</p>
+    }
     if selection.can_act { <Nursery parent={animal}/> }
   </section>
 }

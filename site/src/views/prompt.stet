@@ -9,6 +9,14 @@ pub view Prompt() {
 
   <div class="prompt {@side.name}" class.thinking={game.is_opponents_turn}>
     <p role="status">{instruction()}</p>
+    <button
+      class="small"
+      disabled={not game.is_players_turn}
+      aria-busy={selection.hint.running}
+      on.click={selection.hint()}
+    >
+      "Hint"
+    </button>
     <button class="small" disabled={not game.is_players_turn} on.click={wait()}>"Wait"</button>
   </div>
 }
@@ -21,6 +29,12 @@ fn wait() {
 fn instruction() -> Text {
   if game.now.is_over() { return verdict(game.now) }
   if game.is_opponents_turn { return "Rust is thinking…" }
+  if selection.is_told_to_wait { return "Hint: it's best to wait." }
+  if selection.hinted is some(square) {
+    verb = if selection.mutation is none { "move to" } else { "hatch this child on" }
+    return "Hint: {verb} {square.name()}."
+  }
+
   if forecast.previewed is some(index) {
     return "Looking ahead to the end of the {game.now.calendar[index].name}."
   }

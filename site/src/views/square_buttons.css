@@ -28,3 +28,8 @@ button::after { position: absolute; inset: 37%; border-radius: 50% }
   border-radius: 50% / 62% 62% 38% 38%;
   background: radial-gradient(circle at 38% 32%, #fff 20%, #f3dc9c);
 }
+
+.squares .risky:not(.occupied)::after { background: #e5372c }
+.squares .risky.occupied::after { border-color: #e5372c }
+
+.hinted { box-shadow: inset 0 0 0 4px #ffd23f, 0 0 0 2px var(--ink), 0 0 18px #ffd23f }

@@ -1,4 +1,5 @@
 // The clear buttons over the board. Tab stops at one of them, and the arrow keys reach the rest.
+import ../forecast
 import ../game
 import ../rules/board { Board }
 import ../rules/land { Square, squares }
@@ -30,10 +31,12 @@ pub view SquareButtons() {
         class="plain"
         class.target={is_target and selection.can_act}
         class.in-reach={is_target and not selection.can_act}
+        class.risky={selection.is_risky(square)}
+        class.hinted={selection.hinted == square}
         class.occupied={game.now.board.animal_at(square) is not none}
         data-square={square.name()}
         tabindex={if square == @cursor { 0 } else { -1 }}
-        aria-label="{offer(square)}{describe(game.now.board, square)}"
+        aria-label="{offer(square)}{describe(game.now.board, square)}{warning(square)}"
         aria-pressed={selection.animal?.square == square}
         on.focus={@cursor = square}
         on.click={selection.press(square)}
@@ -45,6 +48,13 @@ pub view SquareButtons() {
 fn offer(square: Square) -> Str {
   if not (selection.can_act and selection.targets.has(square)) { return "" }
   if selection.mutation is none { "Move to " } else { "Hatch on " }
+}
+
+fn warning(square: Square) -> Text {
+  if selection.is_risky(square) { return ", in reach of an enemy" }
+  animal = game.now.board.animal_at(square) else return ""
+  cause = forecast.fate_of(animal) else return ""
+  ", would be {cause.name}"
 }
 
 fn describe(board: Board, square: Square) -> Text {
