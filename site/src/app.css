@@ -6,7 +6,7 @@ h1 em { color: #932c14; font-weight: 400 }
 
 .table {
   display: grid;
-  grid-template-columns: 16rem minmax(0, max(28rem, 100dvh - 10.5rem)) 21rem;
+  grid-template-columns: 16rem minmax(0, max(28rem, 100dvh - 7.6rem)) 21rem;
   grid-template-areas: "calendar middle side";
   gap: 1.1rem;
   justify-content: center;
@@ -15,3 +15,20 @@ h1 em { color: #932c14; font-weight: 400 }
 
 .middle { grid-area: middle; display: grid; gap: 0.5rem }
 .margin { grid-area: side; display: grid; gap: 0.6rem }
+
+/* On a tablet, the calendar runs along the top. */
+@media (max-width: 68rem) {
+  .table {
+    grid-template-columns: minmax(0, max(24rem, 100dvh - 15rem)) 20rem;
+    grid-template-areas: "calendar calendar" "middle side";
+    gap: 0.5rem 1rem;
+  }
+}
+
+@media (max-width: 46rem) {
+  .page { padding-inline: 0.6rem }
+  header { gap: 0; padding: 0.4rem 0 }
+  header > :global(button) { padding-inline: 0.5rem }
+  h1 { font-size: min(1.5rem, 5.2vw) }
+  .table { grid-template-columns: minmax(0, 34rem); grid-template-areas: "calendar" "middle" "side" }
+}

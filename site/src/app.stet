@@ -21,7 +21,7 @@ view Page() {
         <Herds/>
         if selection.animal is some(animal) {
           <Inspector animal={animal}/>
-        } else if not game.now.is_over() {
+        } else if game.now.age_index() == 0 {
           <Welcome/>
         }
         if game.now.turn > 0 { <Chronicle/> }

@@ -67,3 +67,15 @@ test "the introduction's dinosaur evolves, and the full rules can be read" {
   tab.click("Got it")
   expect tab.count(css("dialog")) == 0
 }
+
+test "the page fits a phone and a tablet, with the board and the children both in view" {
+  set_time_limit(120s)
+  tab = open_tab("/")
+  tab.click(square("d1"))
+  for width in [360, 820] {
+    tab.resize(width, 780)
+    expect not tab.overflows_horizontally(css("html"))
+    clutch = tab.bounding_box(css(".clutch"))
+    expect clutch.y + clutch.height <= 780.0
+  }
+}

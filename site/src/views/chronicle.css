@@ -1,5 +1,6 @@
 h2 { margin: 0 0 0.3rem; font-size: 1.05rem }
 div { max-height: 6.6rem; overflow-y: auto; overflow-anchor: none }
+.chronicle:nth-child(2) div { max-height: 24rem }
 p { margin: 0 0 0.2rem; font-size: 0.8rem; line-height: 1.35; color: var(--side) }
 .toll { padding: 0.25rem 0.45rem; border-radius: 0.4rem; background: var(--paper); color: var(--ink); font-weight: 600 }
 

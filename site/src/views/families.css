@@ -1,7 +1,7 @@
 .families { width: 78rem; max-width: calc(100vw - 1rem); max-height: calc(100dvh - 1.5rem); background: var(--sheet) }
 
 header { display: flex; flex-wrap: wrap; align-items: center; gap: 0.5rem }
-h2 { margin: 0 auto 0 0; font-size: 1.8rem }
+h2 { margin: 0 auto 0 0; font-size: clamp(1.3rem, 5vw, 1.8rem) }
 
 .pair { display: grid; grid-template-columns: repeat(auto-fit, minmax(min(22rem, 100%), 1fr)); gap: 1.2rem }
 

@@ -71,13 +71,13 @@ view Member(twig: Twig, parent: Twig, width: F64, amount: F64) {
     aria-label={@label}
     data-tip={@label}
   >
-    <ellipse rx="30" ry="22"/>
+    <ellipse rx="27" ry="22"/>
     <g class="figure" transform="translate(-28 -32) scale(0.56)">
       <Creature form={Form(parent.life.body).toward(Form(@body), amount)}/>
     </g>
     <text y="28">{change(parent, twig)}</text>
     if @cause is some(cause) {
-      <g transform="scale(0.62)"><CauseBadge cause={cause} x={38} y={12}/></g>
+      <g transform="scale(0.62)"><CauseBadge cause={cause} x={31} y={18}/></g>
     }
   </g>
 }

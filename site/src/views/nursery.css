@@ -36,3 +36,9 @@ small { font-size: 0.67rem; color: var(--faint-ink) }
   text-align: center;
   color: var(--faint-ink);
 }
+
+@media (max-width: 46rem) {
+  .clutch { display: flex; gap: 0.25rem }
+  .egg { --portrait: 2.8rem; flex: 1; min-width: 0; font-size: 0.72rem }
+  .barred { display: none }
+}

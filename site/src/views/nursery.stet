@@ -42,7 +42,7 @@ view Egg(mutation: Mutation, child: Body, can_hatch: Bool) {
     <Portrait body={child}/>
     <strong>{mutation_name(mutation, child.plumage)}</strong>
     match first_unfitness(child, game.now.coming_ages()) {
-      some((age, cause)) => <small>"{dies(cause)}: {age.name}"</small>
+      some((age, cause)) => <small>"{dies(cause)} in the {age.name}"</small>
       none => <small class="fit">"Fits every age"</small>
     }
   </button>

@@ -7,8 +7,12 @@ test "each possible child is offered, with the first age that it can't outlast" 
   tab = open_tab("/")
   tab.click(square("d1"))
   expect tab.texts(css(".egg strong")) == ["Smaller", "Longer stride", "Feathers", "Bigger"]
-  expect tab.texts(css(".egg small"))
-    == ["Freezes: Impact", "Freezes: Impact", "Starves: Impact", "Starves: Cretaceous"]
+  expect tab.texts(css(".egg small")) == [
+    "Freezes in the Impact",
+    "Freezes in the Impact",
+    "Starves in the Impact",
+    "Starves in the Cretaceous",
+  ]
 }
 
 test "a child hatches beside its parent, with the trait that was chosen" {
