@@ -79,3 +79,28 @@ test "the page fits a phone and a tablet, with the board and the children both i
     expect clutch.y + clutch.height <= 780.0
   }
 }
+
+test "a whole match can be played against the page, to the last age" {
+  set_time_limit(120s)
+  tab = open_tab("/")
+  tab.set_frame_rate(2)
+  for _ in 0..25 {
+    tab.click("Hint")
+    wait(100ms)
+    tab.click(if tab.count(css(".hinted")) == 1 { css(".hinted") } else { "Wait" })
+    wait(1s)
+  }
+
+  wait(12s)
+  expect tab.count(css(".toll")) == 5 and tab.count(css(".indigo .band")) == 5
+  for side in ["indigo", "rust"] {
+    survivors = tab.count(css(".piece.{side}"))
+    expect tab.count(css(".{side} .member:not(.dead)")) == survivors
+    expect tab.texts(css(".piece.{side}")).all(size => size == "1" or size == "2")
+  }
+}
+
+test "pressing things at random never breaks the page" {
+  set_time_limit(120s)
+  open_tab("/").run_random_steps(150)
+}

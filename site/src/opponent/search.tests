@@ -1,6 +1,6 @@
 import ../rules/board { Animal }
 import ../rules/calendar { Age }
-import ../rules/helpers { animal, board_of, move }
+import ../rules/helpers { animal, board_of, move, random_history }
 import ../rules/worlds { World }
 
 const mild = Age { name: "Mild", flood: :sea, food: 99 }
@@ -63,4 +63,24 @@ test "a deeper search wins more matches than it loses" {
   }
 
   expect wins > 6
+}
+
+// Plain minimax over the same branches, which prunes nothing.
+fn minimax(edit search: Search, branch: Branch, depth: Int) -> F64 {
+  if depth == 0 or branch.position.is_over() { return branch.score }
+  var score = F64.max_value()
+  for reply in search.best_branches(branch.position, later_beam) {
+    score = min(score, -minimax(edit search, reply, depth - 1))
+  }
+
+  score
+}
+
+test "pruning doesn't change a score" {
+  turns = each(2, 7, 14)
+  position = random_history(:gondwana, List.filled_by(turns, turn => u16(turn * 37))).position
+  var search = Search { outlook: Outlook(position) }
+  branch = search.branch(position, none)
+  expect search.follow(branch, 3, -F64.max_value(), F64.max_value())
+    == minimax(edit search, branch, 3)
 }
