@@ -16,6 +16,7 @@ test "picking an animal marks its moves, and picking one of those makes it" {
   expect squares_with(tab, ".target") == "a2 b2 c1 c2"
   tab.click(square("c2"))
   expect squares_with(tab, ".piece.indigo") == "c2 d1 f1"
+  expect tab.count(css(`.piece[data-square=c2][style*="translate(200px, 500px)"]`)) == 1
   expect squares_with(tab, ".target") == ""
 }
 

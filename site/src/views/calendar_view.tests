@@ -14,6 +14,11 @@ test "the calendar posts each age's terms" {
   ]
 }
 
+test "each age's map shows the land that it leaves" {
+  tab = two_players()
+  expect List.filled_by(5, index => tab.count(css(".era-{index} .sunk"))) == [0, 1, 2, 2, 3]
+}
+
 test "it counts down each side's turns" {
   tab = two_players()
   let_turns_pass(tab, 3)

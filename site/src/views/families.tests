@@ -1,4 +1,5 @@
 import test_tabs { BrowserTab, css, role, wait }
+import ../art/silhouette { Form }
 import ../helpers { hatch_child, let_turns_pass, move_piece, squares_with, two_players }
 
 with test_tabs
@@ -43,6 +44,13 @@ test "a branch joins each child to its own parent" {
   expect tab.count(css(`.indigo .branch[d^="M227.0 25.0"][d$="L274.8 199.0"]`)) == 1
   expect tab.count(css(`.indigo .branch[d^="M227.0 25.0"]`)) == 2
   expect tab.count(css(".indigo .branch")) == 3
+}
+
+test "a child in the tree settles into its own silhouette" {
+  tab = short_match()
+  wait(6s)
+  raptor = Form { size: 3.0, stride: 1.0, plumage: 1.0 }
+  expect tab.attribute(css(".member[aria-label^=Raptor] .hide"), "d") == raptor.silhouette().body
 }
 
 test "Play again leads to a new match" {

@@ -1,5 +1,7 @@
 import test_tabs { css, open_tab, wait }
-import ../helpers { egg, hatch_child, square, squares_with }
+import ../helpers {
+  egg, hatch_child, let_turns_pass, move_piece, square, squares_with, two_players,
+}
 
 with test_tabs
 
@@ -54,4 +56,26 @@ test "a fourth egg isn't offered" {
 
   tab.click(square("d1"))
   expect tab.is_visible("No eggs left in this age") and tab.is_disabled(egg("smaller"))
+}
+
+test "an age that has passed is no threat to a child" {
+  tab = two_players("Tethys")
+  move_piece(tab, "f1", "f2")
+  move_piece(tab, "b7", "b6")
+  tab.click(square("f2"))
+  expect tab.texts(css("[data-mutation=bigger] small")) == ["Starves in the Jurassic"]
+  let_turns_pass(tab, 18)
+  tab.click(square("f2"))
+  expect tab.texts(css("[data-mutation=bigger] small")) == ["Starves in the Cretaceous"]
+}
+
+test "a glider can be bred in one age, and its card counts its wings" {
+  tab = two_players()
+  for row, mutation in ["smaller", "more_plumage", "more_plumage"] {
+    hatch_child(tab, "d{row + 1}", mutation, "d{row + 2}")
+    let_turns_pass(tab, 1)
+  }
+
+  tab.click(square("d4"))
+  expect tab.is_visible("Glides up to 2 squares, and can cross water. Takes enemies under size 3.")
 }
