@@ -8,7 +8,7 @@ It's a page of HTML and SVG, written in Stet. Stet's pages are experimental, and
 tried only in Chromium.
 
     stet run --watch    # serves it at http://127.0.0.1:8080, with Node 22.15 or later
-    stet test           # two of the tests need Chromium
+    stet test           # some of the tests need Chromium
     stet prove
     stet release        # writes the site to site/dist
 
@@ -59,6 +59,7 @@ itself.
 ## What's only tested
 
 - That moves run in straight lines, what blocks them, and what a move does to the board.
+- Reading a map, and finding the ground and the animal on a square.
 - Nests, the supply of eggs, when a match ends, and that the sides begin alike.
 - That a famine takes no more than it must, and takes the oldest among equals.
 - All of the opponent. One test changes only the last age, and sees its first hatching change.

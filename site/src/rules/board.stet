@@ -35,17 +35,19 @@ pub fn Board.is_dry(self, square: Square) -> Bool { @land.ground(square).is_abov
 
 // This is told nothing about the mover but its traits, its side and where it stands.
 pub fn Board.can_move(self, body: Body, side: Side, from: Square, to: Square) -> Bool {
+  spec limit = body.stride + (if body.plumage is :gliding | :flight { 1 } else { 0 })
+  spec is_land = Int(@land.ground(to)) > Int(@waterline)
   claim if result {
-    1 <= from.distance(to) <= body.stride + (if body.has_wings() { 1 } else { 0 })
+    -limit <= to.column - from.column <= limit and -limit <= to.row - from.row <= limit
   }
 
-  claim if result and body.plumage != :flight { @is_dry(to) }
+  claim if result and body.plumage != :flight { is_land }
   claim if result and @animal_at(to) is some(prey) {
     prey.side != side and prey.body.size < body.size
   }
 
   // Any animal can step onto the dry ground beside it, and take a smaller enemy there.
-  claim if from.distance(to) == 1 and @is_dry(to) {
+  claim if from.distance(to) == 1 and is_land {
     result == match @animal_at(to) {
       some(prey) => prey.side != side and prey.body.size < body.size
       none => true

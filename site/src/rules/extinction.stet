@@ -59,6 +59,7 @@ fn eats_no_later(a: Animal, b: Animal) -> Bool {
 }
 
 pub fn survivors(board: Board, age: Age) -> List<Animal> {
+  claim result == board.animals.filter(animal => fate(board, age, animal) is none)
   claim every side: Side { appetite(result, side) <= age.food }
 
   proof survivors_fit(board, age, :indigo)
