@@ -1,4 +1,13 @@
-.page { max-width: 96rem; margin: 0 auto; padding: 0 1.25rem 1rem; outline: none; background: none; color: inherit }
+.page {
+  /* The board is as large as the window's height allows. */
+  --board: max(28rem, 100dvh - 7.6rem);
+  max-width: calc(var(--board) + 41.7rem);
+  margin: 0 auto;
+  padding: 0 1.25rem 1rem;
+  outline: none;
+  background: none;
+  color: inherit;
+}
 
 header { display: flex; align-items: center; gap: 0.25rem; padding: 0.7rem 0 }
 h1 { margin: 0 auto 0 0; font-size: 1.7rem; white-space: nowrap }
@@ -6,7 +15,7 @@ h1 em { color: #932c14; font-weight: 400 }
 
 .table {
   display: grid;
-  grid-template-columns: 16rem minmax(0, max(28rem, 100dvh - 7.6rem)) 21rem;
+  grid-template-columns: 16rem minmax(0, var(--board)) 21rem;
   grid-template-areas: "calendar middle side";
   gap: 1.1rem;
   justify-content: center;
