@@ -1,6 +1,6 @@
 // The animals on the land, and where their traits let them go.
 import ./body { Body }
-import ./land { Ground, Land, Square, squares }
+import ./land { Ground, Land, Square, every_square_is_listed, squares }
 
 pub table Side | title: Str {
   indigo       | "Indigo"
@@ -22,6 +22,11 @@ pub data Board {
 }
 
 pub fn Board.animal_at(self, square: Square) -> Animal? {
+  claim match result {
+    some(found) => found.square == square and @animals.has(found)
+    none => every animal in @animals { animal.square != square }
+  }
+
   @animals.first_where(animal => animal.square == square)
 }
 
@@ -53,6 +58,8 @@ pub fn Board.can_move(self, body: Body, side: Side, from: Square, to: Square) ->
       none => true
     }
   }
+
+  claim result == is_legal_move(self, body, side, from, to)
 
   1 <= from.distance(to) <= body.reach()
     and are_in_line(from, to)
@@ -90,10 +97,19 @@ fn Board.can_pass(self, body: Body, square: Square) -> Bool {
 }
 
 pub fn Board.destinations(self, animal: Animal) -> List<Square> {
+  claim every to: Square {
+    result.has(to) == is_legal_move(self, animal.body, animal.side, animal.square, to)
+  }
+
+  proof every_square_is_listed()
   squares.filter(to => @can_move(animal.body, animal.side, animal.square, to))
 }
 
 pub fn Board.can_take(self, hunter: Animal, prey: Animal) -> Bool {
+  claim if @animal_at(prey.square) == prey {
+    result == is_legal_move(self, hunter.body, hunter.side, hunter.square, prey.square)
+  }
+
   hunter.body.size > prey.body.size
     and @can_move(hunter.body, hunter.side, hunter.square, prey.square)
 }
@@ -105,9 +121,73 @@ pub proof fn moves_follow_from_traits(board: Board, a: Animal, b: Animal) {
 
 // Even a flier needs dry ground to lay on.
 pub fn Board.can_nest(self, parent: Square, nest: Square) -> Bool {
+  claim result == is_legal_nest(self, parent, nest)
+
   parent.distance(nest) == 1 and @is_dry(nest) and @animal_at(nest) is none
 }
 
 pub fn Board.nests(self, parent: Square) -> List<Square> {
+  claim every nest: Square { result.has(nest) == is_legal_nest(self, parent, nest) }
+
+  proof every_square_is_listed()
   squares.filter(nest => @can_nest(parent, nest))
+}
+
+// The whole rule for a move. It's worded without the helpers above, so that a slip there shows up.
+pub spec fn is_legal_move(board: Board, body: Body, side: Side, from: Square, to: Square) -> Bool {
+  limit = body.stride + (if body.plumage is :gliding | :flight { 1 } else { 0 })
+  (across, up) = (to.column - from.column, to.row - from.row)
+  heading(from, to) is not none
+    and -limit <= across <= limit
+    and -limit <= up <= limit
+    and (body.plumage == :flight or is_above_water(board, to))
+    and (if board.animal_at(to) is some(prey) { prey.side != side and prey.body.size < body.size })
+    and every square: Square {
+      if is_between(from, square, to) { can_cross(board, body, square) }
+    }
+}
+
+spec fn is_above_water(board: Board, square: Square) -> Bool {
+  Int(board.land.ground(square)) > Int(board.waterline)
+}
+
+// A glider crosses water, and a flier also crosses animals.
+spec fn can_cross(board: Board, body: Body, square: Square) -> Bool {
+  (is_above_water(board, square) or body.plumage is :gliding | :flight)
+    and (board.animal_at(square) is none or body.plumage == :flight)
+}
+
+// The compass bearing from one square to another, if that's straight or diagonal.
+spec fn heading(from: Square, to: Square) -> Int? {
+  (across, up) = (to.column - from.column, to.row - from.row)
+  if from == to { return none }
+  if across == 0 {
+    return if up > 0 { 0 } else { 180 }
+  }
+
+  if up == 0 {
+    return if across > 0 { 90 } else { 270 }
+  }
+
+  if across == up {
+    return if up > 0 { 45 } else { 225 }
+  }
+
+  if across == -up {
+    return if up > 0 { 315 } else { 135 }
+  }
+
+  none
+}
+
+spec fn is_between(from: Square, square: Square, to: Square) -> Bool {
+  heading(from, square) is not none and heading(from, square) == heading(square, to)
+}
+
+pub spec fn is_legal_nest(board: Board, parent: Square, nest: Square) -> Bool {
+  nest != parent
+    and -1 <= nest.column - parent.column <= 1
+    and -1 <= nest.row - parent.row <= 1
+    and is_above_water(board, nest)
+    and board.animal_at(nest) is none
 }

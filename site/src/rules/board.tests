@@ -1,4 +1,6 @@
+import ./body { Plumage }
 import ./helpers { animal, at, board_of, names }
+import ./worlds { World }
 
 // Where the first of these animals can go.
 fn moves(animals: [Animal]) -> Text { names(board_of(animals).destinations(animals[0])) }
@@ -19,6 +21,15 @@ test "a long stride runs straight, until water or an animal stops it" {
   runner = animal(:indigo, "g2", 4, :feathers, stride: 3)
   expect moves([runner, animal(:rust, "g4", 1), animal(:indigo, "f2", 1)]) == "e4 f1 f3 g1 g3 g4"
   expect not moves([animal(:indigo, "d4", 4, :feathers, stride: 3)]).contains("d6")
+}
+
+test "flooded land stops a walker as the sea does, and wings cross it" {
+  // In Tethys, the way from the peaks of b5 to the plains of e2 crosses the marsh of d3.
+  island = World.tethys.opening().board
+  flooded = Board { ..island, waterline: :marsh }
+  body = Body { size: 2, stride: 3, plumage: each(Plumage.all) }
+  expect island.can_move(body, :indigo, at("b5"), at("e2"))
+  expect flooded.can_move(body, :indigo, at("b5"), at("e2")) == (body.plumage is :gliding | :flight)
 }
 
 test "a glider gains a square and crosses water, but not animals" {

@@ -15,7 +15,18 @@ pub const squares: List<Square> = List.filled_by(board_width * board_width, inde
 })
 
 // Its place in `squares`.
-pub fn Square.index(self) -> Int { (board_width - 1 - @row) * board_width + @column }
+pub fn Square.index(self) -> Int {
+  claim squares.get(result) == self
+
+  prove every index, square in squares { square.column == index % board_width }
+  (board_width - 1 - @row) * board_width + @column
+}
+
+pub proof fn every_square_is_listed() {
+  claim every square: Square { squares.has(square) }
+
+  prove every square: Square { squares.get(square.index()) == square }
+}
 
 pub fn Square.name(self) -> Text { "{"abcdefg"[@column..@column + 1]}{@row + 1}" }
 
