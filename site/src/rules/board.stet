@@ -21,6 +21,14 @@ pub data Board {
   animals: List<Animal>,
 }
 
+// No two animals share a square, and only fliers are on the water.
+pub spec fn is_well_placed(board: Board) -> Bool {
+  every index, animal in board.animals {
+    (animal.body.plumage == :flight or is_above_water(board, animal.square))
+      and every earlier in 0..index { board.animals[earlier].square != animal.square }
+  }
+}
+
 pub fn Board.animal_at(self, square: Square) -> Animal? {
   claim match result {
     some(found) => found.square == square and @animals.has(found)
@@ -135,6 +143,7 @@ pub fn Board.nests(self, parent: Square) -> List<Square> {
 
 // The whole rule for a move. It's worded without the helpers above, so that a slip there shows up.
 pub spec fn is_legal_move(board: Board, body: Body, side: Side, from: Square, to: Square) -> Bool {
+  opaque
   limit = body.stride + (if body.plumage is :gliding | :flight { 1 } else { 0 })
   (across, up) = (to.column - from.column, to.row - from.row)
   heading(from, to) is not none
@@ -185,6 +194,7 @@ spec fn is_between(from: Square, square: Square, to: Square) -> Bool {
 }
 
 pub spec fn is_legal_nest(board: Board, parent: Square, nest: Square) -> Bool {
+  opaque
   nest != parent
     and -1 <= nest.column - parent.column <= 1
     and -1 <= nest.row - parent.row <= 1

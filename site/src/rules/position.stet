@@ -1,6 +1,6 @@
 // One moment of a match, and how a turn leads to the next.
 import json { Json }
-import ./board { Animal, Board, Side }
+import ./board { Animal, Board, Side, is_legal_move, is_legal_nest, is_well_placed }
 import ./body { Mutation, is_one_step_apart }
 import ./calendar { Age, Calendar, eggs_per_age, last_turn, turns_per_age }
 import ./extinction { survivors }
@@ -21,14 +21,23 @@ pub type Position {
   // The side of each egg that has hatched in this age.
   hatched: List<Side> = [],
 }
+  claim is_well_placed(@board)
 
 pub fn Position.new(take board: Board, take calendar: Calendar, turn: Turn = 0) -> Position {
+  proved require is_well_placed(board)
+
   next_id = board.animals.size
   Position { board, calendar: Frozen.of(calendar), turn, next_id }
 }
 
 // A match ends with the calendar, or as soon as a side has died out.
 pub fn Position.is_over(self) -> Bool {
+  spec are_both_alive = every side: Side {
+    any animal in @board.animals { animal.side == side }
+  }
+
+  claim result == (@turn == 50 or not are_both_alive)
+
   @turn == last_turn or @board.head_count(:indigo) == 0 or @board.head_count(:rust) == 0
 }
 
@@ -45,6 +54,8 @@ pub fn Position.coming_ages(self) -> [Age] { @calendar[@age_index()..] }
 pub fn Position.eggs(self, side: Side) -> Int { eggs_per_age - @hatched.count(it => it == side) }
 
 pub fn Position.allows(self, play: Play) -> Bool {
+  claim result == is_legal_play(self, play)
+
   animal = @board.animal_at(play.from) else return false
   if @is_over() or animal.side != @mover() { return false }
   mutation = play.mutation else return @board.can_move(animal.body, animal.side, play.from, play.to)
@@ -53,21 +64,77 @@ pub fn Position.allows(self, play: Play) -> Bool {
     and @board.can_nest(play.from, play.to)
 }
 
+// Indigo goes first, and the sides take turns.
+pub spec fn is_legal_play(position: Position, play: Play) -> Bool {
+  animal = position.board.animal_at(play.from) else return false
+  if position.is_over() or position.turn % 2 != Int(animal.side == :rust) { return false }
+  if play.mutation is not none { return can_hatch(position, animal, play) }
+  is_legal_move(position.board, animal.body, animal.side, play.from, play.to)
+}
+
 // Every move and every hatching that's open to the side whose turn it is.
 pub fn Position.plays(self) -> List<Play> {
+  claim every play in result { @allows(play) }
+  claim every play: Play {
+    if @allows(play) { result.has(play) }
+  }
+
   if @is_over() { return [] }
-  @board.herd(@mover()).flat_map(animal => @moves(animal) + @hatchings(animal))
+  herd = @board.herd(@mover())
+  plays = herd.flat_map(animal => @moves(animal) + @hatchings(animal))
+  prove every play: Play {
+    if @allows(play) { plays.has(play) }
+  } by {
+    if @board.animal_at(play.from) is some(animal) {
+      prove herd.has(animal)
+      prove @moves(animal).has(play) or @hatchings(animal).has(play)
+      prove (@moves(animal) + @hatchings(animal)).has(play)
+    }
+  }
+
+  plays
 }
 
 fn Position.moves(self, animal: Animal) -> List<Play> {
+  claim every play: Play {
+    result.has(play)
+      == (play.from == animal.square
+        and play.mutation is none
+        and is_legal_move(@board, animal.body, animal.side, play.from, play.to))
+  }
+
   @board.destinations(animal).map(to => Play { from: animal.square, to })
 }
 
 fn Position.hatchings(self, parent: Animal) -> List<Play> {
+  claim every play in result { play.from == parent.square and can_hatch(self, parent, play) }
+  claim every play: Play {
+    if play.from == parent.square and can_hatch(self, parent, play) { result.has(play) }
+  }
+
   if @eggs(parent.side) <= 0 { return [] }
   nests = @board.nests(parent.square)
+  prove every to in nests { nests.has(to) and is_legal_nest(@board, parent.square, to) }
   mutations = Mutation.all.filter(mutation => parent.body.child(mutation) is not none)
-  mutations.flat_map(mutation => nests.map(to => Play { from: parent.square, to, mutation }))
+  plays =
+    mutations.flat_map(mutation => nests.map(to => Play { from: parent.square, to, mutation }))
+  prove every play: Play {
+    if play.from == parent.square and can_hatch(self, parent, play) { plays.has(play) }
+  } by {
+    if play.mutation is some(mutation) {
+      prove mutations.has(mutation) and nests.has(play.to)
+      prove nests.map(to => Play { from: parent.square, to, mutation }).has(play)
+    }
+  }
+
+  plays
+}
+
+spec fn can_hatch(position: Position, parent: Animal, play: Play) -> Bool {
+  play.mutation is some(mutation)
+    and parent.body.child(mutation) is not none
+    and position.eggs(parent.side) >= 1
+    and is_legal_nest(position.board, play.from, play.to)
 }
 
 // The child that this play hatches, if it's a hatching.

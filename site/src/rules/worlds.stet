@@ -1,7 +1,7 @@
 // The worlds that a match can be played in. Each has its own map and its own calendar.
 import json { Json }
-import ./board { Animal, Board }
-import ./body { founder }
+import ./board { Animal, Board, Side }
+import ./body { Body, founder }
 import ./calendar { Age, Calendar }
 import ./land { Land, Square }
 import ./position { Position }
@@ -78,7 +78,19 @@ const homes = [
   Square { column: 5, row: 0 },
 ]
 
+// The maps are read by the build, so that a proof can see that the founders begin on land.
+const lands = World.all.map(world => Land(world.map()))
+
 pub fn World.opening(self) -> Position {
+  claim result.turn == 0 and result.board.waterline == :sea
+  claim every side: Side {
+    result.board.head_count(side) == 3 and result.eggs(side) == 3
+  }
+
+  claim every animal in result.board.animals {
+    animal.body == Body { size: 4, stride: 1, plumage: :scales }
+  }
+
   animals = List.filled_by(2 * homes.size, id => {
     if id < homes.size {
       Animal { id, side: :indigo, body: founder, square: homes[id] }
@@ -87,5 +99,5 @@ pub fn World.opening(self) -> Position {
     }
   })
 
-  Position(Board { land: Frozen.of(Land(@map())), animals }, @calendar())
+  Position(Board { land: Frozen.of(lands[Int(self)]), animals }, @calendar())
 }
