@@ -34,6 +34,16 @@ pub spec fn is_one_step_apart(a: Body, b: Body) -> Bool {
 // Returns none if the trait can go no further, or the child would be too heavy for its plumage.
 pub fn Body.child(self, mutation: Mutation) -> Body? {
   claim if result is some(child) { is_one_step_apart(self, child) }
+  claim if result is some(child) {
+    match mutation {
+      :smaller => child.size < @size
+      :bigger => child.size > @size
+      :shorter_stride => child.stride < @stride
+      :longer_stride => child.stride > @stride
+      :less_plumage => Int(child.plumage) < Int(@plumage)
+      :more_plumage => Int(child.plumage) > Int(@plumage)
+    }
+  }
 
   size = try Weight.of(@size + mutation.size)
   stride = try Stride.of(@stride + mutation.stride)

@@ -22,6 +22,8 @@ pub type Position {
   hatched: List<Side> = [],
 }
   claim is_well_placed(@board)
+  // No side hatches more than three eggs in an age.
+  claim every side: Side { @hatched.count(it => it == side) <= 3 }
 
 pub fn Position.new(take board: Board, take calendar: Calendar, turn: Turn = 0) -> Position {
   proved require is_well_placed(board)
@@ -152,6 +154,30 @@ pub fn Position.hatchling(self, play: Play) -> Animal? {
 
 // The board once a play has been made, and before the calendar has had its say. None is a wait.
 pub fn Position.board_after(self, choice: Play?) -> Board {
+  claim result.land == @board.land and result.waterline == @board.waterline
+  claim if choice is none { result.animals == @board.animals }
+
+  // A hatching adds the child that was chosen, and disturbs nobody.
+  claim if choice is some(play)
+      and play.mutation is some(mutation)
+      and @board.animal_at(play.from) is some(parent)
+      and parent.body.child(mutation) is some(body) {
+    result.animals
+      == @board.animals + [Animal { id: @next_id, side: parent.side, body, square: play.to }]
+  }
+
+  // After a move, the mover is on its new square, its prey is gone and the rest are as they were.
+  claim if choice is some(play)
+      and play.mutation is none
+      and play.from != play.to
+      and @board.animal_at(play.from) is some(mover) {
+    every animal: Animal {
+      is_bystander =
+        @board.animals.has(animal) and animal.square != play.from and animal.square != play.to
+      result.animals.has(animal) == (is_bystander or animal == Animal { ..mover, square: play.to })
+    }
+  }
+
   play = choice else return @board
   if @hatchling(play) is some(child) {
     return Board { ..@board, animals: copy @board.animals + [child] }
@@ -187,6 +213,14 @@ pub fn Position.after(self, choice: Play?) -> Position {
   claim if result.turn % 10 == 0 {
     age = @calendar[result.turn / 10 - 1]
     result.board.animals == survivors(played, age) and result.board.waterline == age.flood
+  }
+
+  claim result.board.land == @board.land
+
+  // A hatching costs its own side one egg, and each age brings three new ones.
+  claim every side: Side {
+    has_hatched = side == @mover() and choice is some(play) and play.mutation is not none
+    result.eggs(side) == if result.turn % 10 == 0 { 3 } else { @eggs(side) - Int(has_hatched) }
   }
 
   var next = Position { ..copy self, board: @board_after(choice), turn: @turn + 1 }
