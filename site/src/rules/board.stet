@@ -14,6 +14,12 @@ pub fn Side.other(self) -> Side {
 // Animals are numbered in the order of their birth.
 pub data Animal { key id: Size, side: Side, body: Body, square: Square }
 
+pub spec fn are_in_birth_order(animals: [Animal]) -> Bool {
+  every index, animal in animals {
+    every earlier in 0..index { animals[earlier].id < animal.id }
+  }
+}
+
 pub data Board {
   land: Frozen<Land>,
   // The highest ground that's under water.

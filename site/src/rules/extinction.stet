@@ -1,5 +1,5 @@
 // Who dies at the end of an age, and why.
-import ./board { Animal, Board, Side }
+import ./board { Animal, Board, Side, are_in_birth_order }
 import ./body { Body }
 import ./calendar { Age }
 
@@ -96,4 +96,54 @@ pub proof fn the_biggest_starve_first(board: Board, age: Age, starved: Animal, f
   require starved.side == fed.side
   require fate(board, age, starved) == :starved and fate(board, age, fed) is none
   claim starved.body.size >= fed.body.size
+}
+
+pub proof fn the_oldest_of_equals_starve_first(
+  board: Board,
+  age: Age,
+  starved: Animal,
+  fed: Animal,
+) {
+  require starved.side == fed.side and starved.body.size == fed.body.size
+  require fate(board, age, starved) == :starved and fate(board, age, fed) is none
+  claim starved.id < fed.id
+}
+
+// An animal that's within the size limit starves only if the survivors leave too little for it.
+pub proof fn no_famine_takes_more_than_it_must(board: Board, age: Age, starved: Animal) {
+  require are_in_birth_order(board.animals) and board.animals.has(starved)
+  require fate(board, age, starved) == :starved and starved.body.size <= age.largest
+  claim appetite(survivors(board, age), starved.side) + starved.body.size > age.food
+
+  // Only survivors eat before the first animal to go hungry, and that one is no bigger than this.
+  side = starved.side
+  hungry = board.animals.filter(
+    animal => animal.side == side
+      and exposure(board, age, animal) is none
+      and fate(board, age, animal) == :starved
+  )
+  prove hungry.has(starved)
+  prove appetite(survivors(board, age), side)
+    == board.animals.sum(animal => meal(board, age, side, animal))
+  if hungry.min_by(animal => (animal.body.size, -animal.id)) is some(first) {
+    prove every animal in board.animals {
+      share(board, age, animal, first) <= meal(board, age, side, animal) + own_meal(first, animal)
+    }
+
+    sum_le(
+      board.animals,
+      animal => share(board, age, animal, first),
+      animal => meal(board, age, side, animal) + own_meal(first, animal),
+    )
+    eats_once(board.animals, first)
+  }
+}
+
+spec fn own_meal(eater: Animal, animal: Animal) -> Int {
+  if animal.id == eater.id { eater.body.size } else { 0 }
+}
+
+proof fn eats_once(animals: [Animal], eater: Animal) {
+  require are_in_birth_order(animals)
+  claim animals.sum(animal => own_meal(eater, animal)) <= eater.body.size
 }

@@ -1,6 +1,8 @@
 // One moment of a match, and how a turn leads to the next.
 import json { Json }
-import ./board { Animal, Board, Side, is_legal_move, is_legal_nest, is_well_placed }
+import ./board {
+  Animal, Board, Side, are_in_birth_order, is_legal_move, is_legal_nest, is_well_placed,
+}
 import ./body { Mutation, is_one_step_apart }
 import ./calendar { Age, Calendar, eggs_per_age, last_turn, turns_per_age }
 import ./extinction { survivors }
@@ -22,11 +24,14 @@ pub type Position {
   hatched: List<Side> = [],
 }
   claim is_well_placed(@board)
+  claim are_in_birth_order(@board.animals)
+    and every animal in @board.animals { animal.id < @next_id }
   // No side hatches more than three eggs in an age.
   claim every side: Side { @hatched.count(it => it == side) <= 3 }
 
 pub fn Position.new(take board: Board, take calendar: Calendar, turn: Turn = 0) -> Position {
   proved require is_well_placed(board)
+  proved require every index, animal in board.animals { animal.id == index }
 
   next_id = board.animals.size
   Position { board, calendar: Frozen.of(calendar), turn, next_id }
