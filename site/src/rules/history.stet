@@ -38,6 +38,7 @@ pub type History {
   // An animal on the board keeps the body and the side that it was born with.
   claim every animal in @position.board.animals { is_recorded(animal, @lives) }
   claim @position.next_id == @lives.size
+  claim @reports.size == @position.turn
 
 spec fn is_child_of(child: Life, parent: Life) -> Bool {
   child.side == parent.side and is_one_step_apart(parent.body, child.body)
@@ -63,6 +64,20 @@ pub fn History.take_turn(edit self, choice: Play?) -> Bool {
   claim result == (not start.is_over() and (if choice is some(play) { start.allows(play) }))
   claim if result { @position == start.after(choice) } else { identical(self, old self) }
 
+  // The past is never rewritten. A hatching adds one life, whose parent is the animal that laid it.
+  claim if result {
+    if choice is some(play) and play.mutation is not none {
+      @lives.last() is some(child)
+        and @lives == old @lives + [child]
+        and child.parent == start.board.animal_at(play.from)?.id
+        and child.born == @position.turn
+    } else {
+      @lives == old @lives
+    }
+  }
+
+  claim if result { @reports == old @reports + [report_of(start, choice)] }
+
   if @position.is_over() { return false }
   if choice is some(play) and not @position.allows(play) { return false }
 
@@ -77,6 +92,20 @@ pub fn History.take_turn(edit self, choice: Play?) -> Bool {
 }
 
 fn report_of(position: Position, choice: Play?) -> Report {
+  proved require not position.is_over() and (if choice is some(play) { position.allows(play) })
+  claim result.turn == position.turn + 1
+  claim (result.extinction is not none) == (result.turn % 10 == 0)
+
+  // An age's toll names just the animals that it kills, each with the cause.
+  spec played = position.board_after(choice)
+  claim if result.extinction is some(extinction) {
+    extinction.age == position.calendar[result.turn / 10 - 1] and every death: Death {
+      extinction.deaths.has(death)
+        == (played.animals.has(death.animal)
+          and fate(played, extinction.age, death.animal) == death.cause)
+    }
+  }
+
   board = position.board_after(choice)
   extinction = position.closing_age().map(age => {
     deaths =
@@ -118,8 +147,17 @@ pub fn History.cause_of_death(self, id: Size) -> Cause? {
 
 // Plays the choices in order. Saved ones can't be trusted, so it stops at the first that's illegal.
 pub fn replay(world: World, choices: [Play?]) -> History {
+  claim result.position.calendar == world.opening().calendar
+  claim result.position.turn <= choices.size
+  claim if choices.get(result.position.turn) is some(refused) {
+    result.position.is_over() or (refused is some(play) and not result.position.allows(play))
+  }
+
   var history = History(world)
-  for choice in choices {
+  for index, choice in choices {
+    invariant history.position.turn == index
+    invariant history.position.calendar == world.opening().calendar
+
     if not history.take_turn(choice) { break }
   }
 
