@@ -32,6 +32,7 @@ type Branch { choice: Play?, position: Position, score: F64 }
 
 pub fn decide(position: Position, skill: Skill, seed: Int) -> Decision {
   require not position.is_over()
+  claim is_open(position, result.choice)
 
   var search = Search { outlook: Outlook(position) }
   var rng = random.stream(seed, position.turn)
@@ -52,7 +53,13 @@ pub fn decide(position: Position, skill: Skill, seed: Int) -> Decision {
   }
 }
 
+spec fn is_open(position: Position, choice: Play?) -> Bool {
+  if choice is some(play) { position.allows(play) } else { true }
+}
+
 fn Search.branch(edit self, from: Position, choice: Play?) -> Branch {
+  claim result.choice == choice
+
   @positions_judged += 1
   position = from.after(choice)
   score = -@outlook.judge(position)
@@ -60,6 +67,8 @@ fn Search.branch(edit self, from: Position, choice: Play?) -> Branch {
 }
 
 fn Search.best_branches(edit self, position: Position, most: Size) -> List<Branch> {
+  claim every branch in result { is_open(position, branch.choice) }
+
   var branches = List<Branch>()
   for play in position.plays() { branches.push(@branch(position, play)) }
   branches.push(@branch(position, none))
