@@ -147,6 +147,7 @@ pub fn History.cause_of_death(self, id: Size) -> Cause? {
 
 // Plays the choices in order. Saved ones can't be trusted, so it stops at the first that's illegal.
 pub fn replay(world: World, choices: [Play?]) -> History {
+  claim never panics
   claim result.position.calendar == world.opening().calendar
   claim result.position.turn <= choices.size
   claim if choices.get(result.position.turn) is some(refused) {

@@ -6,7 +6,7 @@ import ./board {
 import ./body { Mutation, is_one_step_apart }
 import ./calendar { Age, Calendar, eggs_per_age, last_turn, turns_per_age }
 import ./extinction { survivors }
-import ./land { Square }
+import ./land { Square, squares }
 
 // With a mutation, the animal stays where it is and hatches a child at `to`. Without one, it moves.
 pub data Play { from: Square, to: Square, mutation: Mutation? = none }
@@ -26,11 +26,12 @@ pub type Position {
   claim is_well_placed(@board)
   claim are_in_birth_order(@board.animals)
     and every animal in @board.animals { animal.id < @next_id }
+  claim @next_id <= squares.size + @turn
   // No side hatches more than three eggs in an age.
   claim every side: Side { @hatched.count(it => it == side) <= 3 }
 
 pub fn Position.new(take board: Board, take calendar: Calendar, turn: Turn = 0) -> Position {
-  proved require is_well_placed(board)
+  proved require is_well_placed(board) and board.animals.size <= squares.size
   proved require every index, animal in board.animals { animal.id == index }
 
   next_id = board.animals.size
@@ -210,6 +211,7 @@ pub fn Position.closing_age(self) -> Age? {
 
 pub fn Position.after(self, choice: Play?) -> Position {
   require not @is_over() and (if choice is some(play) { @allows(play) })
+  claim never panics
   claim result.turn == @turn + 1 and result.calendar == @calendar
 
   // The calendar strikes after every tenth turn, with the age that it posted, and at no other time.
