@@ -1,22 +1,29 @@
-import ../rules/board { Animal }
 import ../rules/calendar { Age }
-import ../rules/helpers { animal, board_of, move, random_history }
+import ../rules/helpers { animal, board_of, long_before, mild, move, random_history }
 import ../rules/worlds { World }
 
-const mild = Age { name: "Mild", flood: :sea, food: 99 }
-
-// The first turn of a match in which nothing happens until the last age.
-fn long_before(last_age: Age, animals: [Animal]) -> Position {
-  Position(board_of(animals), [mild, mild, mild, mild, last_age])
-}
-
 test "what it hatches today depends on an age that's four ages away" {
-  skill = each(Skill.keen, Skill.fierce)
+  (skill, seed) = (each(Skill.all), each(0..4))
   animals = [animal(:indigo, "g1", 4), animal(:rust, "g7", 4)]
   frost = long_before(Age { ..mild, has_frost: true }, animals)
   famine = long_before(Age { ..mild, largest: 3 }, animals)
-  expect decide(frost, skill, 1).choice?.mutation == :more_plumage
-  expect decide(famine, skill, 1).choice?.mutation == :smaller
+  expect decide(frost, skill, seed).choice?.mutation == :more_plumage
+  expect decide(famine, skill, seed).choice?.mutation == :smaller
+}
+
+test "it breeds toward flight more often if a flood is four ages away" {
+  skill = each(Skill.all)
+  animals = [animal(:indigo, "g1", 2), animal(:rust, "g7", 2)]
+
+  // Gentle's whims can outweigh so distant a gain, so this counts over many seeds.
+  seeds = List.filled_by(if skill == :gentle { 200 } else { 8 }, seed => seed)
+  counts = [mild, Age { ..mild, flood: :hills }].map(age => {
+    position = long_before(age, animals)
+    seeds.count(seed => decide(position, skill, seed).choice?.mutation == :more_plumage)
+  })
+
+  expect counts[1] > counts[0]
+  expect skill == :gentle or counts[1] == seeds.size
 }
 
 test "a doomed parent is worth more if its descendants could meet a coming age sooner" {

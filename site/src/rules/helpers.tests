@@ -1,9 +1,10 @@
 import ./board { Animal, Board, Side }
 import ./body { Body, Mutation, Plumage, Stride, Weight }
+import ./calendar { Age }
 import ./history { History }
 import ./worlds { World }
 import ./land { Land, Square, squares }
-import ./position { Play }
+import ./position { Play, Position, Turn }
 
 // A slope that rises from left to right, with a pond at d5.
 pub const slope = """
@@ -51,4 +52,16 @@ pub fn random_history(world: World, picks: [u16]) -> History {
   }
 
   history
+}
+
+pub const mild = Age { name: "Mild", flood: :sea, food: 99 }
+
+// A match in which every age is mild but one.
+pub fn with_one_hard_age(index: Int, age: Age, animals: [Animal], turn: Turn = 0) -> Position {
+  Position(board_of(animals), List.filled_by(5, at => if at == index { age } else { mild }), turn: turn)
+}
+
+// The first turn of a match in which nothing happens until the last age.
+pub fn long_before(last_age: Age, animals: [Animal]) -> Position {
+  with_one_hard_age(4, last_age, animals)
 }
