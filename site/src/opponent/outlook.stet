@@ -3,7 +3,7 @@
 // asks.
 import ../rules/board { Animal, Board, Side }
 import ../rules/body { Body }
-import ../rules/calendar { Age, age_count, turns_per_age }
+import ../rules/calendar { Age, age_count, last_turn, turns_per_age }
 import ../rules/extinction { unfitness }
 import ../rules/land { Land, board_width, squares }
 import ../rules/position { Position }
@@ -18,6 +18,9 @@ const hunting_worth = 0.04
 // A herd is bred to be small enough that this many can share the food.
 const wanted_herd = 7.0
 
+// No animal can travel this far in a whole match.
+const out_of_reach = last_turn * board_width
+
 // What an age asks of an animal. It's worked out once for a whole search.
 type Demand {
   age: Age,
@@ -30,7 +33,7 @@ type Demand {
 fn Demand.new(land: Land, age: Age) -> Demand {
   refuges = squares.filter(square => land.ground(square).is_above(age.flood))
   refuge_distances = squares.map(square => {
-    refuges.map(refuge => square.distance(refuge)).min() else board_width
+    refuges.map(refuge => square.distance(refuge)).min() else out_of_reach
   })
 
   need_to_fly = max(0.0, 1.0 - F64(refuges.size) / (3.0 * wanted_herd))

@@ -105,6 +105,11 @@ test "an animal is written off once its side has too few turns to lead it out of
   expect (present == absent) == (turn > last_chance)
 }
 
+test "no stride is long enough to escape a flood that leaves no land" {
+  animals = [animal(:indigo, "g1", 4, stride: 3), animal(:rust, "g7", 4)]
+  expect favorite(long_before(Age { ..mild, flood: :peaks }, animals)) is none
+}
+
 test "a hunter is better off near its prey, and better still in reach of it" {
   leads = ["g7", "g3", "g2"].map(square => {
     lead(long_before(mild, [animal(:indigo, "g1", 4), animal(:rust, square, 3)]))
