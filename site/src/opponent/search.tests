@@ -1,6 +1,7 @@
 import ../rules/calendar { Age }
 import ../rules/helpers { animal, board_of, long_before, mild, move, random_history }
 import ../rules/worlds { World }
+import ../rules/board { Side }
 
 test "what it hatches today depends on an age that's four ages away" {
   (skill, seed) = (each(Skill.all), each(0..4))
@@ -90,4 +91,51 @@ test "pruning doesn't change a score" {
   branch = search.branch(position, none)
   expect search.follow(branch, 3, -F64.max_value(), F64.max_value())
     == minimax(edit search, branch, 3)
+}
+
+test "each strength looks as far ahead as the page says, and gives up no more than its whim" {
+  set_time_limit(120s)
+  (skill, turns_ahead, whim) =
+    each((Skill.gentle, 1, 0.6), (Skill.keen, 2, 0.1), (Skill.fierce, 4, 0.02))
+  var position = each(World.all).opening()
+  while position.turn < 20 and not position.is_over() {
+    var search = Search { outlook: Outlook(position) }
+    choice = decide(position, skill, 1).choice
+    chosen = search.branch(position, choice)
+    score = minimax(edit search, chosen, turns_ahead - 1)
+    for other in search.best_branches(position, first_beam) {
+      expect minimax(edit search, other, turns_ahead - 1) <= score + whim
+    }
+
+    position = position.after(choice)
+  }
+}
+
+test "Fierce wins most matches against Keen, over both sides of the board" {
+  set_time_limit(120s)
+  var wins = 0
+  for world in World.all {
+    for (side, seed) in [(Side.indigo, 0), (:indigo, 1), (:rust, 2), (:rust, 3)] {
+      var position = world.opening()
+      while not position.is_over() {
+        skill: Skill = if position.mover() == side { :fierce } else { :keen }
+        position = position.after(decide(position, skill, seed).choice)
+      }
+
+      if position.leader() == side { wins += 1 }
+    }
+  }
+
+  expect wins > 6
+}
+
+test "it decides in any position that a match can reach, with any saved seed" (
+  world: World,
+  picks: List<u16>,
+  seed: Int,
+) {
+  position = random_history(world, picks).position
+  if position.is_over() { return }
+  decision = decide(position, :gentle, seed)
+  expect decision.positions_judged == decision.moves + decision.hatchings + 1
 }
