@@ -1,5 +1,8 @@
-import test_tabs { open_tab, wait }
-import ./helpers { begin, egg, move_piece, square, squares_with, two_players }
+import test_tabs { css, open_tab, wait }
+import ./helpers {
+  begin, egg, load_match, move_piece, saved_match, square, squares_with, two_players,
+}
+import ./rules/helpers as rule_helpers { hatch, move }
 
 with test_tabs
 
@@ -69,4 +72,81 @@ test "a match can be played when it can't be saved" {
   move_piece(tab, "d1", "d2")
   move_piece(tab, "d7", "d6")
   expect squares_with(tab, ".piece") == "b1 b7 d2 d6 f1 f7"
+}
+
+test "the opponent that was picked is the one that replies, before and after a reload" {
+  (title, skill) = each(("Gentle", Skill.gentle), ("Keen", Skill.keen), ("Fierce", Skill.fierce))
+  tab = open_tab("/")
+  begin(tab, "Gondwana", title)
+  var position = World.gondwana.opening()
+  for (from, to) in [("d1", "d2"), ("b1", "b2")] {
+    move_piece(tab, from, to)
+    wait(1s)
+    position = position.after(move(from, to))
+    expected = decide(position, skill, saved_match(tab).seed)
+    expect saved_match(tab).choices[position.turn..] == [expected.choice]
+
+    // Two strengths may pick the same play, but they judge different numbers of futures.
+    expect tab.has_text(
+      css(".chronicle small"),
+      "judged {expected.positions_judged.with_commas()} futures",
+    )
+    expect tab.texts(css(".herd small")) == ["you", "the page, {title.lower_ascii()}"]
+    position = position.after(expected.choice)
+    tab.reload()
+  }
+}
+
+test "a reply has the new strength if the opponent is changed while it's thinking" {
+  tab = open_tab("/")
+  tab.click("Wait")
+  begin(tab, "Pangaea", "Keen")
+  tab.click("Wait")
+  wait(1s)
+  expected = decide(World.pangaea.opening().after(none), :keen, saved_match(tab).seed)
+  expect saved_match(tab).choices == [none, expected.choice]
+  expect tab.has_text(
+    css(".chronicle small"),
+    "judged {expected.positions_judged.with_commas()} futures",
+  )
+}
+
+test "a reload doesn't cost the opponent its turn" {
+  tab = open_tab("/")
+  move_piece(tab, "d1", "d2")
+  wait(each(0ms, 705ms))
+  tab.reload()
+  wait(5s)
+  expect saved_match(tab).choices.size == 2
+  expect tab.is_visible("Indigo to play. Pick one of your animals.")
+}
+
+test "each new match gets a seed of its own" {
+  tab = two_players()
+  first = saved_match(tab).seed
+  begin(tab, "Pangaea", "A friend")
+  expect saved_match(tab).seed != first
+}
+
+test "a match that the first release saved still opens" {
+  tab = open_tab("/")
+  child = `{"from":{"column":3,"row":0},"to":{"column":3,"row":1},"mutation":"smaller"}`
+  tab.store(
+    :local,
+    "match",
+    `{"world":"tethys","opponent":"keen","seed":7,"choices":[` + child + ",null]}",
+  )
+  tab.reload()
+  expect tab.is_visible("d2, plains: Indigo Prowler, size 3, stride 1, scales")
+  expect tab.is_visible("The calendar of Tethys") and tab.is_visible("the page, keen")
+}
+
+test "Undo in a damaged match takes back the last legal turn" {
+  tab = load_match(Record {
+    opponent: none,
+    choices: [move("d1", "d2"), move("d7", "d6"), hatch("d2", :less_plumage, "d3"), none],
+  })
+
+  tab.click("Undo")
+  expect saved_match(tab).choices == [move("d1", "d2")]
 }

@@ -1,4 +1,6 @@
+import json
 import test_tabs { BrowserTab, css, open_tab }
+import ./game { Record }
 
 pub fn square(name: Str) -> Text { css("button[data-square={name}]") }
 
@@ -43,4 +45,16 @@ pub fn two_players(world: Str = "Pangaea") -> BrowserTab {
 
 pub fn let_turns_pass(tab: BrowserTab, turns: Int) {
   for _ in 0..turns { tab.click("Wait") }
+}
+
+pub fn saved_match(tab: BrowserTab) -> Record {
+  text = tab.stored(:local, "match") else panic("no match is saved")
+  json.try_decode<Record>(text) else panic("the saved match can't be read")
+}
+
+pub fn load_match(record: Record) -> BrowserTab {
+  tab = open_tab("/")
+  tab.store(:local, "match", json.encode(record))
+  tab.reload()
+  tab
 }

@@ -1,7 +1,7 @@
+import ../rules/board { Side }
 import ../rules/calendar { Age }
 import ../rules/helpers { animal, board_of, long_before, mild, move, random_history }
 import ../rules/worlds { World }
-import ../rules/board { Side }
 
 test "what it hatches today depends on an age that's four ages away" {
   (skill, seed) = (each(Skill.all), each(0..4))
