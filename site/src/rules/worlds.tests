@@ -17,3 +17,17 @@ test "the sea never falls, and the food always tightens" {
     expect ages[index].food < ages[index - 1].food
   }
 }
+
+// A preview shows only its own age's terms, so no earlier age may be harsher.
+test "a frost never thaws, and the size limit never rises" {
+  ages = each(World.all).calendar()
+  for index in 1..ages.size {
+    expect ages[index].has_frost or not ages[index - 1].has_frost
+    expect ages[index].largest <= ages[index - 1].largest
+  }
+}
+
+test "each world opens on its own map" {
+  world = each(World.all)
+  expect world.opening().board.land == Frozen.of(Land(world.map()))
+}
