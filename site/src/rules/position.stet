@@ -197,9 +197,13 @@ pub fn Position.board_after(self, choice: Play?) -> Board {
   Board { ..@board, animals }
 }
 
-// Whether an enemy could take the animal that this play moves or hatches, where it ends up.
+// Whether an enemy could take the animal that this play moves or hatches, where it ends up. If an
+// age ends first, that can kill the hunter, or whatever stood in its way.
 pub fn Position.is_risky(self, play: Play) -> Bool {
-  board = @board_after(play)
+  if not @allows(play) { return false }
+  next = @after(play)
+  if next.is_over() { return false }
+  board = next.board
   arrival = board.animal_at(play.to) else return false
   board.animals.any(hunter => board.can_take(hunter, arrival))
 }

@@ -1,4 +1,4 @@
-import ./helpers { animal, at, board_of, hatch, move }
+import ./helpers { animal, at, board_of, hatch, mild, move, with_one_hard_age }
 import ./land { squares }
 import ./worlds { World }
 
@@ -66,4 +66,36 @@ test "the plays that are listed are exactly those that are allowed" (
   }
 
   expect Set.of(position.plays()) == allowed
+}
+
+test "a hunter that's about to drown is no risk" {
+  animals = [animal(:indigo, "b4", 4), animal(:indigo, "g1", 4), animal(:rust, "d4", 3)]
+  flood = Age { ..mild, flood: :marsh }
+  expect with_one_hard_age(0, flood, animals, turn: 7).is_risky(move("d4", "c4"))
+  expect not with_one_hard_age(0, flood, animals, turn: 9).is_risky(move("d4", "c4"))
+}
+
+test "an animal that's about to freeze is no shelter from a hunter" {
+  animals = [
+    animal(:indigo, "g1", 4, :feathers, stride: 2),
+    animal(:rust, "g2", 4),
+    animal(:rust, "g4", 3, :feathers),
+  ]
+  frost = Age { ..mild, has_frost: true }
+  expect not with_one_hard_age(0, frost, animals, turn: 7).is_risky(move("g4", "g3"))
+  expect with_one_hard_age(0, frost, animals, turn: 9).is_risky(move("g4", "g3"))
+}
+
+test "a play is risky just when some reply takes the animal" (world: World, picks: [u16; 50]) {
+  var position = world.opening()
+  for pick in picks {
+    plays = position.plays()
+    if plays.is_empty() { break }
+    play = plays[Int(pick) % plays.size]
+    next = position.after(play)
+    can_be_taken =
+      next.board.animal_at(play.to) is not none and next.plays().any(reply => reply.to == play.to)
+    expect position.is_risky(play) == can_be_taken
+    position = next
+  }
 }
