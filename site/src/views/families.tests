@@ -1,4 +1,4 @@
-import test_tabs { BrowserTab, css, role, wait }
+import test_tabs { BrowserTab, becomes_true, css, role, wait }
 import ../art/silhouette { Form }
 import ../helpers { hatch_child, let_turns_pass, move_piece, squares_with, two_players }
 
@@ -76,4 +76,60 @@ test "Rust can win, and equal herds draw" {
   tab.click("Undo")
   move_piece(tab, "d7", "d6")
   expect tab.is_visible("Rust wins, with 1 survivor to 0.")
+}
+
+test "a child in the tree melts out of its own parent's silhouette" {
+  tab = short_match()
+  tab.set_frame_rate(30)
+  raptor = ".member[aria-label^=Raptor]"
+  tab.click("Family trees")
+  expect becomes_true(2s, () => tab.count(css(raptor)) == 1)
+  early_plumes = tab.attribute(css("{raptor} .halo"), "d")
+  early_scale = tab.attribute(css("{raptor} .creature"), "transform")
+  wait(1s)
+
+  // It has feathers that its parent lacks. It's the same size as that parent, unlike the founder.
+  expect tab.attribute(css("{raptor} .halo"), "d") != early_plumes
+  expect tab.attribute(css("{raptor} .creature"), "transform") == early_scale
+}
+
+test "each family's emblem runs through its own longest line" {
+  tab = short_match()
+  tab.click("Family trees")
+  for (side, size, plumage) in [("rust", 5.0, 0.0), ("indigo", 3.0, 1.0)] {
+    outline = Form { size, stride: 1.0, plumage }.silhouette().body
+    expect becomes_true(6s, () => tab.attribute(css("dialog .{side} .morph .hide"), "d") == outline)
+  }
+}
+
+test "the trees and the notes tell the four ways to die apart" {
+  tab = two_players("Gondwana")
+  tab.set_frame_rate(4)
+  for (from, to) in [("d1", "d2"), ("d7", "d6"), ("d2", "d3")] { move_piece(tab, from, to) }
+  hatch_child(tab, "d6", "smaller", "d5")
+  hatch_child(tab, "d3", "more_plumage", "d4")
+  let_turns_pass(tab, 1)
+  move_piece(tab, "d4", "d5")
+  hatch_child(tab, "f7", "bigger", "f6")
+  let_turns_pass(tab, 2)
+  expect tab.texts(css(".title-card strong")) == ["The Triassic ends"]
+  for nest in ["c3", "c4", "e4"] {
+    hatch_child(tab, "d3", "more_plumage", nest)
+    let_turns_pass(tab, 1)
+  }
+
+  let_turns_pass(tab, 1)
+  hatch_child(tab, "d6", "more_plumage", "e6")
+  let_turns_pass(tab, 12)
+  expect tab.texts(css(".toll")) == [
+    "The Cretaceous ended. Indigo: 4 starved. Rust: 1 starved.",
+    "The Jurassic ended. Indigo: 1 drowned, 2 frozen. Rust: 1 drowned, 3 frozen.",
+    "The Triassic ended. Every animal survived.",
+  ]
+
+  wait(8s)
+  causes = ["taken", "drowned", "frozen", "starved"]
+  expect causes.map(cause => tab.count(css(".indigo .member .{cause}"))) == [0, 1, 2, 4]
+  expect causes.map(cause => tab.count(css(".rust .member .{cause}"))) == [1, 1, 3, 1]
+  expect tab.is_visible(role(:img, "Prowler (size 3, stride 1, scales): taken"))
 }

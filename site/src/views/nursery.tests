@@ -79,3 +79,36 @@ test "a glider can be bred in one age, and its card counts its wings" {
   tab.click(square("d4"))
   expect tab.is_visible("Glides up to 2 squares, and can cross water. Takes enemies under size 3.")
 }
+
+test "a flier can be bred in two ages, and rides out a flood that it can't nest on" {
+  tab = two_players()
+  hatch_child(tab, "d1", "smaller", "d2")
+  move_piece(tab, "d7", "d6")
+  for (from, to) in [("d2", "d3"), ("d3", "c2")] {
+    hatch_child(tab, from, "more_plumage", to)
+    let_turns_pass(tab, 1)
+  }
+
+  let_turns_pass(tab, 4)
+  tab.click(square("c2"))
+  expect tab.texts(css(".egg strong")) == ["Smaller", "Longer stride", "No wings"]
+  expect tab.texts(css(".barred"))
+    == ["Too heavy to fly", "Too feathered to be bigger", "Stride can't be shorter"]
+  tab.press("escape")
+  for (from, mutation, to) in [("c2", "smaller", "b2"), ("b2", "more_plumage", "a2")] {
+    hatch_child(tab, from, mutation, to)
+    let_turns_pass(tab, 1)
+  }
+
+  move_piece(tab, "a2", "a1")
+  let_turns_pass(tab, 5)
+  expect squares_with(tab, ".piece.indigo") == "a1 b2 c2 d2 d3"
+  expect tab.is_visible("a1, water: Indigo Talonbird, size 2, stride 1, flight")
+  tab.click(square("a1"))
+  expect squares_with(tab, ".target") == "a2 a3 b1 c1 c3"
+  expect tab.texts(css(".habits"))
+    == ["Flies up to 2 squares over anything, and never drowns. Takes enemies under size 2."]
+  expect tab.texts(css(".egg strong")) == ["Smaller", "Longer stride", "Only gliding"]
+  expect tab.texts(css(".egg small")) == ["Fits every age", "Fits every age", "Fits every age"]
+  expect tab.is_visible("No dry, empty square to nest on") and tab.is_disabled(egg("smaller"))
+}
