@@ -1,5 +1,5 @@
 // Each test sets two herds apart in just one way, and none depends on the exact weights.
-import ../rules/helpers { animal, long_before, mild, with_one_hard_age }
+import ../rules/helpers { animal, hatch, long_before, mild, with_one_hard_age }
 
 const frost = Age { ..mild, has_frost: true }
 const deluge = Age { ..mild, flood: :hills }
@@ -63,6 +63,8 @@ const rivals: List<(Age, Animal, Animal)> = [
   (deluge, animal(:indigo, "g1", 1), animal(:rust, "f7", 1)),
   (deluge, animal(:indigo, "f1", 1), animal(:rust, "e7", 1)),
   (deluge, animal(:indigo, "e1", 1, stride: 2), animal(:rust, "e7", 1)),
+  (deluge, animal(:indigo, "g1", 1), animal(:rust, "f7", 1, stride: 3)),
+  (deluge, animal(:indigo, "e1", 1, :gliding), animal(:rust, "e7", 1, :feathers)),
   (deluge, animal(:indigo, "e1", 1, :flight), animal(:rust, "e7", 1, :gliding)),
 ]
 
@@ -84,7 +86,7 @@ test "outlasting the last age counts for more than outlasting an earlier one" {
 
 test "a giant is expected to starve before the small do" {
   animals = beside_fliers([animal(:indigo, "g1", 4)])
-  expect favorite(with_one_hard_age(0, Age { ..mild, food: 5 }, animals)) is none
+  expect favorite(with_one_hard_age(0, Age { ..mild, food: each(4, 5) }, animals)) is none
   expect favorite(with_one_hard_age(0, Age { ..mild, food: 6 }, animals)) == :indigo
 }
 
@@ -108,6 +110,11 @@ test "an animal is written off once its side has too few turns to lead it out of
 test "no stride is long enough to escape a flood that leaves no land" {
   animals = [animal(:indigo, "g1", 4, stride: 3), animal(:rust, "g7", 4)]
   expect favorite(long_before(Age { ..mild, flood: :peaks }, animals)) is none
+}
+
+test "an egg is better kept than spent on a child that won't outlast the age" {
+  position = with_one_hard_age(0, frost, beside_fliers([animal(:indigo, "g1", 1)]))
+  expect lead(position.after(hatch("g1", :longer_stride, "g2"))) < lead(position.after(none))
 }
 
 test "a hunter is better off near its prey, and better still in reach of it" {

@@ -58,7 +58,11 @@ pub const mild = Age { name: "Mild", flood: :sea, food: 99 }
 
 // A match in which every age is mild but one.
 pub fn with_one_hard_age(index: Int, age: Age, animals: [Animal], turn: Turn = 0) -> Position {
-  Position(board_of(animals), List.filled_by(5, at => if at == index { age } else { mild }), turn: turn)
+  Position(
+    board_of(animals),
+    List.filled_by(5, at => if at == index { age } else { mild }),
+    turn: turn,
+  )
 }
 
 // The first turn of a match in which nothing happens until the last age.
