@@ -143,7 +143,6 @@ pub fn Board.can_nest(self, parent: Square, nest: Square) -> Bool {
 pub fn Board.nests(self, parent: Square) -> List<Square> {
   claim every nest: Square { result.has(nest) == is_legal_nest(self, parent, nest) }
 
-  proof every_square_is_listed()
   squares.filter(nest => @can_nest(parent, nest))
 }
 

@@ -24,8 +24,6 @@ pub fn Square.index(self) -> Int {
 
 pub proof fn every_square_is_listed() {
   claim every square: Square { squares.has(square) }
-
-  prove every square: Square { squares.get(square.index()) == square }
 }
 
 pub fn Square.name(self) -> Text { "{"abcdefg"[@column..@column + 1]}{@row + 1}" }

@@ -162,6 +162,9 @@ pub fn Position.hatchling(self, play: Play) -> Animal? {
 pub fn Position.board_after(self, choice: Play?) -> Board {
   claim result.land == @board.land and result.waterline == @board.waterline
   claim if choice is none { result.animals == @board.animals }
+  claim if choice is some(play) and @allows(play) {
+    is_well_placed(result) and are_in_birth_order(result.animals)
+  }
 
   // A hatching adds the child that was chosen, and disturbs nobody.
   claim if choice is some(play)
