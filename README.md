@@ -43,27 +43,56 @@ itself.
 
 ## What's proved
 
-- In every match, each animal is a founder or is exactly one trait step from its parent, and keeps the
-  body and side that it was born with. For any two bodies that are one step apart, some mutation leads
-  from one to the other.
-- Two animals with the same traits, side and square have the same moves. No move goes further than the
-  stride and wings allow, leaves anything but a flier on water, or takes a friend or an animal that isn't
-  smaller. A step to a dry neighbor is allowed just when it's empty or holds a smaller enemy.
-- The calendar never changes. It strikes after every tenth turn, with that age's terms, and at no other
-  time. Exactly the non-fliers on flooded ground drown, and in a frost exactly the remaining scaly
-  animals freeze.
-- No survivor is over the age's size limit, and each side's survivors fit its food. An animal within the
-  size limit doesn't starve if its whole herd fits, and none starves while a bigger one of its herd survives.
-- The winner is the side with more than half of the living animals.
+- **Descent.** Each side begins with three founders. In every match, each other animal is exactly one
+  trait step from the animal that hatched it, in the way that was chosen, and keeps the body and side
+  that it was born with. For any two bodies that are one step apart, some mutation leads from one to
+  the other.
+- **Moves.** A move is allowed just when it's straight or diagonal, is within the stride and wings, ends
+  on land or is a flier's, and ends on an empty square or a smaller enemy, with nothing in the way.
+  Water, including flooded land, is in a walker's way, and an animal is in the way of all but a flier.
+  So two animals with the same traits, side and square have the same moves.
+- **Hatching.** It's allowed just when the side has an egg, the child is possible, and the nest is dry,
+  empty and beside the parent. It costs that side one egg, and each age begins with three a side.
+- **Turns.** Indigo goes first, the sides take turns, and each plays only its own animals. A move shifts
+  one animal and removes its prey, a hatching adds one child, and a wait leaves the board alone. No two
+  animals ever share a square, and only fliers are ever on water.
+- **The calendar** and the map never change. The calendar strikes after every tenth turn, with that age's
+  terms, and at no other time. Exactly the non-fliers on flooded ground drown, and in a frost exactly the
+  remaining scaly animals freeze. The age's recorded toll names just those that it killed, and the causes.
+- **Famine.** No survivor is over the age's size limit, and each side's survivors fit its food. An animal
+  within the size limit starves only if the survivors leave too little for it. None starves while a
+  bigger one of its herd survives, or an older one of its size.
+- **The end.** A match is over just when 50 turns have been taken or a side has died out. The winner is
+  the side with more than half of the living animals.
+- **The opponent.** The list of plays that it starts from has every allowed move and hatching, and no
+  others. What the search chooses, for a reply or a hint, is an allowed play or a wait.
+- **Replaying** a list of saved turns never panics, and stops early only at a turn that isn't allowed.
+
+The proofs stop at the rules and the search's answer. They take the ground on each square and the terms
+of each age as given, and say nothing of what the page draws or passes to the rules.
 
 ## What's only tested
 
-- That moves run in straight lines, what blocks them, and what a move does to the board.
-- Reading a map, and finding the ground and the animal on a square.
-- Nests, the supply of eggs, when a match ends, and that the sides begin alike.
-- That a famine takes no more than it must, and takes the oldest among equals.
-- All of the opponent. One test changes only the last age, and sees its first hatching change.
-- All that the page shows and does, including the posted calendar, the warnings, the trees and saving.
+- Reading a map, and finding the ground on a square. That each map and its founders look the same from
+  either side, and that no age is milder than the one before.
+- How the opponent judges. For each of flood, frost, size and food, in each age, it favors the lineage
+  that's nearer to the body that's asked for and the animal that would last, until that age has ended.
+  At all three strengths, changing only the last age changes its first hatching. Gentle's whims can
+  outweigh a small gain, so a distant flood only makes it breed toward flight more often.
+- How it searches: that each strength looks as far ahead as the page says, and beats the one below in
+  most of twelve matches. It follows only the plays that look best, so it can miss the best one.
+- That the strength that was picked is the one that replies, and that a hint is Fierce's play.
+- The posted calendar of each world. One match in each is refereed from the words on the page, and every
+  age's warnings and deaths have to agree.
+- That a square is marked red just when some reply could take the animal there, once any extinction has
+  had its turn.
+- All else that the page shows and does, including the field notes, the trees, Undo and saving. No test
+  reaches the search's fallback for a browser that can't load a worker.
+
+## What's checked as it runs
+
+- A saved match is checked as it's read, and a new one begins if it can't be read.
+- The search panics if it's asked about a match that's over. The page doesn't ask then.
 
 ## The code
 
@@ -71,7 +100,7 @@ It's all under site/src.
 
 | Where | What |
 |-|-|
-| rules/ | The game, and all of the claims |
+| rules/ | The game, and nearly all of the claims |
 | opponent/ | The search, and how it judges a position |
 | art/ | The geometry of silhouettes, coasts and family trees |
 | game, selection, forecast | The page's state |
