@@ -1,4 +1,4 @@
-import test_tabs { css, open_tab, wait }
+import test_tabs { BrowserTab, css, open_tab, wait }
 import ./helpers {
   begin, egg, load_match, move_piece, saved_match, square, squares_with, two_players,
 }
@@ -54,6 +54,21 @@ test "two tabs share a match, and the page replies once though both are thinking
   expect second.is_visible("Move your Brute, or choose a child to hatch.")
   second.click("Undo")
   expect second.is_disabled("Undo")
+}
+
+// A tab that's frozen doesn't hear what another tab saves.
+fn save_unheard(tab: BrowserTab, newer: Record) {
+  tab.store(:local, "match", json.encode(newer), is_heard: false)
+}
+
+test "a reply from a tab that fell behind doesn't erase the turns played since" {
+  tab = load_match(Record { opponent: :gentle })
+  tab.click("Wait")
+  newer = Record { opponent: :gentle, choices: List.filled(12, none) }
+  save_unheard(tab, newer)
+  wait(5s)
+  expect saved_match(tab).choices.size == 12
+  expect tab.count(css(".chronicle small")) == 0
 }
 
 test "a saved match that breaks the rules is played on from its last legal turn" {
