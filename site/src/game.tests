@@ -1,6 +1,6 @@
 import test_tabs { BrowserTab, css, open_tab, wait }
 import ./helpers {
-  begin, egg, load_match, move_piece, saved_match, square, squares_with, two_players,
+  begin, egg, hatch_child, load_match, move_piece, saved_match, square, squares_with, two_players,
 }
 import ./rules/helpers as rule_helpers { hatch, move }
 
@@ -69,6 +69,37 @@ test "a reply from a tab that fell behind doesn't erase the turns played since" 
   wait(5s)
   expect saved_match(tab).choices.size == 12
   expect tab.count(css(".chronicle small")) == 0
+}
+
+type Step = move | hatch | wait | undo | reply
+
+test "whatever a tab that fell behind does, it keeps the newer match and catches up" {
+  step = each(Step.all)
+  shown = Record { opponent: :gentle, choices: List.filled(2 + Int(step == :reply), none) }
+
+  // The other tab has played on, taken turns back, replaced them or begun another match.
+  newer = each(
+    Record { ..shown, choices: [none, none, move("d1", "d2"), none] },
+    Record { ..shown, choices: [] },
+    Record { ..shown, choices: [move("f1", "f2"), none] },
+    Record { ..shown, world: :tethys, choices: [none, none] },
+    Record { ..shown, opponent: none },
+  )
+
+  tab = load_match(shown)
+  tab.set_frame_rate(2)
+  save_unheard(tab, newer)
+  match step {
+    :move => move_piece(tab, "b1", "b2")
+    :hatch => hatch_child(tab, "b1", "smaller", "b2")
+    :wait => tab.click("Wait")
+    :undo => tab.click("Undo")
+    :reply => {}
+  }
+
+  wait(2s)
+  expect saved_match(tab) == newer
+  expect tab.screen() == open_tab("/").screen()
 }
 
 test "a saved match that breaks the rules is played on from its last legal turn" {
