@@ -48,19 +48,27 @@ pub fn start(world: World, opponent: Skill?) {
 pub fn take_turn(choice: Play?) {
   if not @is_players_turn { return }
   if choice is some(play) and not @now.allows(play) { return }
-  save_choice(choice)
+  _ = save(with_turn(choice))
 }
 
 // This drops any saved choices that the replay refused, so that they can't block the new one.
-fn save_choice(choice: Play?) {
-  @saved.set(Record { ..@record, choices: @record.choices[..@now.turn] + [choice] })
+fn with_turn(choice: Play?) -> List<Play?> { @record.choices[..@now.turn] + [choice] }
+
+// A frozen tab can miss what another has saved. Then this catches up instead, and returns false.
+fn save(choices: [Play?]) -> Bool {
+  shown = @record
+  @saved.change(newest => {
+    if newest != shown { return false }
+    newest.choices = copy choices
+    true
+  })
 }
 
 // Takes back the player's last turn, along with the page's reply to it.
 pub fn undo() {
   if @now.turn == 0 { return }
   turns = if @record.opponent is not none and @now.mover() == :indigo { 2 } else { 1 }
-  @saved.set(Record { ..@record, choices: @record.choices[..@now.turn - turns] })
+  _ = save(@record.choices[..@now.turn - turns])
 }
 
 task reply {
@@ -71,8 +79,7 @@ task reply {
   skill = @record.opponent else return
   await sleep(700ms)
   decision = await think(@now, skill, @record.seed)
-  save_choice(decision.choice)
-  @searched = (decision, @record)
+  if save(with_turn(decision.choice)) { @searched = (decision, @record) }
 }
 
 // Searches in a worker so that the page stays lively, or here if no worker can be loaded.

@@ -120,6 +120,19 @@ test "a match can be played when it can't be saved" {
   expect squares_with(tab, ".piece") == "b1 b7 d2 d6 f1 f7"
 }
 
+test "turns that couldn't be saved are kept, and are saved with the next one that can be" {
+  tab = load_match(Record { opponent: :gentle })
+  tab.set_storage_full(true)
+  for button in ["Wait", "Wait", "Undo"] {
+    tab.click(button)
+    wait(1s)
+  }
+
+  tab.set_storage_full(false)
+  tab.click("Wait")
+  expect saved_match(tab).choices.size == 3
+}
+
 test "the opponent that was picked is the one that replies, before and after a reload" {
   (title, skill) = each(("Gentle", Skill.gentle), ("Keen", Skill.keen), ("Fierce", Skill.fierce))
   tab = open_tab("/")
