@@ -1,6 +1,12 @@
+import random
 import test_tabs { BrowserTab, css }
 import ./helpers { hatch_child, load_match, square, squares_with }
+import ./opponent/search { decide }
 import ./rules/helpers as rule_helpers { hatch }
+import ./rules/history { History, replay }
+import ./rules/position { Play }
+import ./rules/worlds { World }
+import ./words { dies }
 
 with test_tabs
 
@@ -25,4 +31,85 @@ test "a child that its herd can't feed isn't promised two more ages" {
   tab = hungry_herd()
   tab.click(square("d1"))
   expect tab.texts(css("[data-mutation=bigger] small")) == ["Starves in the Triassic"]
+}
+
+// Gentle plays up to the age, and then four plays are drawn at random. Most plays are hatchings, so
+// the herds often outgrow their food.
+fn crowded_match(world: World, age_index: Int) -> List<Play?> {
+  var position = world.opening(), choices = List<Play?>(), rng = random.new(age_index)
+  for _ in 0..10 * age_index + 4 {
+    plays = position.plays()
+    choice = if position.age_index() < age_index {
+      decide(position, :gentle, 1).choice
+    } else {
+      plays.get(rng.below(plays.size + 1))
+    }
+
+    position = position.after(choice)
+    choices.push(choice)
+  }
+
+  choices
+}
+
+// What really comes of these turns, if both sides then wait until the match is over.
+fn waited_out(world: World, choices: [Play?]) -> History {
+  replay(world, choices + List.filled(50, none))
+}
+
+fn death_of(history: History, id: Size) -> (Int, Age, Cause)? {
+  for report in history.reports {
+    extinction = report.extinction else continue
+    death = extinction.deaths.first_where(it => it.animal.id == id) else continue
+    return (report.turn, extinction.age, death.cause)
+  }
+
+  none
+}
+
+test "a preview marks just those who'd die by then, with the real age and cause" {
+  set_time_limit(120s)
+  world = each(World.all)
+  choices = crowded_match(world, each(0..5))
+  (now, future) = (replay(world, choices).position, waited_out(world, choices))
+  tab = load_match(game.Record { world, opponent: none, choices })
+  for index in now.age_index()..future.position.age_index() {
+    tab.click(css(".age.era-{index}"))
+    for animal in now.board.animals {
+      name = animal.square.name()
+      tab.click(square(name))
+      if death_of(future, animal.id) is some((turn, age, cause)) and turn <= 10 * index + 10 {
+        expect tab.count(css(".piece[data-square={name}] .{cause.name}")) == 1
+        expect tab.is_visible("{dies(cause)} as the {age.name} ends, as things stand.")
+      } else {
+        expect tab.count(css(".piece[data-square={name}] .cause")) == 0
+        expect not tab.has_text(css(".inspector"), "as things stand")
+      }
+
+      tab.press("escape")
+    }
+  }
+}
+
+test "a child's card tells how it would really end, unless its nest floods" {
+  set_time_limit(120s)
+  world = each(World.all)
+  choices = crowded_match(world, each(0..5))
+  now = replay(world, choices).position
+  tab = load_match(game.Record { world, opponent: none, choices })
+  for parent in now.board.herd(now.mover()) {
+    tab.click(square(parent.square.name()))
+    for play in now.plays().filter(it => it.from == parent.square) {
+      mutation = play.mutation else continue
+      future = waited_out(world, choices + [play])
+      expected = match death_of(future, now.next_id) {
+        some((_, _, :drowned)) => continue
+        some((_, age, cause)) => "{dies(cause)} in the {age.name}"
+        none if future.position.turn < 50 => continue
+        none => "Fits every age"
+      }
+
+      expect tab.texts(css("[data-mutation={mutation.name}] small")) == [expected]
+    }
+  }
 }
