@@ -1,5 +1,6 @@
+import json
 import random
-import test_tabs { BrowserTab, css }
+import test_tabs { BrowserTab, css, open_tab }
 import ./helpers { hatch_child, load_match, square, squares_with }
 import ./opponent/search { decide }
 import ./rules/helpers as rule_helpers { hatch }
@@ -57,7 +58,7 @@ fn waited_out(world: World, choices: [Play?]) -> History {
   replay(world, choices + List.filled(50, none))
 }
 
-fn death_of(history: History, id: Size) -> (Int, Age, Cause)? {
+fn death_of(history: History, id: Size) -> (Int, Age, extinction.Cause)? {
   for report in history.reports {
     extinction = report.extinction else continue
     death = extinction.deaths.first_where(it => it.animal.id == id) else continue
@@ -112,4 +113,12 @@ test "a child's card tells how it would really end, unless its nest floods" {
       expect tab.texts(css("[data-mutation={mutation.name}] small")) == [expected]
     }
   }
+}
+
+test "a preview is dropped if another tab plays past its age" {
+  tab = hungry_herd()
+  tab.click(css(".age.era-1"))
+  later = game.Record { opponent: none, choices: crowded_match(:pangaea, 4) }
+  tab.store(:local, "match", json.encode(later))
+  expect tab.screen() == open_tab("/").screen()
 }

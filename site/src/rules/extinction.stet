@@ -24,6 +24,19 @@ pub fn fate(board: Board, age: Age, animal: Animal) -> Cause? {
   if food_needed(board, age, animal) > age.food { :starved } else { none }
 }
 
+pub data Doom { age: Age, cause: Cause }
+
+// When and how the animal would die, if these ages ended one after another and nobody played.
+pub fn doom(board: Board, ages: [Age], animal: Animal) -> Doom? {
+  var remaining = copy board
+  for age in ages {
+    if fate(remaining, age, animal) is some(cause) { return Doom { age, cause } }
+    remaining.animals = survivors(remaining, age)
+  }
+
+  none
+}
+
 // What would kill the animal even if it had no herd to share the food with.
 fn exposure(board: Board, age: Age, animal: Animal) -> Cause? {
   is_dry = board.land.ground(animal.square).is_above(age.flood)
@@ -35,11 +48,6 @@ fn exposure(board: Board, age: Age, animal: Animal) -> Cause? {
 pub fn unfitness(body: Body, age: Age) -> Cause? {
   if age.has_frost and body.plumage == :scales { return :frozen }
   if body.size > age.largest { :starved } else { none }
-}
-
-// The first of these ages that the body can't outlast, and what would kill it then.
-pub fn first_unfitness(body: Body, ages: [Age]) -> (Age, Cause)? {
-  ages.filter_map(age => (age, try unfitness(body, age))).first()
 }
 
 // A herd eats in order. This is how much it has eaten by the time that this animal is full.

@@ -18,7 +18,6 @@ test "the sea never falls, and the food always tightens" {
   }
 }
 
-// A preview shows only its own age's terms, so no earlier age may be harsher.
 test "a frost never thaws, and the size limit never rises" {
   ages = each(World.all).calendar()
   for index in 1..ages.size {

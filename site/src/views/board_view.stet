@@ -29,7 +29,9 @@ pub view BoardView(board: Board, latest: Report?) {
       />
       <Graticule/>
       if latest is some(report) { <Traces key={report.turn} report={report}/> }
-      for animal in board.animals { <Piece animal={animal} doom={forecast.fate_of(animal)}/> }
+      for animal in board.animals {
+        <Piece animal={animal} doom={forecast.doom_of(animal)?.cause}/>
+      }
     </svg>
     <SquareButtons/>
     if latest is some(report) and report.extinction is some(extinction) {

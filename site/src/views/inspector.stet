@@ -22,9 +22,10 @@ pub view Inspector(animal: Animal) {
       </div>
     </div>
     <p class="habits">"{gait(@body)} {diet(@body)}"</p>
-    if forecast.age is some(age) and forecast.fate_of(animal) is some(cause) {
+    if forecast.doom_of(animal) is some(doom) {
       <p class="doom">
-        <CauseIcon cause={cause}/>"{dies(cause)} as the {age.name} ends, as things stand."
+        <CauseIcon cause={doom.cause}/>
+        "{dies(doom.cause)} as the {doom.age.name} ends, as things stand."
       </p>
     }
     if selection.targets.any(square => selection.is_risky(square)) {

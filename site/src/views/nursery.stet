@@ -1,8 +1,8 @@
 // The children that the chosen animal could hatch.
+import ../forecast
 import ../game
 import ../rules/board { Animal }
 import ../rules/body { Body, Mutation }
-import ../rules/extinction { first_unfitness }
 import ../selection
 import ../words { dies, mutation_name }
 import ./creature { Portrait }
@@ -41,8 +41,8 @@ view Egg(mutation: Mutation, child: Body, can_hatch: Bool) {
   >
     <Portrait body={child}/>
     <strong>{mutation_name(mutation, child.plumage)}</strong>
-    match first_unfitness(child, game.now.coming_ages()) {
-      some((age, cause)) => <small>"{dies(cause)} in the {age.name}"</small>
+    match forecast.doom_of_child(child) {
+      some(doom) => <small>"{dies(doom.cause)} in the {doom.age.name}"</small>
       none => <small class="fit">"Fits every age"</small>
     }
   </button>

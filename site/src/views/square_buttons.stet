@@ -53,8 +53,8 @@ fn offer(square: Square) -> Str {
 fn warning(square: Square) -> Text {
   if selection.is_risky(square) { return ", in reach of an enemy" }
   animal = game.now.board.animal_at(square) else return ""
-  cause = forecast.fate_of(animal) else return ""
-  ", would be {cause.name}"
+  doom = forecast.doom_of(animal) else return ""
+  ", would be {doom.cause.name}"
 }
 
 fn describe(board: Board, square: Square) -> Text {
