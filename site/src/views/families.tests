@@ -133,3 +133,11 @@ test "the trees and the notes tell the four ways to die apart" {
   expect causes.map(cause => tab.count(css(".rust .member .{cause}"))) == [1, 1, 3, 1]
   expect tab.is_visible(role(:img, "Prowler (size 3, stride 1, scales): taken"))
 }
+
+test "a founder's traits and fate can be read from the keyboard" {
+  tab = short_match()
+  wait(6s)
+  tab.press_in("Play again", "tab")
+  wait(1s)
+  expect tab.texts(role(:tooltip)) == ["Brute (size 4, stride 1, scales): drowned"]
+}
