@@ -1,5 +1,5 @@
-import test_tabs { css, open_tab, wait }
-import ./helpers { move_piece, square, squares_with }
+import test_tabs { css, open_tab, role, wait }
+import ./helpers { hatch_child, move_piece, square, squares_with, two_players }
 
 with test_tabs
 
@@ -56,6 +56,31 @@ test "a move can be made from the keyboard" {
   tab.focus(square("d1"))
   for key in ["down", "enter", "up", "right", "enter"] { tab.press(key) }
   expect squares_with(tab, ".piece.indigo") == "b1 e2 f1"
+}
+
+test "on every screen, Tab reaches every tooltip that a pointer can" {
+  set_time_limit(120s)
+  tab = two_players()
+  tab.set_frame_rate(2)
+  hatch_child(tab, "d1", "smaller", "d2")
+  hatch_child(tab, "d7", "more_plumage", "d6")
+  tab.click(each(square("d2"), "Family trees", "How to play", "New match"))
+  wait(3s)
+
+  // Two tooltips can have the same words, so they're told apart by where their elements are.
+  var reached = Set<Text>()
+  tips = tab.count(css("body [data-tip], body [title], svg title"))
+  for _ in 0..30 {
+    if reached.size == tips { break }
+    tab.press("tab")
+    wait(1s)
+    if tab.count(css("[data-tip]:focus")) == 0 { continue }
+    expect tab.texts(role(:tooltip)).first() == tab.attribute(css(":focus"), "data-tip")
+    box = tab.bounding_box(css(":focus"))
+    reached.add("{box.x} {box.y}")
+  }
+
+  expect reached.size == tips
 }
 
 test "the introduction's dinosaur evolves, and the full rules can be read" {
