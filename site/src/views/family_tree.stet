@@ -68,6 +68,7 @@ view Member(twig: Twig, parent: Twig, width: F64, amount: F64) {
     class.dead={@cause is not none}
     transform="translate({@place.text()})"
     role="img"
+    tabindex="0"
     aria-label={@label}
     data-tip={@label}
   >
