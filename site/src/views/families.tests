@@ -69,6 +69,15 @@ test "the trees stay away if the last turn is taken back" {
   expect tab.texts(css("dialog h2")) == ["The families so far"]
 }
 
+test "a match that ends while the rules are open still ends with the trees" {
+  tab = short_match()
+  tab.click("How to play")
+  wait(6s)
+  tab.click("Got it")
+  wait(6s)
+  expect tab.count(css(".tree")) == 2
+}
+
 test "Rust can win, and equal herds draw" {
   tab = two_players()
   let_turns_pass(tab, 20)
