@@ -1,6 +1,6 @@
 import test_tabs { BrowserTab, becomes_true, css, role, wait }
 import ../art/silhouette { Form }
-import ../helpers { hatch_child, let_turns_pass, move_piece, squares_with, two_players }
+import ../helpers { hatch_child, let_turns_pass, load_match, move_piece, squares_with, two_players }
 
 with test_tabs
 
@@ -76,6 +76,31 @@ test "a match that ends while the rules are open still ends with the trees" {
   tab.click("Got it")
   wait(6s)
   expect tab.count(css(".tree")) == 2
+}
+
+test "the ending waits for any dialog, and follows it unless a new match has begun" {
+  (opener, closer) =
+    each(("How to play", "Got it"), ("New match", "Cancel"), ("New match", "Begin"))
+
+  // Indigo's founders drown after the reply that Rust is about to make.
+  tab = load_match(game.Record { opponent: :gentle, choices: List.filled(19, none) })
+  tab.set_frame_rate(2)
+  wait(each(0s, 2s))
+  tab.click(opener)
+  wait(each(1s, 10s))
+  expect tab.is_visible(role(:dialog, opener))
+  tab.click(closer)
+  wait(6s)
+  expect tab.count(css(".tree")) == if closer == "Begin" { 0 } else { 2 }
+}
+
+test "trees that were open as the match ended stay closed once they're dismissed" {
+  tab = short_match()
+  tab.click("Family trees")
+  wait(6s)
+  tab.click("Back to the board")
+  wait(6s)
+  expect tab.count(css("dialog")) == 0
 }
 
 test "Rust can win, and equal herds draw" {
