@@ -10,12 +10,13 @@ type Popup = setup | families | rules
 
 var popup: Popup? = none
 
-// The trees wait until the last extinction has played out on the board.
+// The trees wait until the last extinction has played out on the board, and any other dialog closes.
 task finale {
   run while game.now.is_over()
 
   await sleep(3s)
-  if @popup is none { @popup = :families }
+  await until @popup is none or @popup == :families
+  @popup = :families
 }
 
 pub view Toolbar() {
