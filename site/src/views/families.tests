@@ -175,3 +175,14 @@ test "a founder's traits and fate can be read from the keyboard" {
   wait(1s)
   expect tab.texts(role(:tooltip)) == ["Brute (size 4, stride 1, scales): drowned"]
 }
+
+test "with motion reduced, an emblem shows a child that hatches while the trees are open" {
+  tab = load_match(game.Record { opponent: :keen })
+  tab.set_reduced_motion(true)
+  tab.click("Wait")
+  tab.click("Family trees")
+  founder = tab.attribute(css("dialog .rust .morph .halo"), "d")
+  wait(3s)
+  expect tab.texts(css(".rust .summary p")) == ["4 alive of 4 born, in 2 generations"]
+  expect tab.attribute(css("dialog .rust .morph .halo"), "d") != founder
+}
