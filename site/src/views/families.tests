@@ -1,6 +1,9 @@
+import json
 import test_tabs { BrowserTab, becomes_true, css, role, wait }
 import ../art/silhouette { Form }
 import ../helpers { hatch_child, let_turns_pass, load_match, move_piece, squares_with, two_players }
+import ../rules/helpers as rule_helpers { hatch }
+import ../rules/position { Play }
 
 with test_tabs
 
@@ -185,4 +188,23 @@ test "with motion reduced, an emblem shows a child that hatches while the trees 
   wait(3s)
   expect tab.texts(css(".rust .summary p")) == ["4 alive of 4 born, in 2 generations"]
   expect tab.attribute(css("dialog .rust .morph .halo"), "d") != founder
+}
+
+test "with motion reduced, open trees and their emblem follow a line as it grows or shrinks" {
+  set_time_limit(120s)
+  (before, after) = (each(0..3), each(0..3))
+  tab = load_match(dwindling_line(before))
+  tab.set_reduced_motion(true)
+  tab.click("Family trees")
+  tab.store(:local, "match", json.encode(dwindling_line(after)))
+  wait(100ms)
+  youngest = Form { size: F64(4 - after), stride: 1.0, plumage: 0.0 }
+  expect tab.count(css(".indigo .member")) == 3 + after
+  expect tab.attribute(css("dialog .indigo .morph .hide"), "d") == youngest.silhouette().body
+}
+
+// Each of Indigo's children is a size smaller than the one before.
+fn dwindling_line(children: Int) -> game.Record {
+  choices: List<Play?> = [hatch("d1", :smaller, "d2"), none, hatch("d2", :smaller, "d3"), none]
+  game.Record { opponent: none, choices: choices[..2 * children] }
 }
