@@ -13,8 +13,11 @@ pub view Morph(line: List<Body>) {
     Form(line[@generation % line.size]).toward(Form(line[(@generation + 1) % line.size]), @amount)
 
   task evolve {
+    restart on line.size
+
     if prefers_stillness() {
       @generation = line.size - 1
+      @amount = 0.0
       return
     }
 
