@@ -73,6 +73,29 @@ test "a deeper search wins more matches than it loses" {
   expect wins > 6
 }
 
+// The minimax below shares `best_branches` with the search, so it can't notice a play left out.
+test "at every level, it follows the likeliest of all the moves, hatchings and the wait" (
+  world: World,
+  picks: List<u16>,
+  is_first_level: Bool,
+) {
+  position = random_history(world, picks).position
+  if position.is_over() { return }
+  outlook = Outlook(position)
+  futures = position.plays().map(play => position.after(play)) + [position.after(none)]
+  scores = futures.map(future => -outlook.judge(future))
+
+  most = if is_first_level { first_beam } else { later_beam }
+  var search = Search { outlook }
+  followed = search.best_branches(position, most)
+  expect followed.size == min(most, futures.size)
+  for rank, branch in followed {
+    expect branch.position == position.after(branch.choice)
+    expect branch.score == -outlook.judge(branch.position)
+    expect scores.count(score => score > branch.score) <= rank
+  }
+}
+
 // Plain minimax over the same branches, which prunes nothing.
 fn minimax(edit search: Search, branch: Branch, depth: Int) -> F64 {
   if depth == 0 or branch.position.is_over() { return branch.score }
