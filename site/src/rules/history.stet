@@ -66,10 +66,12 @@ pub fn History.take_turn(edit self, choice: Play?) -> Bool {
 
   // The past is never rewritten. A hatching adds one life, whose parent is the animal that laid it.
   claim if result {
-    if choice is some(play) and play.mutation is not none {
+    if choice is some(play) and play.mutation is some(mutation) {
       @lives.last() is some(child)
         and @lives == old @lives + [child]
-        and child.parent == start.board.animal_at(play.from)?.id
+        and start.board.animal_at(play.from) is some(parent)
+        and child.parent == parent.id
+        and child.body == parent.body.child(mutation)
         and child.born == @position.turn
     } else {
       @lives == old @lives
