@@ -12,12 +12,35 @@ tried only in Chromium.
     stet prove
     stet release        # writes the site to site/dist
 
+## Questions for the owner
+
+The brief doesn't settle these.
+
+- **Should the sides be evened out?** Rust has the last turn. When Fierce plays itself, Rust wins about
+  twice as often (55 to 27 in 120 matches). Against the page, the player is always Indigo. The player
+  could choose a side, or draws could go to Indigo.
+- **Should the opponent see that a refuge is full or cut off?** It judges an escape from a flood by
+  distance alone. When Gentle plays itself, about half of the escapes that it counts on in an age's last
+  round can't be made. Counting only real routes would mean tuning it again.
+- **Should Gentle be the default?** Its whims can outweigh a distant flood, so Keen shows better how the
+  opponent plans for the coming ages.
+- **Should a match be harder to lose?** New match replaces it with no warning and no Undo, and a browser
+  that's killed can lose the last minute's turns. The page could ask first, and keep a second copy.
+- **Should the food gauge leave out the doomed?** It counts every living animal, so it can be red when a
+  flood will take enough of them that none starves.
+
 ## Playing
 
 Pick one of your animals, and then a marked square. Or pick one of its possible children, and then an
-egg on the board. Pick an age on the calendar to see who would survive it. On a keyboard, the arrows
-move round the board, Enter picks and Escape puts down. There are three worlds, three strengths of
-opponent, hints, Undo, and matches for two people on one screen. The browser keeps your match.
+egg on the board. On a keyboard, the arrows move round the board, Enter picks, Escape puts down, and Tab
+visits the animals in the family trees. There are three worlds, three strengths of opponent, hints, Undo,
+and matches for two people on one screen.
+
+Pick an age on the calendar to see who would survive it, if both sides waited until it ended. A possible
+child's card says how it would die on the same terms, supposing that it kept clear of the floods.
+
+The browser keeps your match, and its tabs share it. If a tab has missed another's turns, then its next
+turn or Undo only brings it up to date.
 
 ## The rules that it keeps
 
@@ -38,8 +61,7 @@ opponent, hints, Undo, and matches for two people on one screen. The browser kee
 - The match ends after the last age, or when a side dies out. Equal herds draw.
 
 The brief doesn't mention the limit on eggs, waiting or the frost. The limit keeps a match from being a
-race to hatch on every turn. Rust has the last turn, and wins somewhat more often when the page plays
-itself.
+race to hatch on every turn.
 
 ## What's proved
 
@@ -64,9 +86,11 @@ itself.
   bigger one of its herd survives, or an older one of its size.
 - **The end.** A match is over just when 50 turns have been taken or a side has died out. The winner is
   the side with more than half of the living animals.
-- **The opponent.** The list of plays that it starts from has every allowed move and hatching, and no
-  others. What the search chooses, for a reply or a hint, is an allowed play or a wait.
+- **The opponent.** The rules' list of plays has every allowed move and hatching, and no others. What
+  the search chooses, for a reply or a hint, is an allowed play or a wait. That it weighs the whole list,
+  or ever does more than wait, is only tested.
 - **Replaying** a list of saved turns never panics, and stops early only at a turn that isn't allowed.
+  That it plays those very turns is only tested.
 
 The proofs stop at the rules and the search's answer. They take the ground on each square and the terms
 of each age as given, and say nothing of what the page draws or passes to the rules.
@@ -79,11 +103,15 @@ of each age as given, and say nothing of what the page draws or passes to the ru
   that's nearer to the body that's asked for and the animal that would last, until that age has ended.
   At all three strengths, changing only the last age changes its first hatching. Gentle's whims can
   outweigh a small gain, so a distant flood only makes it breed toward flight more often.
-- How it searches: that each strength looks as far ahead as the page says, and beats the one below in
-  most of twelve matches. It follows only the plays that look best, so it can miss the best one.
+- How it searches: that moves and hatchings compete at every level, and that each strength looks as far
+  ahead as the page says, and beats the one below in most of twelve matches. It follows only the plays
+  that look best, so it can miss the best one.
 - That the strength that was picked is the one that replies, and that a hint is Fierce's play.
 - The posted calendar of each world. One match in each is refereed from the words on the page, and every
   age's warnings and deaths have to agree.
+- That previews and children's cards agree with what happens when a match is waited out, from each age
+  of each world.
+- That no turn or Undo in a tab that has fallen behind replaces a newer match.
 - That a square is marked red just when some reply could take the animal there, once any extinction has
   had its turn.
 - All else that the page shows and does, including the field notes, the trees, Undo and saving. No test

@@ -10,7 +10,7 @@ type Popup = setup | families | rules
 
 var popup: Popup? = none
 
-// The trees wait until the last extinction has played out on the board, and any other dialog closes.
+// The trees wait for the last extinction to play out, and for any other dialog to close.
 task finale {
   run while game.now.is_over()
 
