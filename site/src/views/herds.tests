@@ -1,7 +1,9 @@
-import test_tabs { css }
+import test_tabs { BrowserTab, css }
 import ../helpers { hatch_child, let_turns_pass, squares_with, two_players }
 
-test "a herd that outgrows its food is warned, and loses its oldest giant" with test_tabs {
+with test_tabs
+
+test "a herd that outgrows its food is warned, and loses its oldest giant" {
   tab = two_players()
   for (column, mutation) in [("b", "longer_stride"), ("d", "bigger"), ("f", "bigger")] {
     hatch_child(tab, "{column}1", mutation, "{column}2")
@@ -19,4 +21,30 @@ test "a herd that outgrows its food is warned, and loses its oldest giant" with 
   expect tab.texts(css(".food")) == ["Eats 21 of 22 food", "Eats 12 of 22 food"]
   expect tab.count(css(`.rust .gauge [style*="54%"]`)) == 1
   expect tab.count(css(".spent")) == 0
+}
+
+fn three_giants(world: Str, parent: Str, nests: [Str]) -> BrowserTab {
+  tab = two_players(world)
+  for nest in nests {
+    hatch_child(tab, parent, "bigger", nest)
+    let_turns_pass(tab, 1)
+  }
+
+  tab
+}
+
+test "the gauge leaves out those who'll drown before they eat" {
+  tab = three_giants("Tethys", "f1", ["e2", "f2", "g2"])
+  expect squares_with(tab, ".piece.indigo:has(.drowned)") == "b1 d1"
+  expect tab.texts(css(".indigo .food")) == ["Eats 19 of 24 food"]
+  expect tab.count(css(".short")) == 0
+}
+
+test "a later age's gauge leaves out those whom an earlier age kills" {
+  tab = three_giants("Pangaea", "d1", ["c2", "d2", "e2"])
+  expect tab.texts(css(".short")) == ["Eats 27 of 24 food"]
+  expect squares_with(tab, ".piece:has(.starved)") == "c2"
+  tab.click(css(".age.era-1"))
+  expect tab.texts(css(".indigo .food")) == ["Eats 10 of 22 food"]
+  expect tab.count(css(".short")) == 0
 }
