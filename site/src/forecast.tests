@@ -3,6 +3,7 @@ import random
 import test_tabs { BrowserTab, css, open_tab }
 import ./helpers { hatch_child, load_match, square, squares_with }
 import ./opponent/search { decide }
+import ./rules/board { Side }
 import ./rules/helpers as rule_helpers { hatch }
 import ./rules/history { History, replay }
 import ./rules/position { Play }
@@ -88,6 +89,32 @@ test "a preview marks just those who'd die by then, with the real age and cause"
       }
 
       tab.press("escape")
+    }
+  }
+}
+
+test "a gauge counts those who'd really come to the food, and is red just if one would go hungry" {
+  set_time_limit(120s)
+  world = each(World.all)
+  choices = crowded_match(world, each(0..5))
+  (now, future) = (replay(world, choices).position, waited_out(world, choices))
+  tab = load_match(game.Record { world, opponent: none, choices })
+  for index in now.age_index()..future.position.age_index() {
+    (shown, last_turn) = (now.calendar[index], 10 * index + 10)
+    tab.click(css(".age.era-{index}"))
+    for side in Side.all {
+      var fed = 0, hungry = 0
+      for animal in now.board.herd(side) {
+        size = animal.body.size
+        match death_of(future, animal.id) {
+          some((turn, _, :starved)) if turn == last_turn and size <= shown.largest => hungry += size
+          some((turn, _, _)) if turn <= last_turn => {}
+          else => fed += size
+        }
+      }
+
+      expect tab.texts(css(".{side.name} .food")) == ["Eats {fed + hungry} of {shown.food} food"]
+      expect tab.count(css(".{side.name} .short")) == Int(hungry > 0)
     }
   }
 }
