@@ -39,6 +39,10 @@ and matches for two people on one screen.
 Pick an age on the calendar to see who would survive it, if both sides waited until it ended. A possible
 child's card says how it would die on the same terms, supposing that it kept clear of the floods.
 
+A herd's gauge counts only the animals that would come to the shown age's food, again if both sides
+waited. It leaves out those that an earlier age kills, and those that this one drowns, freezes or finds
+over its size limit. It's red just when the rest eat more than there is.
+
 The browser keeps your match, and its tabs share it. If a tab has missed another's turns, then its next
 turn or Undo only brings it up to date.
 
@@ -84,6 +88,9 @@ race to hatch on every turn.
 - **Famine.** No survivor is over the age's size limit, and each side's survivors fit its food. An animal
   within the size limit starves only if the survivors leave too little for it. None starves while a
   bigger one of its herd survives, or an older one of its size.
+- **The gauge.** A herd's demand is more than an age's food just when one of its animals within the size
+  limit would starve there. The board that it's counted on is the one that the age would strike, if both
+  sides waited and the match lasted until then. The figure itself, and its color, are only tested.
 - **The end.** A match is over just when 50 turns have been taken or a side has died out. The winner is
   the side with more than half of the living animals.
 - **The opponent.** The rules' list of plays has every allowed move and hatching, and no others. What
@@ -109,8 +116,8 @@ of each age as given, and say nothing of what the page draws or passes to the ru
 - That the strength that was picked is the one that replies, and that a hint is Fierce's play.
 - The posted calendar of each world. One match in each is refereed from the words on the page, and every
   age's warnings and deaths have to agree.
-- That previews and children's cards agree with what happens when a match is waited out, from each age
-  of each world.
+- That previews, gauges and children's cards agree with what happens when a match is waited out, from
+  each age of each world.
 - That no turn or Undo in a tab that has fallen behind replaces a newer match.
 - That a square is marked red just when some reply could take the animal there, once any extinction has
   had its turn.

@@ -1,10 +1,10 @@
 // The age that the page is warning about. That's the present one, unless the player is looking
 // ahead.
 import ./game
-import ./rules/board { Animal, Board }
+import ./rules/board { Animal, Board, Side }
 import ./rules/body { Body }
 import ./rules/calendar { Age }
-import ./rules/extinction { Doom, doom }
+import ./rules/extinction { Doom, demand, doom }
 import ./rules/land { squares }
 
 pub var previewed: Int? = none
@@ -30,6 +30,11 @@ pub fn doom_of_child(body: Body) -> Doom? {
   square = squares.max_by(it => Int(board.land.ground(it))) else panic("a board has squares")
   child = Animal { id: game.now.next_id, side: game.now.mover(), body, square }
   doom(Board { ..board, animals: board.animals + [child] }, game.now.coming_ages(), child)
+}
+
+// What the herd would ask of that age's food, if both sides waited until then.
+pub fn demand_of(side: Side) -> Int {
+  demand(game.now.board_facing(@horizon), game.now.calendar[@horizon], side)
 }
 
 task return_to_present {

@@ -50,6 +50,26 @@ pub fn unfitness(body: Body, age: Age) -> Cause? {
   if body.size > age.largest { :starved } else { none }
 }
 
+// What a herd asks of this age's food. Those whom the age kills in another way don't come to eat.
+pub fn demand(board: Board, age: Age, side: Side) -> Int {
+  spec is_anyone_hungry = any animal in board.animals {
+    animal.side == side and animal.body.size <= age.largest and fate(board, age, animal) == :starved
+  }
+
+  claim (result > age.food) == is_anyone_hungry
+
+  eaters =
+    board.animals.filter(animal => animal.side == side and exposure(board, age, animal) is none)
+  total = eaters.sum(animal => Int(animal.body.size))
+
+  // If there's too little, then the last to eat goes hungry.
+  prove if eaters.max_by(animal => (animal.body.size, -animal.id)) is some(last) {
+    total <= food_needed(board, age, last)
+  }
+
+  total
+}
+
 // A herd eats in order. This is how much it has eaten by the time that this animal is full.
 fn food_needed(board: Board, age: Age, animal: Animal) -> Int {
   board.animals.sum(other => share(board, age, other, animal))

@@ -252,6 +252,45 @@ pub fn Position.after(self, choice: Play?) -> Position {
   next
 }
 
+// The board that this age would strike, if both sides waited until it ended.
+pub fn Position.board_facing(self, age_index: Int) -> Board {
+  require @age_index() <= age_index < @calendar.size
+  claim never panics except ["deep recursion"]
+
+  if age_index == @age_index() { return copy @board }
+  (board, age) = (@board_facing(age_index - 1), @calendar[age_index - 1])
+  Board { ..board, waterline: age.flood, animals: survivors(board, age) }
+}
+
+pub proof fn waiting_brings_the_board_that_was_foreseen(position: Position, age_index: Int) {
+  require position.age_index() <= age_index < 5
+  decreases last_turn - position.turn
+
+  spec eve = waiting_until(position, 10 * age_index + 9)
+  claim eve.is_over() or eve.board == position.board_facing(age_index)
+
+  if position.turn < 10 * age_index + 9 and not position.is_over() {
+    a_wait_changes_no_forecast(position, age_index)
+    waiting_brings_the_board_that_was_foreseen(position.after(none), age_index)
+  }
+}
+
+spec fn waiting_until(position: Position, turn: Int) -> Position {
+  decreases last_turn - position.turn
+
+  if position.turn >= turn or position.is_over() { return position }
+  waiting_until(position.after(none), turn)
+}
+
+proof fn a_wait_changes_no_forecast(position: Position, age_index: Int) {
+  require not position.is_over() and position.after(none).age_index() <= age_index < 5
+  claim position.after(none).board_facing(age_index) == position.board_facing(age_index)
+
+  if position.after(none).age_index() < age_index {
+    a_wait_changes_no_forecast(position, age_index - 1)
+  }
+}
+
 // The side with more animals alive, or none if they're level.
 pub fn Position.leader(self) -> Side? {
   claim every side: Side {

@@ -3,7 +3,6 @@ import ../forecast
 import ../game
 import ../rules/board { Side }
 import ../rules/calendar { eggs_per_age }
-import ../rules/extinction { appetite }
 
 pub view Herds() {
   <section class="panel herds" aria-label="Herds">
@@ -13,7 +12,6 @@ pub view Herds() {
 
 view Herd(side: Side) {
   live eggs = if game.now.is_over() { 0 } else { game.now.eggs(side) }
-  live eaten = appetite(game.now.board.animals, side)
 
   <div class="herd {side.name}">
     <h2>"{side.title} " <small>{player(side)}</small></h2>
@@ -22,9 +20,10 @@ view Herd(side: Side) {
       for index in 0..eggs_per_age { <i class.spent={index >= @eggs}></i> }
     </span>
     if forecast.age is some(age) {
-      <p class="food" class.short={@eaten > age.food}>
-        <span class="gauge"><span style.width="{min(100, 100 * @eaten / age.food)}%"></span></span>
-        "Eats {@eaten} of {age.food} food"
+      eaten = forecast.demand_of(side)
+      <p class="food" class.short={eaten > age.food}>
+        <span class="gauge"><span style.width="{min(100, 100 * eaten / age.food)}%"></span></span>
+        "Eats {eaten} of {age.food} food"
       </p>
     }
   </div>

@@ -18,8 +18,10 @@ test "a herd that outgrows its food is warned, and loses its oldest giant" {
 
   let_turns_pass(tab, 4)
   expect squares_with(tab, ".piece.indigo") == "b1 b2 d1 f1 f2"
-  expect tab.texts(css(".food")) == ["Eats 21 of 22 food", "Eats 12 of 22 food"]
-  expect tab.count(css(`.rust .gauge [style*="54%"]`)) == 1
+
+  // All but b2 stand on the marsh, which floods next.
+  expect tab.texts(css(".food")) == ["Eats 4 of 22 food", "Eats 0 of 22 food"]
+  expect tab.count(css(`.indigo .gauge [style*="18%"]`)) == 1
   expect tab.count(css(".spent")) == 0
 }
 
