@@ -112,3 +112,14 @@ test "a flier can be bred in two ages, and rides out a flood that it can't nest 
   expect tab.texts(css(".egg small")) == ["Fits every age", "Fits every age", "Fits every age"]
   expect tab.is_visible("No dry, empty square to nest on") and tab.is_disabled(egg("smaller"))
 }
+
+test "a child that could drown is promised only the high ground" {
+  tab = two_players()
+  for (from, mutation, to) in [("d1", "smaller", "d2"), ("d2", "more_plumage", "d3")] {
+    hatch_child(tab, from, mutation, to)
+    let_turns_pass(tab, 1)
+  }
+
+  tab.click(square("d3"))
+  expect tab.texts(css("[data-mutation=smaller] small")) == ["Fits on high ground"]
+}
