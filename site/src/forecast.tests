@@ -119,7 +119,7 @@ test "a gauge counts those who'd really come to the food, and is red just if one
   }
 }
 
-test "a child's card tells how it would really end, unless its nest floods" {
+test "a child's card tells how it would really end, and promises every age only to a flier" {
   set_time_limit(120s)
   world = each(World.all)
   choices = crowded_match(world, each(0..5))
@@ -130,14 +130,14 @@ test "a child's card tells how it would really end, unless its nest floods" {
     for play in now.plays().filter(it => it.from == parent.square) {
       mutation = play.mutation else continue
       future = waited_out(world, choices + [play])
-      expected = match death_of(future, now.next_id) {
-        some((_, _, :drowned)) => continue
-        some((_, age, cause)) => "{dies(cause)} in the {age.name}"
-        none if future.position.turn < 50 => continue
-        none => "Fits every age"
+      is_flier = future.lives[now.next_id].body.plumage == :flight
+      card = tab.texts(css("[data-mutation={mutation.name}] small"))
+      match death_of(future, now.next_id) {
+        some((_, _, :drowned)) => expect card != ["Fits every age"]
+        some((_, age, cause)) => expect card == ["{dies(cause)} in the {age.name}"]
+        none if future.position.turn < 50 => {}
+        none => expect card == [if is_flier { "Fits every age" } else { "Fits on high ground" }]
       }
-
-      expect tab.texts(css("[data-mutation={mutation.name}] small")) == [expected]
     }
   }
 }
