@@ -37,7 +37,8 @@ visits the animals in the family trees. There are three worlds, three strengths 
 and matches for two people on one screen.
 
 Pick an age on the calendar to see who would survive it, if both sides waited until it ended. A possible
-child's card says how it would die on the same terms, supposing that it kept clear of the floods.
+child's card says how it would die on the same terms, supposing that it kept clear of the floods. If it
+would live, the card says "Fits every age" for a flier, and "Fits on high ground" for any other.
 
 A herd's gauge counts only the animals that would come to the shown age's food, again if both sides
 waited. It leaves out those that an earlier age kills, and those that this one drowns, freezes or finds

@@ -43,7 +43,8 @@ view Egg(mutation: Mutation, child: Body, can_hatch: Bool) {
     <strong>{mutation_name(mutation, child.plumage)}</strong>
     match forecast.doom_of_child(child) {
       some(doom) => <small>"{dies(doom.cause)} in the {doom.age.name}"</small>
-      none => <small class="fit">"Fits every age"</small>
+      none if child.can_fly() => <small class="fit">"Fits every age"</small>
+      none => <small class="fit">"Fits on high ground"</small>
     }
   </button>
 }

@@ -109,7 +109,7 @@ test "a flier can be bred in two ages, and rides out a flood that it can't nest 
   expect tab.texts(css(".habits"))
     == ["Flies up to 2 squares over anything, and never drowns. Takes enemies under size 2."]
   expect tab.texts(css(".egg strong")) == ["Smaller", "Longer stride", "Only gliding"]
-  expect tab.texts(css(".egg small")) == ["Fits every age", "Fits every age", "Fits every age"]
+  expect tab.texts(css(".egg small")) == ["Fits every age", "Fits every age", "Fits on high ground"]
   expect tab.is_visible("No dry, empty square to nest on") and tab.is_disabled(egg("smaller"))
 }
 
