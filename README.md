@@ -115,6 +115,7 @@ of each age as given, and say nothing of what the page draws or passes to the ru
   ahead as the page says, and beats the one below in most of twelve matches. It follows only the plays
   that look best, so it can miss the best one.
 - That the strength that was picked is the one that replies, and that a hint is Fierce's play.
+- That the reply is the usual one if the search's download is refused. The test fakes that download.
 - The posted calendar of each world. One match in each is refereed from the words on the page, and every
   age's warnings and deaths have to agree.
 - That previews, gauges and children's cards agree with what happens when a match is waited out, from
@@ -122,8 +123,7 @@ of each age as given, and say nothing of what the page draws or passes to the ru
 - That no turn or Undo in a tab that has fallen behind replaces a newer match.
 - That a square is marked red just when some reply could take the animal there, once any extinction has
   had its turn.
-- All else that the page shows and does, including the field notes, the trees, Undo and saving. No test
-  reaches the search's fallback for a browser that can't load a worker.
+- All else that the page shows and does, including the field notes, the trees, Undo and saving.
 
 ## What's checked as it runs
 

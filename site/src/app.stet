@@ -1,4 +1,5 @@
 import ./game
+import ./searcher { InWorker, Searcher }
 import ./selection
 import ./views/inspector { Inspector }
 import ./views/toolbar { Toolbar }
@@ -8,6 +9,8 @@ import ./views/guide { Welcome }
 import ./views/herds { Herds }
 import ./views/prompt { Prompt }
 import ./views/board_view { BoardView }
+
+with Searcher = InWorker {}
 
 view Page() {
   <div class="page light" on.keydown.escape={selection.clear()}>

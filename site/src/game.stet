@@ -1,11 +1,11 @@
 // The match that's being played. Only its choices are saved, and the rest is replayed from them.
 import json { Json }
 import storage
-import worker
 import ./opponent/search { Decision, Skill, decide }
 import ./rules/history { replay }
-import ./rules/position { Play, Position }
+import ./rules/position { Play }
 import ./rules/worlds { World }
+import ./searcher { Searcher }
 
 pub data Record {
   world: World = :pangaea,
@@ -78,12 +78,13 @@ task reply {
   // The player's own move is given time to play out.
   skill = @record.opponent else return
   await sleep(700ms)
-  decision = await think(@now, skill, @record.seed)
+  decision = await think(skill)
   if save(with_turn(decision.choice)) { @searched = (decision, @record) }
 }
 
-// Searches in a worker so that the page stays lively, or here if no worker can be loaded.
-pub fn think(position: Position, skill: Skill, seed: Int) -> Decision {
-  found = await worker.run(() => decide(position, skill, seed))
-  found else decide(position, skill, seed)
+// Chooses a play for the present turn. If the worker gives no answer, the search is made here.
+pub fn think(skill: Skill) -> Decision {
+  (position, seed) = (@now, @record.seed)
+  if await Searcher.search(@record, skill) is :ok(some(found)) { return found }
+  decide(position, skill, seed)
 }

@@ -35,7 +35,7 @@ pub action hint() {
   skip if running
 
   if not game.is_players_turn { return }
-  decision = await game.think(game.now, :fierce, game.record.seed)
+  decision = await game.think(:fierce)
   @is_told_to_wait = decision.choice is none
   play = decision.choice else return
   @chosen_id = game.now.board.animal_at(play.from)?.id

@@ -1,0 +1,21 @@
+// Searches in a worker, so that the page stays lively. The browser has to download that worker
+// first, and this is a port so that a test can make that go wrong.
+import worker
+import ./game { Record }
+import ./opponent/search { Decision, Skill, decide }
+import ./rules/history { replay }
+
+// It's given the record, since a Position has private fields and can't be passed to a test's fake.
+// The answer is none if the download is refused.
+pub port Searcher {
+  search(record: Record, skill: Skill) within forever -> Decision?
+}
+
+pub data InWorker {}
+
+pub InWorker is Searcher {
+  fn search(self, record: Record, skill: Skill) -> Searcher.search {
+    (position, seed) = (replay(record.world, record.choices).position, record.seed)
+    :ok(await worker.run(() => decide(position, skill, seed)))
+  }
+}
