@@ -1,13 +1,25 @@
-import test_tabs { wait }
+import sim
+import test_tabs { becomes_true, wait }
 import ./helpers { load_match, saved_match }
 import ./rules/position { Play }
+
+// Its delay also stretches the test's own waits, so a test has to time the page by the clock.
+data Download { time: Duration = 0s, is_refused: Bool = false }
+
+Download is Searcher {
+  fn search(self, record: Record, skill: Skill) -> Searcher.search {
+    Sim.delay(@time.ms())
+    if @is_refused { return :ok(none) }
+    :ok(decide(replay(record.world, record.choices).position, skill, record.seed))
+  }
+}
 
 const against_keen = Record { opponent: :keen, seed: 7 }
 
 fn usual_reply() -> Play? { decide(replay(:pangaea, [none]).position, :keen, 7).choice }
 
 test "if the search's download is refused, the reply is the usual one"
-    with test_tabs, Searcher = Refused {} {
+    with test_tabs, Searcher = Download { is_refused: true } {
   tab = load_match(against_keen)
   tab.click("Wait")
   wait(1s)
@@ -15,8 +27,14 @@ test "if the search's download is refused, the reply is the usual one"
   expect saved_match(tab).choices == [none, usual_reply()]
 }
 
-data Refused {}
-
-Refused is Searcher {
-  fn search(self, _record: Record, _skill: Skill) -> Searcher.search { :ok(none) }
+test "if the download hangs, the usual reply comes in time, and the late answer plays nothing"
+    with test_tabs, Searcher = Download { time: 15s } {
+  tab = load_match(against_keen)
+  tab.set_frame_rate(2)
+  start = Clock.now()
+  tab.click("Wait")
+  expect becomes_true(5s, () => saved_match(tab).choices.size == 2)
+  expect Clock.now() - start <= 5s
+  wait(20s)
+  expect saved_match(tab).choices == [none, usual_reply()]
 }
