@@ -1,6 +1,7 @@
 import sim
-import test_tabs { becomes_true, wait }
+import test_tabs { becomes_true, css, wait }
 import ./helpers { load_match, saved_match }
+import ./rules/helpers as rule_helpers { move }
 import ./rules/position { Play }
 
 // Its delay also stretches the test's own waits, so a test has to time the page by the clock.
@@ -37,4 +38,28 @@ test "if the download hangs, the usual reply comes in time, and the late answer 
   expect Clock.now() - start <= 5s
   wait(20s)
   expect saved_match(tab).choices == [none, usual_reply()]
+}
+
+test "however and whenever the download ends, a hint and a reply are prompt and as usual"
+    with test_tabs,
+      Searcher = Download {
+        time: each(0s, 1900ms, 2100ms, 4500ms, 1h),
+        is_refused: each(false, true),
+      } {
+  choices: List<Play?> = [move("d1", "d2"), move("d7", "d6")]
+  position = replay(:gondwana, choices).position
+  hint = decide(position, :fierce, 7).choice
+  reply = decide(position.after(hint), :keen, 7).choice
+  tab = load_match(Record { ..against_keen, world: :gondwana, choices })
+  tab.set_frame_rate(2)
+
+  for (button, answer) in [("Hint", css(".hinted")), (css(".hinted"), css(".chronicle small"))] {
+    start = Clock.now()
+    tab.click(button)
+    expect becomes_true(5s, () => tab.is_visible(answer))
+    expect Clock.now() - start <= 5s
+  }
+
+  wait(10s)
+  expect saved_match(tab).choices == choices + [hint, reply]
 }
