@@ -44,6 +44,10 @@ A herd's gauge counts only the animals that would come to the shown age's food, 
 waited. It leaves out those that an earlier age kills, and those that this one drowns, freezes or finds
 over its size limit. It's red just when the rest eat more than there is.
 
+The page searches in a worker, which it has to download. If that fails, or there's no answer in two
+seconds, the page makes the same search by itself, and drops any late answer. So a reply or a hint comes
+within five seconds.
+
 The browser keeps your match, and its tabs share it. If a tab has missed another's turns, then its next
 turn or Undo only brings it up to date.
 
@@ -115,7 +119,8 @@ of each age as given, and say nothing of what the page draws or passes to the ru
   ahead as the page says, and beats the one below in most of twelve matches. It follows only the plays
   that look best, so it can miss the best one.
 - That the strength that was picked is the one that replies, and that a hint is Fierce's play.
-- That the reply is the usual one if the search's download is refused. The test fakes that download.
+- That a reply or a hint is the usual one, and comes in time, if the search's download is refused or
+  hangs. The tests fake that download.
 - The posted calendar of each world. One match in each is refereed from the words on the page, and every
   age's warnings and deaths have to agree.
 - That previews, gauges and children's cards agree with what happens when a match is waited out, from

@@ -6,9 +6,10 @@ import ./opponent/search { Decision, Skill, decide }
 import ./rules/history { replay }
 
 // It's given the record, since a Position has private fields and can't be passed to a test's fake.
-// The answer is none if the download is refused.
+// The answer is none if the download is refused. The time limit leaves the page room to search by
+// itself, and still answer within five seconds.
 pub port Searcher {
-  search(record: Record, skill: Skill) within forever -> Decision?
+  search(record: Record, skill: Skill) within 2s -> Decision?
 }
 
 pub data InWorker {}
