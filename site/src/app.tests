@@ -130,3 +130,22 @@ test "pressing things at random never breaks the page" {
   set_time_limit(120s)
   open_tab("/").run_random_steps(150)
 }
+
+const view_files = embed "views/"
+
+// With motion reduced, no animation runs, so whatever is transparent without one is never seen. A
+// tab can't tell a test that, so this reads the style sheets.
+test "nothing that a player needs is transparent when it's still" {
+  var selector = "", transparent = List<Text>()
+  for (name, bytes) in view_files {
+    if not name.ends_with(".css") { continue }
+    for line in bytes.utf8_lossy().lines() {
+      if line.has('{') { selector = line.cut('{').0.trim() }
+      is_clear = line.contains("opacity: 0;") or line.contains("opacity: 0 ")
+      if is_clear and not selector.starts_with("@keyframes") { transparent.push(selector) }
+    }
+  }
+
+  // These are prey that has been eaten, an eggshell that has broken and the radio button on a card.
+  expect transparent.sorted() == [".eaten", ".shell", "input"]
+}

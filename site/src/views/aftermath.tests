@@ -1,5 +1,7 @@
+import json
 import test_tabs { css, wait }
-import ../helpers { let_turns_pass, two_players }
+import ../game { Record }
+import ../helpers { let_turns_pass, load_match, two_players }
 
 with test_tabs
 
@@ -12,4 +14,22 @@ test "with motion reduced, an age's title card shows, and then goes" {
   expect tab.is_visible("The Triassic ends")
   wait(6s)
   expect not tab.is_visible("The Triassic ends")
+}
+
+test "each title card has its own four seconds, with motion or without" {
+  tab = load_match(Record { opponent: none })
+  tab.set_frame_rate(2)
+  if each(false, true) { tab.set_reduced_motion(true) }
+  for (turns, title) in [(10, "The Triassic ends"), (20, "The Jurassic ends")] {
+    tab.store(:local, "match", json.encode(Record {
+      opponent: none,
+      choices: List.filled(turns, none),
+    }))
+
+    wait(3500ms)
+    expect tab.texts(css(".title-card strong")) == [title]
+  }
+
+  wait(1s)
+  expect tab.count(css(".title-card")) == 0
 }
