@@ -44,6 +44,8 @@ A herd's gauge counts only the animals that would come to the shown age's food, 
 waited. It leaves out those that an earlier age kills, and those that this one drowns, freezes or finds
 over its size limit. It's red just when the rest eat more than there is.
 
+As an age ends, a title card gives its toll for four seconds. With motion reduced, the card is still.
+
 The page searches in a worker, which it has to download. If that fails, or there's no answer in two
 seconds, the page makes the same search by itself, and drops any late answer. So a reply or a hint comes
 within five seconds.

@@ -11,9 +11,11 @@ path { stroke: var(--side); stroke-width: 7; stroke-linecap: round; stroke-dasha
   place-items: start center;
   padding: 3%;
   box-shadow: inset 0 0 6rem 1rem #0b3542;
-  opacity: 0;
   pointer-events: none;
-  animation: announce 4s;
+}
+
+@media (prefers-reduced-motion: no-preference) {
+  .title-card { animation: announce 4s forwards }
 }
 
 .frost { background: #eaf3ff55; box-shadow: inset 0 0 7rem 2.5rem #fff }
@@ -22,4 +24,4 @@ p { margin: 0; padding: 0.5rem 1.4rem 0.7rem; border-radius: 12px; background: #
 strong { display: block; font: 700 1.6rem var(--font-heading) }
 
 @keyframes depart { from { opacity: 1 } }
-@keyframes announce { 10%, 75% { opacity: 1 } }
+@keyframes announce { from, to { opacity: 0 } 10%, 75% { opacity: 1 } }

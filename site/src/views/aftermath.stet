@@ -30,8 +30,16 @@ fn route(deed: Deed) -> (Square, Square)? {
   }
 }
 
-// This fades by itself. A screen reader hears the same news from the field notes.
+// This goes by itself. A screen reader hears the same news from the field notes.
 pub view TitleCard(extinction: Extinction) {
+  var is_up = true
+
+  task take_down {
+    await sleep(4s)
+    @is_up = false
+  }
+
+  if not @is_up { return }
   <div class="title-card" class.frost={extinction.age.has_frost} aria-hidden="true">
     <p><strong>"The {extinction.age.name} ends"</strong>{toll(extinction)}</p>
   </div>

@@ -35,7 +35,7 @@ pub view BoardView(board: Board, latest: Report?) {
     </svg>
     <SquareButtons/>
     if latest is some(report) and report.extinction is some(extinction) {
-      <TitleCard extinction={extinction}/>
+      <TitleCard key={report.turn} extinction={extinction}/>
     }
   </div>
 }
