@@ -1,4 +1,4 @@
-import test_tabs { BoundingBox, BrowserTab, css, wait }
+import test_tabs { BoundingBox, BrowserTab, css, open_tab, wait }
 import ../helpers { load_match }
 import ../opponent/search { decide }
 import ../rules/position { Play, Position }
@@ -42,9 +42,13 @@ fn expect_no_overlap(tab: BrowserTab) {
   for index, box in boxes { expect not boxes[..index].any(other => other.overlaps(box)) }
 }
 
-// A line of 10-pixel type is about 11.5 high. The ages' names are on their sides.
-fn expect_legible(tab: BrowserTab, labels: Str) {
-  for box in tab.bounding_boxes(css(labels)) { expect min(box.width, box.height) >= 11.5 }
+// This is the height of a line of 10-pixel type.
+const least_line_height = 11.5
+
+// The ages' names are on their sides.
+fn expect_legible(tab: BrowserTab) {
+  for box in tab.bounding_boxes(css(".member text")) { expect box.height >= least_line_height }
+  for box in tab.bounding_boxes(css(".band text")) { expect box.width >= least_line_height }
 }
 
 test "five ages of both families open whole, and their labels can be read on a phone" {
@@ -64,8 +68,49 @@ test "five ages of both families open whole, and their labels can be read on a p
   expect tab.count(css(".indigo .member")) == 15 and tab.count(css(".rust .member")) == 18
   expect_all_in_sight(tab)
   expect_no_overlap(tab)
-  expect_legible(tab, ".tree text")
+  expect_legible(tab)
   tab.resize(390, 800)
   wait(1s)
-  expect_legible(tab, ".tree text")
+  expect_legible(tab)
+}
+
+type Shape = bare | broad | deep | full
+
+// A broad family hatches from its oldest animal, and a deep one from its youngest.
+fn grow_into(shape: Shape, position: Position) -> Play? {
+  board = position.board
+  hatchings = position.plays()
+    .filter(play => play.mutation is not none)
+    .sorted_by(play => -Int(board.land.ground(play.to)))
+  hatching = match shape {
+    :bare => return none
+    :broad => hatchings.min_by(play => board.animal_at(play.from)?.id else panic("no parent"))
+    :deep => hatchings.max_by(play => board.animal_at(play.from)?.id else panic("no parent"))
+    :full => none
+  }
+
+  hatching else decide(position, :gentle, 1).choice
+}
+
+test "trees of every shape open whole, and in any window nothing overlaps or is too small to read" {
+  set_time_limit(120s)
+  shape = each(Shape.all)
+  tab = ending(each(World.all), position => grow_into(shape, position))
+  expect_all_in_sight(tab)
+  for (width, height) in [(1280, 850), (820, 1100), (390, 800)] {
+    tab.resize(width, height)
+    wait(1s)
+    expect_no_overlap(tab)
+    expect_legible(tab)
+    for side in ["indigo", "rust"] {
+      tree = tab.bounding_box(css(".tree.{side}"))
+      expect tab.bounding_boxes(css(".{side} .member")).all(box => is_inside(box, tree))
+    }
+  }
+}
+
+test "on a phone, the board's own labels can be read" {
+  tab = open_tab("/")
+  tab.resize(390, 800)
+  for box in tab.bounding_boxes(css(".board text")) { expect box.height >= least_line_height }
 }
