@@ -46,6 +46,9 @@ over its size limit. It's red just when the rest eat more than there is.
 
 As an age ends, a title card gives its toll for four seconds. With motion reduced, the card is still.
 
+At 1280 by 850, both family trees open whole. In a smaller window they scroll and don't shrink, so no
+label's type is under 10 pixels.
+
 The page searches in a worker, which it has to download. If that fails, or there's no answer in two
 seconds, the page makes the same search by itself, and drops any late answer. So a reply or a hint comes
 within five seconds.
@@ -130,6 +133,7 @@ of each age as given, and say nothing of what the page draws or passes to the ru
 - That no turn or Undo in a tab that has fallen behind replaces a newer match.
 - That a square is marked red just when some reply could take the animal there, once any extinction has
   had its turn.
+- That trees of four shapes in each world open whole, with nothing overlapping or too small to read.
 - All else that the page shows and does, including the field notes, the trees, Undo and saving.
 
 ## What's checked as it runs
@@ -151,8 +155,8 @@ It's all under site/src.
 
 It uses Stet's look, icons, dialogs and tooltips. It leaves out these parts:
 
-- extra/tree_view draws rows that fold, where the family trees are pictures. They fit their dialog and
-  scroll with it, so they aren't in extra/zoomable either.
+- extra/tree_view draws rows that fold, where the family trees are pictures. They fit their dialog or
+  scroll in it, at a size that can be read, so they aren't in extra/zoomable either.
 - extra/undo keeps copies of a value. A match is saved as its list of turns, so Undo shortens that list,
   which also works after a reload.
 - widgets/toasts would announce the end of an age in a corner. That news belongs on the board, and the

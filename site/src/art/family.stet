@@ -16,12 +16,12 @@ fn born_in(lives: [Life], side: Side, age_index: Int) -> List<Life> {
   lives.filter(life => life.side == side and age_of(life) == age_index)
 }
 
-// Row 0 is the founders', and comes before the first age.
+// Row 0 is the founders', and comes before the first age. An age needs two rows to hold its name.
 pub fn strata(lives: [Life], ages: Int) -> List<Stratum> {
   var found = List<Stratum>(), first_row = 1
   for age_index in 0..ages {
     most = max(born_in(lives, :indigo, age_index).size, born_in(lives, :rust, age_index).size)
-    rows = max(1, most)
+    rows = max(2, most)
     found.push(Stratum { age_index, first_row, rows })
     first_row += rows
   }
@@ -34,16 +34,19 @@ fn row_of(lives: [Life], life: Life) -> Int {
   stratum.first_row + born_in(lives, life.side, age_of(life)).count(other => other.id < life.id)
 }
 
-// The number of lines that end without a child. Each has a column to itself.
+// The number of columns. Each line that ends without a child has one to itself. The founders share
+// a row, so an empty one keeps their families apart.
 pub fn breadth(lives: [Life], side: Side) -> Int {
-  lives.count(life => life.side == side and not lives.any(other => other.parent == life.id))
+  family = lives.filter(life => life.side == side)
+  gaps = family.count(life => life.parent is none) - 1
+  gaps + family.count(life => not family.any(other => other.parent == life.id))
 }
 
 // The twigs are in the order of birth.
 pub fn lay_out(lives: [Life], side: Side) -> List<Twig> {
   var twigs = List<Twig>(), column = 0
   for life in lives.filter(it => it.side == side and it.parent is none) {
-    column = place(edit twigs, lives, life, column)
+    column = place(edit twigs, lives, life, column) + 1
   }
 
   twigs.sorted_by(twig => twig.life.id)

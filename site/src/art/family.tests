@@ -11,12 +11,17 @@ fn sample() -> List<Life> {
 }
 
 test "a parent is centered over its children" {
-  places = lay_out(sample(), :indigo).map(twig => (twig.across * 8.0, twig.row))
-  expect places == [(1.0, 0), (4.0, 0), (7.0, 0), (3.0, 1), (5.0, 2), (3.0, 3)]
+  places = lay_out(sample(), :indigo).map(twig => (twig.across * 12.0, twig.row))
+  expect places == [(1.0, 0), (6.0, 0), (11.0, 0), (5.0, 1), (7.0, 2), (5.0, 3)]
 }
 
-test "an age has a row for each hatching, and at least one" {
-  expect strata(sample(), 3).map(it => (it.first_row, it.rows)) == [(1, 2), (3, 1), (4, 1)]
+test "an age has a row for each hatching, and at least two" {
+  expect strata(sample(), 3).map(it => (it.first_row, it.rows)) == [(1, 2), (3, 2), (5, 2)]
+  triplets = replay(:pangaea, [
+    hatch("d1", :smaller, "c2"), none, hatch("d1", :smaller, "d2"), none,
+    hatch("d1", :smaller, "e2"),
+  ]).lives
+  expect strata(triplets, 2).map(it => (it.first_row, it.rows)) == [(1, 3), (4, 2)]
 }
 
 test "the longest line runs from a founder to its furthest descendant" {

@@ -1,7 +1,8 @@
 // The dialog with both family trees, which is also how a match ends.
+import page
 import widgets/dialog
 import widgets/tooltips
-import ../art/family { breadth, longest_line, strata }
+import ../art/family { longest_line, strata }
 import ../game
 import ../rules/board { Side }
 import ../rules/calendar { turns_per_age }
@@ -11,17 +12,19 @@ import ./causes { CauseIcon }
 import ./family_tree { FamilyTree }
 import ./morph { Morph, prefers_stillness }
 
-const column_width = 54
 const milliseconds_per_row = 380.0
 
 pub view Families(on.close, on.rematch) {
   var growth = 0.0
+  var room = 0.0
 
   live lives = game.story.lives
   live layers = strata(@lives, max(1, game.now.turn.ceil_div(turns_per_age)))
   live rows = F64(@layers.sum(layer => layer.rows))
-  live columns = max(breadth(@lives, :indigo), breadth(@lives, :rust))
-  live width = F64(max(8, @columns + 1) * column_width)
+
+  task measure {
+    await page.watch_rect(".families section", box => @room = (box?.width else 0.0).floor())
+  }
 
   task grow {
     restart on @rows
@@ -48,7 +51,7 @@ pub view Families(on.close, on.rematch) {
       for side in Side.all {
         <section class={side.name}>
           <Summary side={side}/>
-          <FamilyTree side={side} strata={@layers} width={@width} growth={@growth}/>
+          <FamilyTree side={side} strata={@layers} room={@room} growth={@growth}/>
         </section>
       }
     </div>

@@ -40,12 +40,11 @@ test "a branch joins each child to its own parent" {
   tab = short_match()
   wait(6s)
 
-  // There are four columns, each 95.5 wide, and the middle founder stands over the second and
-  // third.
+  // Six columns share 310 units, and the middle founder stands over the third and fourth.
   expect tab.attribute(css(".member", text: "Longer stride"), "transform")
-    == "translate(274.8 199.0)"
-  expect tab.count(css(`.indigo .branch[d^="M227.0 25.0"][d$="L274.8 199.0"]`)) == 1
-  expect tab.count(css(`.indigo .branch[d^="M227.0 25.0"]`)) == 2
+    == "translate(216.8 132.0)"
+  expect tab.count(css(`.indigo .branch[d^="M191.0 18.0"][d$="L216.8 132.0"]`)) == 1
+  expect tab.count(css(`.indigo .branch[d^="M191.0 18.0"]`)) == 2
   expect tab.count(css(".indigo .branch")) == 3
 }
 

@@ -1,4 +1,4 @@
-import ../art/family { Stratum, Twig, lay_out }
+import ../art/family { Stratum, Twig, breadth, lay_out }
 import ../art/shapes { Point }
 import ../art/silhouette { Form }
 import ../game
@@ -8,27 +8,35 @@ import ../words { mutation_name, species, traits }
 import ./causes { CauseBadge }
 import ./creature { Creature }
 
-const row_height = 58
+// A tree is never drawn at less than a pixel to each of these units, so its labels can be read. The
+// tallest has 16 rows, which have to fit in a window that's 850 high.
+const row_height = 38
+const column_width = 24.0
+const top_margin = 14
 const left_margin = 36.0
 const right_margin = 14.0
+const comfortable_width = 360.0
 
-// `growth` is the number of rows that have hatched so far, and may have a fraction.
-pub view FamilyTree(side: Side, strata: [Stratum], width: F64, growth: F64) {
+// `room` is the width in pixels that it can have without scrolling. `growth` is the number of rows
+// that have hatched so far, and may have a fraction.
+pub view FamilyTree(side: Side, strata: [Stratum], room: F64, growth: F64) {
   live twigs = lay_out(game.story.lives, side)
-  live height = (1 + strata.sum(stratum => stratum.rows)) * row_height + 12
+  live height = (1 + strata.sum(stratum => stratum.rows)) * row_height + top_margin
+  live width = width_for(room, @height)
 
   <svg
     class="tree {side.name}"
-    viewBox="0 -8 {width} {@height}"
+    viewBox="0 -{top_margin} {@width} {@height}"
+    style.min-width="{@width}px"
     role="group"
     aria-label="{side.title}'s family tree"
   >
-    for stratum in strata { <Band stratum={stratum} width={width}/> }
+    for stratum in strata { <Band stratum={stratum} width={@width}/> }
     for twig in @twigs key twig.life.id {
       parent = parent_of(@twigs, twig) else continue
       <path
         class="branch"
-        d={branch(center(parent, width), center(twig, width))}
+        d={branch(center(parent, @width), center(twig, @width))}
         pathLength="1"
         stroke-dasharray="{grown(twig, growth)} 1"
       />
@@ -37,11 +45,19 @@ pub view FamilyTree(side: Side, strata: [Stratum], width: F64, growth: F64) {
       <Member
         twig={twig}
         parent={parent_of(@twigs, twig) else twig}
-        width={width}
+        width={@width}
         amount={grown(twig, growth)}
       />
     }
   </svg>
+}
+
+// A short tree is enlarged to fill its room, but only until it's square. Both sides get the same
+// width, so that their ages line up.
+fn width_for(room: F64, height: Int) -> F64 {
+  columns = max(breadth(game.story.lives, :indigo), breadth(game.story.lives, :rust))
+  least = left_margin + F64(columns) * column_width + right_margin
+  max(least, min(room, max(comfortable_width, F64(height))))
 }
 
 view Band(stratum: Stratum, width: F64) {
@@ -72,13 +88,20 @@ view Member(twig: Twig, parent: Twig, width: F64, amount: F64) {
     aria-label={@label}
     data-tip={@label}
   >
-    <ellipse rx="27" ry="22"/>
-    <g class="figure" transform="translate(-28 -32) scale(0.56)">
+    <ellipse rx="21" ry="17"/>
+    <g class="figure" transform="translate(-20 -20.5) scale(0.4)">
       <Creature form={Form(parent.life.body).toward(Form(@body), amount)}/>
     </g>
-    <text y="28">{change(parent, twig)}</text>
+    // A child has its row to itself, so its label goes beside it, toward the middle.
+    if twig.life.parent is none {
+      <text y="-21" text-anchor="middle">{change(parent, twig)}</text>
+    } else if twig.across <= 0.5 {
+      <text x="25" y="4">{change(parent, twig)}</text>
+    } else {
+      <text x="-25" y="4" text-anchor="end">{change(parent, twig)}</text>
+    }
     if @cause is some(cause) {
-      <g transform="scale(0.62)"><CauseBadge cause={cause} x={31} y={18}/></g>
+      <g transform="scale(0.5)"><CauseBadge cause={cause} x={29} y={19}/></g>
     }
   </g>
 }
@@ -90,7 +113,7 @@ fn parent_of(twigs: [Twig], child: Twig) -> Twig? {
 fn center(twig: Twig, width: F64) -> Point {
   Point(
     left_margin + twig.across * (width - left_margin - right_margin),
-    F64(twig.row * row_height + 25),
+    F64(twig.row * row_height + 18),
   )
 }
 
@@ -98,7 +121,7 @@ fn grown(twig: Twig, growth: F64) -> F64 { (growth - F64(twig.row - 1)).clamp(0.
 
 // A branch turns within one row and then drops straight down, so that it doesn't cross another.
 fn branch(from: Point, to: Point) -> Text {
-  "M{from.text()}Q{Point(to.x, from.y + 14.0).text()} {Point(to.x, from.y + F64(row_height)).text()}L{to.text()}"
+  "M{from.text()}Q{Point(to.x, from.y + 16.0).text()} {Point(to.x, from.y + F64(row_height)).text()}L{to.text()}"
 }
 
 fn change(parent: Twig, child: Twig) -> Str {

@@ -7,6 +7,10 @@
 .tag { fill: var(--side); stroke: #fffaf0; stroke-width: 2 }
 text { fill: #fff; font-size: 15px; font-weight: 700; text-anchor: middle }
 
+@media (max-width: 46rem) {
+  .tag, text { scale: 1.5; transform-origin: 17px 82px }
+}
+
 /* Each animal appears by breaking out of an egg. */
 .shell { fill: #fffaf0; stroke: var(--ink); stroke-width: 2; opacity: 0; transform-origin: 50px 80px }
 .piece .shell { animation: crack 0.6s }
