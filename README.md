@@ -12,29 +12,20 @@ tried only in Chromium.
     stet prove
     stet release        # writes the site to site/dist
 
-## Questions for the owner
-
-The brief doesn't settle these.
-
-- **Should the sides be evened out?** Rust has the last turn. When Fierce plays itself, Rust wins about
-  twice as often (55 to 27 in 120 matches). Against the page, the player is always Indigo. The player
-  could choose a side, or draws could go to Indigo.
-- **Should the opponent see that a refuge is full or cut off?** It judges an escape from a flood by
-  distance alone. When Gentle plays itself, about half of the escapes that it counts on in an age's last
-  round can't be made. Counting only real routes would mean tuning it again.
-- **Should Gentle be the default?** Its whims can outweigh a distant flood, so Keen shows better how the
-  opponent plans for the coming ages.
-- **Should a match be harder to lose?** New match replaces it with no warning and no Undo, and a browser
-  that's killed can lose the last minute's turns. The page could ask first, and keep a second copy.
-- **Should the food gauge leave out the doomed?** It counts every living animal, so it can be red when a
-  flood will take enough of them that none starves.
-
 ## Playing
 
 Pick one of your animals, and then a marked square. Or pick one of its possible children, and then an
 egg on the board. On a keyboard, the arrows move round the board, Enter picks, Escape puts down, and Tab
 visits the animals in the family trees. There are three worlds, three strengths of opponent, hints, Undo,
-and matches for two people on one screen.
+and matches for two people on one screen. Gentle is the default.
+
+Against the page, you play Indigo or Rust. New match starts from the side that you last played against
+it, which is Indigo at first. Either way, Indigo goes first and the board is the same way up. You play
+only your own side, and the page takes exactly one turn whenever it's the other's. Undo takes back your
+last turn and any reply, and is disabled until you've taken a turn.
+
+If a person has taken a turn and the match isn't over, New match warns that it replaces that match.
+There's no second copy.
 
 Pick an age on the calendar to see who would survive it, if both sides waited until it ended. A possible
 child's card says how it would die on the same terms, supposing that it kept clear of the floods. If it
@@ -54,7 +45,8 @@ seconds, the page makes the same search by itself, and drops any late answer. So
 within five seconds.
 
 The browser keeps your match, and its tabs share it. If a tab has missed another's turns, then its next
-turn or Undo only brings it up to date.
+turn or Undo only brings it up to date. Your side is saved with the match, and is Indigo if the match was
+saved without one. Every saved match replays to the same board as before.
 
 ## The rules that it keeps
 
@@ -76,6 +68,15 @@ turn or Undo only brings it up to date.
 
 The brief doesn't mention the limit on eggs, waiting or the frost. The limit keeps a match from being a
 race to hatch on every turn.
+
+## Limits
+
+- Rust has the last turn, and wins about twice as often when Fierce plays itself.
+- The opponent judges an escape from a flood by distance alone, so it can count on a refuge that's full
+  or cut off.
+- A preview runs the calendar as far as the age that you pick, even if a side would die out and end the
+  match before then.
+- A browser that's killed can lose the last minute's turns.
 
 ## What's proved
 
