@@ -200,6 +200,25 @@ test "a match that the first release saved still opens" {
   expect tab.is_visible("The calendar of Tethys") and tab.is_visible("the page, keen")
 }
 
+test "a match that was saved without a side opens on the same board, with the player as Indigo" {
+  tab = open_tab("/")
+  turns = [
+    `{"from":{"column":3,"row":0},"to":{"column":3,"row":1},"mutation":"smaller"}`,
+    `{"from":{"column":3,"row":6},"to":{"column":3,"row":5},"mutation":"smaller"}`,
+    `{"from":{"column":1,"row":0},"to":{"column":2,"row":1}}`,
+    `{"from":{"column":3,"row":5},"to":{"column":4,"row":4},"mutation":"more_plumage"}`,
+  ]
+  heading = `{"world":"pangaea","opponent":"gentle","seed":274785,"choices":[`
+  tab.store(:local, "match", heading + turns.join(",") + "]}")
+  tab.reload()
+  wait(5s)
+  expect squares_with(tab, ".piece.indigo") == "c2 d1 d2 f1"
+  expect squares_with(tab, ".piece.rust") == "b7 d6 d7 e5 f7"
+  expect tab.is_visible("e5, hills: Rust Raptor, size 3, stride 1, feathers")
+  expect tab.texts(css(".herd h2")) == ["Indigo you", "Rust the page, gentle"]
+  expect tab.is_visible("Indigo to play. Pick one of your animals.")
+}
+
 test "Undo in a damaged match takes back the last legal turn" {
   tab = load_match(Record {
     opponent: none,
