@@ -107,6 +107,8 @@ race to hatch on every turn.
 - **The opponent.** The rules' list of plays has every allowed move and hatching, and no others. What
   the search chooses, for a reply or a hint, is an allowed play or a wait. That it weighs the whole list,
   or ever does more than wait, is only tested.
+- **Undo** is told to go back to the latest turn that a person took, and has nowhere to go just when
+  there's been none. Cutting the match there is only tested.
 - **Replaying** a list of saved turns never panics, and stops early only at a turn that isn't allowed.
   That it plays those very turns is only tested.
 
@@ -131,6 +133,8 @@ of each age as given, and say nothing of what the page draws or passes to the ru
   age's warnings and deaths have to agree.
 - That previews, gauges and children's cards agree with what happens when a match is waited out, from
   each age of each world.
+- That the player and the page keep to their own turns, on either side and from two tabs, and that two
+  matches saved by earlier versions open on the same boards.
 - That no turn or Undo in a tab that has fallen behind replaces a newer match.
 - That a square is marked red just when some reply could take the animal there, once any extinction has
   had its turn.

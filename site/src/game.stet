@@ -2,15 +2,19 @@
 import json { Json }
 import storage
 import ./opponent/search { Decision, Skill, decide }
+import ./rules/board { Side }
 import ./rules/history { replay }
 import ./rules/position { Play }
+import ./rules/undo { last_turn_by_person }
 import ./rules/worlds { World }
 import ./searcher { Searcher }
 
 pub data Record {
   world: World = :pangaea,
-  // The skill with which the page plays Rust, or none if two people share the screen.
+  // The skill with which the page plays, or none if two people share the screen.
   opponent: Skill?,
+  // The player's side against the page. A match between friends only remembers it for the next.
+  side: Side = :indigo,
   seed: Int = 0,
   choices: List<Play?> = [],
 }
@@ -24,10 +28,13 @@ pub live record = @saved.value
 pub live story = replay(@record.world, @record.choices)
 pub live now = @story.position
 
-pub live is_opponents_turn =
-  not @now.is_over() and @now.mover() == :rust and @record.opponent is not none
+live pages_side: Side? = if @record.opponent is none { none } else { @record.side.other() }
 
+pub live is_opponents_turn = not @now.is_over() and @now.mover() == @pages_side
 pub live is_players_turn = not @now.is_over() and not @is_opponents_turn
+
+live players_last_turn = last_turn_by_person(@now.turn, @pages_side)
+pub live has_player_taken_turn = @players_last_turn is not none
 
 // The page's latest search, and the record that it led to. It's shown only while that's current.
 var searched: (Decision, Record)? = none
@@ -40,8 +47,9 @@ pub live last_search: Decision? = if @searched is some((decision, outcome)) and 
 
 fn new_seed() -> Int { Random.below(1_000_000) }
 
-pub fn start(world: World, opponent: Skill?) {
-  @saved.set(Record { world, opponent, seed: new_seed() })
+pub fn start(world: World, opponent: Skill?, picked_side: Side) {
+  side = if opponent is none { @record.side } else { picked_side }
+  @saved.set(Record { world, opponent, side, seed: new_seed() })
 }
 
 // Takes the player's turn, if the rules allow it. None is a wait.
@@ -66,9 +74,8 @@ fn save(choices: [Play?]) -> Bool {
 
 // Takes back the player's last turn, along with the page's reply to it.
 pub fn undo() {
-  if @now.turn == 0 { return }
-  turns = if @record.opponent is not none and @now.mover() == :indigo { 2 } else { 1 }
-  _ = save(@record.choices[..@now.turn - turns])
+  turn = @players_last_turn else return
+  _ = save(@record.choices[..turn])
 }
 
 task reply {

@@ -1,3 +1,4 @@
+import random
 import test_tabs { BrowserTab, css, open_tab, wait }
 import ./helpers {
   begin, egg, hatch_child, load_match, move_piece, saved_match, square, squares_with, two_players,
@@ -227,4 +228,79 @@ test "Undo in a damaged match takes back the last legal turn" {
 
   tab.click("Undo")
   expect saved_match(tab).choices == [move("d1", "d2")]
+}
+
+test "as Rust, the page opens, a reload keeps the side, and Undo leaves the opening" {
+  tab = open_tab("/")
+  begin(tab, "Pangaea", "Keen", side: "Rust")
+  expect tab.is_visible("Indigo is thinking…")
+  wait(5s)
+  first = decide(World.pangaea.opening(), :keen, saved_match(tab).seed).choice
+  expect saved_match(tab).choices == [first]
+  expect tab.texts(css(".herd h2")) == ["Indigo the page, keen", "Rust you"]
+  expect tab.has_text(css(".chronicle small"), "Indigo weighed") and tab.is_disabled("Undo")
+
+  move_piece(tab, "d7", "d6")
+  wait(1s)
+  tab.reload()
+  expect saved_match(tab).choices.size == 3 and tab.texts(css(".herd.rust small")) == ["you"]
+  tab.click("New match")
+  expect tab.is_checked("Rust")
+  tab.click("Cancel")
+  tab.click("Undo")
+  wait(5s)
+  expect saved_match(tab).choices == [first] and tab.is_disabled("Undo")
+  expect tab.is_visible("Rust to play. Pick one of your animals.")
+}
+
+type Deed = wait | undo | move_enemy | reload | pause_briefly | let_page_reply
+
+test "on either side, and from either of two tabs, the player and the page keep to their own turns" {
+  set_time_limit(120s)
+  side = each(Side.all)
+  var rng = random.new(each(0..3))
+  tabs = [load_match(Record { opponent: :gentle, side, seed: 3 }), open_tab("/")]
+  for tab in tabs { tab.set_frame_rate(1) }
+
+  // The player's only legal deed is to wait, so the whole match follows from how many waits stand.
+  var waits = 0
+  for _ in 0..40 {
+    tab = tabs[rng.below(2)]
+    position = replay(:pangaea, saved_match(tab).choices).position
+    expect tab.is_enabled("Wait") == (position.mover() == side)
+    expect tab.is_enabled("Undo") == (waits > 0)
+    match Deed.all[rng.below(Deed.all.size)] {
+      :wait => if position.mover() == side {
+        tab.click("Wait")
+        waits += 1
+      }
+      :undo => if waits > 0 {
+        tab.click("Undo")
+        waits -= 1
+      }
+      :move_enemy => if side == :rust {
+        move_piece(tab, "f1", "g2")
+      } else {
+        move_piece(tab, "b7", "a6")
+      }
+      :reload => tab.reload()
+      :pause_briefly => wait(705ms)
+      :let_page_reply => wait(2s)
+    }
+  }
+
+  var expected = List<Play?>(), position = World.pangaea.opening()
+  for _ in 0..2 * waits + Int(side == :rust) {
+    choice: Play? = if position.mover() == side {
+      none
+    } else {
+      decide(position, :gentle, 3).choice
+    }
+
+    expected.push(choice)
+    position = position.after(choice)
+  }
+
+  wait(5s)
+  expect saved_match(tabs[0]).choices == expected
 }

@@ -29,10 +29,11 @@ pub fn hatch_child(tab: BrowserTab, from: Str, mutation: Str, to: Str) {
   tab.click(square(to))
 }
 
-pub fn begin(tab: BrowserTab, world: Str, opponent: Str) {
+pub fn begin(tab: BrowserTab, world: Str, opponent: Str, side: Str? = none) {
   tab.click("New match")
   tab.click(world)
   tab.click(opponent)
+  if side is some(title) { tab.click(title) }
   tab.click("Begin")
 }
 

@@ -1,4 +1,5 @@
 // The animals on the land, and where their traits let them go.
+import json { Json }
 import ./body { Body }
 import ./land { Ground, Land, Square, every_square_is_listed, squares }
 
@@ -6,6 +7,8 @@ pub table Side | title: Str {
   indigo       | "Indigo"
   rust         | "Rust"
 }
+
+pub Side is Json
 
 pub fn Side.other(self) -> Side {
   if self == :indigo { :rust } else { :indigo }

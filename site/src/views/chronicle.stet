@@ -17,11 +17,12 @@ pub view Chronicle() {
       }
     </div>
     if game.last_search is some(search) {
+      side = game.record.side.other()
       moves = search.moves.with_noun("move", "moves")
       hatchings = search.hatchings.with_noun("hatching", "hatchings")
       futures = search.positions_judged.with_noun("future", "futures")
       <small>
-        "Rust weighed {moves} and {hatchings}, and judged {futures} against the calendar."
+        "{side.title} weighed {moves} and {hatchings}, and judged {futures} against the calendar."
       </small>
     }
   </section>

@@ -31,5 +31,5 @@ view Herd(side: Side) {
 
 fn player(side: Side) -> Text {
   skill = game.record.opponent else return ""
-  if side == :indigo { "you" } else { "the page, {skill.name}" }
+  if side == game.record.side { "you" } else { "the page, {skill.name}" }
 }

@@ -2,6 +2,8 @@
 
 fieldset { display: grid; grid-template-columns: repeat(3, minmax(0, 1fr)); gap: 0.5rem; align-items: stretch }
 .opponents { grid-template-columns: repeat(auto-fit, minmax(7.5rem, 1fr)) }
+.sides { grid-template-columns: 1fr 1fr }
+.sides strong { color: var(--side) }
 
 label {
   position: relative;

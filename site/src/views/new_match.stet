@@ -1,6 +1,7 @@
 import widgets/dialog
 import ../game
 import ../opponent/search { Skill }
+import ../rules/board { Side }
 import ../rules/worlds { World }
 import ../selection
 import ./terrain { Minimap }
@@ -10,9 +11,10 @@ const opponents: List<Skill?> = [:gentle, :keen, :fierce, none]
 pub view NewMatch(on.close) {
   var world = game.record.world
   var opponent = game.record.opponent
+  var side = game.record.side
 
   fn begin() {
-    game.start(@world, @opponent)
+    game.start(@world, @opponent, @side)
     selection.clear()
     on.close()
   }
@@ -54,6 +56,26 @@ pub view NewMatch(on.close) {
           </label>
         }
       </fieldset>
+      if @opponent is not none {
+        <fieldset class="sides">
+          <legend>"Your side"</legend>
+          for choice in Side.all {
+            <label class={choice.name}>
+              <input
+                type="radio"
+                name="side"
+                aria-label={choice.title}
+                checked={@side == choice}
+                on.change={@side = choice}
+              />
+              <strong>{choice.title}</strong>
+              <small>
+                if choice == :indigo { "Goes first." } else { "Has the last turn." }
+              </small>
+            </label>
+          }
+        </fieldset>
+      }
       <footer>
         <button type="button" on.click={on.close()}>"Cancel"</button>
         <button class="primary">"Begin"</button>

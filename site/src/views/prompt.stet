@@ -28,7 +28,7 @@ fn wait() {
 
 fn instruction() -> Text {
   if game.now.is_over() { return verdict(game.now) }
-  if game.is_opponents_turn { return "Rust is thinking…" }
+  if game.is_opponents_turn { return "{game.now.mover().title} is thinking…" }
   if selection.is_told_to_wait { return "Hint: it's best to wait." }
   if selection.hinted is some(square) {
     verb = if selection.mutation is none { "move to" } else { "hatch this child on" }
