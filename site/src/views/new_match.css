@@ -23,3 +23,7 @@ label:has(:focus-visible) { outline: 2px solid var(--ink); outline-offset: 3px }
 
 /* The whole card is the radio button. */
 input { position: absolute; inset: 0; width: 100%; height: 100%; margin: 0; opacity: 0; cursor: pointer }
+
+footer { flex-wrap: nowrap; align-items: center }
+footer p { margin: 0; font-size: 0.85rem; line-height: 1.25; color: var(--alarm) }
+footer p ~ button { flex: none }

@@ -77,6 +77,9 @@ pub view NewMatch(on.close) {
         </fieldset>
       }
       <footer>
+        if game.has_player_taken_turn and not game.now.is_over() {
+          <p>"This replaces the match in progress."</p>
+        }
         <button type="button" on.click={on.close()}>"Cancel"</button>
         <button class="primary">"Begin"</button>
       </footer>

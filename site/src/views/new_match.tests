@@ -1,5 +1,5 @@
-import test_tabs { css, open_tab }
-import ../helpers { begin, let_turns_pass, saved_match }
+import test_tabs { css, open_tab, wait }
+import ../helpers { begin, let_turns_pass, load_match, saved_match }
 
 with test_tabs
 
@@ -23,4 +23,28 @@ test "two friends play both sides, whichever was played before" {
     tab.click("Undo")
     expect saved_match(tab).choices.size == left
   }
+}
+
+const warning = "This replaces the match in progress."
+
+test "it warns just when a person has taken a turn and the match isn't over" {
+  // Everyone has drowned after twenty waits.
+  (turns, warns) = each((0, false), (1, true), (19, true), (20, false))
+  opponent: Skill? = if each(false, true) { :gentle } else { none }
+  tab = load_match(game.Record { opponent, choices: List.filled(turns, none) })
+  tab.click("New match")
+  expect tab.has_text(css("dialog footer"), warning) == warns
+}
+
+test "the page's opening turn brings no warning, and the player's answer does" {
+  tab = open_tab("/")
+  begin(tab, "Pangaea", "Keen", side: "Rust")
+  wait(1s)
+  tab.click("New match")
+  expect saved_match(tab).choices.size == 1 and not tab.is_visible(warning)
+  for button in ["Cancel", "Wait"] { tab.click(button) }
+  wait(1s)
+  tab.reload()
+  tab.click("New match")
+  expect tab.is_visible(warning)
 }
