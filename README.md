@@ -35,7 +35,8 @@ A herd's gauge counts only the animals that would come to the shown age's food, 
 waited. It leaves out those that an earlier age kills, and those that this one drowns, freezes or finds
 over its size limit. It's red just when the rest eat more than there is.
 
-As an age ends, a title card gives its toll for four seconds. With motion reduced, the card is still.
+As an age ends, a title card gives its toll for four seconds, or until a person takes the next turn. With
+motion reduced, the card is still.
 
 At 1280 by 850, both family trees open whole. In a smaller window they scroll and don't shrink, so no
 label's type is under 10 pixels.

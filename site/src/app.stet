@@ -18,7 +18,7 @@ view Page() {
     <main class="table">
       <CalendarView/>
       <div class="middle">
-        <Prompt/><BoardView board={game.now.board} latest={game.story.reports.last()}/>
+        <Prompt/><BoardView board={game.now.board} recent={game.recent_reports}/>
       </div>
       <aside class="margin">
         <Herds/>

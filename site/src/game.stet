@@ -36,6 +36,9 @@ pub live is_players_turn = not @now.is_over() and not @is_opponents_turn
 live players_last_turn = last_turn_by_person(@now.turn, @pages_side)
 pub live has_player_taken_turn = @players_last_turn is not none
 
+// The player's last turn, and any that the page has taken since.
+pub live recent_reports = @story.reports[(@players_last_turn else 0)..]
+
 // The page's latest search, and the record that it led to. It's shown only while that's current.
 var searched: (Decision, Record)? = none
 

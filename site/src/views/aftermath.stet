@@ -1,19 +1,21 @@
-// What the latest turn leaves on the board.
+// What the latest turns leave on the board.
 import ../art/coast { left_of, top_of }
 import ../rules/history { Deed, Extinction, Report }
 import ../rules/land { Square }
 import ./chronicle { toll }
 import ./pieces { Piece }
 
-// The tracks of the latest play, and the ghosts of those who died. It goes inside the board's
-// <svg>.
-pub view Traces(report: Report) {
+// This and Ghosts go inside the board's <svg>.
+pub view Tracks(report: Report) {
   if route(report.deed) is some((from, to)) {
     <g class="tracks {report.side.name}">
       <rect x={left_of(to) + 4} y={top_of(to) + 4} width="92" height="92" rx="16"/>
       <path d="M{left_of(from) + 50} {top_of(from) + 50}L{left_of(to) + 50} {top_of(to) + 50}"/>
     </g>
   }
+}
+
+pub view Ghosts(report: Report) {
   for death in report.deaths() key death.animal.id {
     <g class="departed" class.eaten={death.cause == :taken}>
       <Piece animal={death.animal} doom={death.cause} is_alive={false}/>

@@ -1,7 +1,7 @@
 import json
 import test_tabs { css, wait }
 import ../game { Record }
-import ../helpers { let_turns_pass, load_match, two_players }
+import ../helpers { let_turns_pass, load_match, saved_match, two_players }
 
 with test_tabs
 
@@ -32,4 +32,21 @@ test "each title card has its own four seconds, with motion or without" {
 
   wait(1s)
   expect tab.count(css(".title-card")) == 0
+}
+
+test "when the player's turn ends an age, its card and its ghosts outlast the page's reply" {
+  tab = load_match(Record {
+    world: :tethys,
+    opponent: :keen,
+    side: :rust,
+    choices: List.filled(9, none),
+  })
+
+  tab.click("Wait")
+  wait(3500ms)
+  expect saved_match(tab).choices.size == 11 and tab.is_visible("The Triassic ends")
+  wait(1s)
+  expect tab.count(css(".title-card")) == 0 and tab.count(css(".departed")) == 4
+  tab.click("Wait")
+  expect tab.count(css(".departed")) == 0
 }

@@ -4,12 +4,15 @@ import ../forecast
 import ../rules/board { Board }
 import ../rules/land { squares }
 import ../rules/history { Report }
-import ./aftermath { TitleCard, Traces }
+import ./aftermath { Ghosts, TitleCard, Tracks }
 import ./pieces { Piece }
 import ./square_buttons { SquareButtons }
 import ./terrain { Terrain, motif }
 
-pub view BoardView(board: Board, latest: Report?) {
+pub view BoardView(board: Board, recent: [Report]) {
+  // The end of an age stays on the board through the page's reply, which soon follows Rust's turn.
+  live news = recent.filter(it => it.extinction is not none or it.turn == recent.last()?.turn)
+
   <div class="board">
     <svg viewBox="-32 -28 764 764" aria-hidden="true">
       <pattern id="tide" width="25" height="14" patternUnits="userSpaceOnUse">
@@ -28,14 +31,15 @@ pub view BoardView(board: Board, latest: Report?) {
         next_flood={forecast.age?.flood else :sea}
       />
       <Graticule/>
-      if latest is some(report) { <Traces key={report.turn} report={report}/> }
+      if recent.last() is some(report) { <Tracks report={report}/> }
+      for report in @news { <Ghosts report={report}/> }
       for animal in board.animals {
         <Piece animal={animal} doom={forecast.doom_of(animal)?.cause}/>
       }
     </svg>
     <SquareButtons/>
-    if latest is some(report) and report.extinction is some(extinction) {
-      <TitleCard key={report.turn} extinction={extinction}/>
+    for report in @news {
+      if report.extinction is some(extinction) { <TitleCard extinction={extinction}/> }
     }
   </div>
 }
