@@ -38,8 +38,8 @@ over its size limit. It's red just when the rest eat more than there is.
 As an age ends, a title card gives its toll for four seconds, or until a person takes the next turn. With
 motion reduced, the card is still.
 
-At 1280 by 850, both family trees open whole. In a smaller window they scroll and don't shrink, so no
-label's type is under 10 pixels.
+At 1280 by 850, both family trees open whole. In a smaller window they scroll and don't shrink, so none
+of their labels' type is under 10 pixels.
 
 The page searches in a worker, which it has to download. If that fails, or there's no answer in two
 seconds, the page makes the same search by itself, and drops any late answer. So a reply or a hint comes
@@ -75,8 +75,8 @@ race to hatch on every turn.
 - Rust has the last turn, and wins about twice as often when Fierce plays itself.
 - The opponent judges an escape from a flood by distance alone, so it can count on a refuge that's full
   or cut off.
-- A preview runs the calendar as far as the age that you pick, even if a side would die out and end the
-  match before then.
+- A preview and its gauges run the calendar as far as the age that you pick, even if a side would die
+  out and end the match before then.
 - A browser that's killed can lose the last minute's turns.
 
 ## What's proved
@@ -157,6 +157,7 @@ It's all under site/src.
 | opponent/ | The search, and how it judges a position |
 | art/ | The geometry of silhouettes, coasts and family trees |
 | game, selection, forecast | The page's state |
+| searcher | The worker that the search runs in |
 | views/ | The markup, with a style sheet beside each file |
 
 It uses Stet's look, icons, dialogs and tooltips. It leaves out these parts:

@@ -20,7 +20,12 @@ task finale {
 }
 
 pub view Toolbar() {
-  <Tool icon={icons.undo_2} label="Undo" disabled={not game.has_player_taken_turn} on.click={undo()}/>
+  <Tool
+    icon={icons.undo_2}
+    label="Undo"
+    disabled={not game.has_player_taken_turn}
+    on.click={undo()}
+  />
   <Tool icon={icons.network} label="Family trees" on.click={@popup = :families}/>
   <Tool icon={icons.book_open} label="How to play" on.click={@popup = :rules}/>
   <Tool icon={icons.egg} label="New match" on.click={@popup = :setup}/>
