@@ -24,8 +24,8 @@ it, which is Indigo at first. Either way, Indigo goes first and the board is the
 only your own side, and the page takes exactly one turn whenever it's the other's. Undo takes back your
 last turn and any reply, and is disabled until you've taken a turn.
 
-If a person has taken a turn and the match isn't over, New match warns that it replaces that match.
-There's no second copy.
+If a person has taken a turn and the match isn't over, New match warns that it replaces that match. In a
+trial it drops the original too, and warns if either calls for it.
 
 Pick an age on the calendar to see who would survive it, if both sides waited until it ended. A possible
 child's card says how it would die on the same terms, supposing that it kept clear of the floods. If it
@@ -49,6 +49,36 @@ The browser keeps your match, and its tabs share it. If a tab has missed another
 turn or Undo only brings it up to date. Your side is saved with the match, and is Indigo if the match was
 saved without one. Every saved match replays to the same board as before.
 
+## Looking back
+
+Turn N is the position after N turns, with any extinction that the last set off. The timeline charts each
+side's living animals at every turn. First, Back, Forward and Latest move along it, and so does picking a
+place on the chart or a field note. On the chart, the arrows, Home and End work too. The ending's Look
+back shows turn 0.
+
+- An earlier turn shows the board, calendar, previews, herds and trees as they were. The chart and the
+  notes keep the whole match. You can pick an animal, but can't move, hatch, wait or Undo.
+- Where a person was to play, Hint gives what it would have given then. Leaving the turn drops it, and
+  puts down the animal.
+- Moving along the timeline never brings up a title card or the ending. So an age or a match that ends
+  while you're looking back gets neither, and Family trees at the last turn opens the ending.
+- The match goes on meanwhile, and your view stays put. It returns to the latest if another tab removes
+  or replaces a turn up to the shown one, or begins a new match. If that tab cuts the match to just the
+  shown turn, you're at the latest, and follow the match from there.
+- The shown turn belongs to one tab, and a reload shows the latest.
+
+## Trials
+
+Try from here sets the match aside as the original, and play goes on from the shown turn as a trial. It
+has the same world, opponent and side, and is a match like any other. Undo may go back past its start.
+Both are saved.
+
+- Trying again cuts the trial, and keeps the same original.
+- Back to the original drops the trial, and shows the original at the turn from which it was first tried.
+- Keep this line asks, and then drops the original. The question is withdrawn if another tab takes back
+  any of the trial's turns or ends the trial meanwhile.
+- In a tab that has fallen behind, each of those three buttons only brings it up to date.
+
 ## The rules that it keeps
 
 - Each side begins with three founders of size 4 and stride 1, with scales. It has five turns in each
@@ -66,6 +96,8 @@ saved without one. Every saved match replays to the same board as before.
   tree. It scores a herd by who would outlast each remaining age, and by how many generations it is from
   a body that suits each.
 - The match ends after the last age, or when a side dies out. Equal herds draw.
+- Turn N shows exactly the position that the match had after N turns. Looking back never changes a match,
+  and nothing that's played or undone in a trial changes its original.
 
 The brief doesn't mention the limit on eggs, waiting or the frost. The limit keeps a match from being a
 race to hatch on every turn.
