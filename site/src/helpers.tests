@@ -1,5 +1,5 @@
 import json
-import test_tabs { BrowserTab, css, open_tab }
+import test_tabs { BoundingBox, BrowserTab, css, open_tab }
 import ./game { Record }
 
 pub fn square(name: Str) -> Text { css("button[data-square={name}]") }
@@ -58,4 +58,9 @@ pub fn load_match(record: Record) -> BrowserTab {
   tab.store(:local, "match", json.encode(record))
   tab.reload()
   tab
+}
+
+pub fn is_inside(inner: BoundingBox, outer: BoundingBox) -> Bool {
+  outer.x <= inner.x <= outer.x + outer.width - inner.width
+    and outer.y <= inner.y <= outer.y + outer.height - inner.height
 }

@@ -8,6 +8,7 @@
 }
 
 svg { display: block; width: 100% }
+.animals { position: absolute; inset: 0; pointer-events: none }
 text { fill: #e6f6f6; font-size: 13px; text-anchor: middle }
 .line { stroke: #1d2a24; stroke-opacity: 0.13; stroke-width: 1.2 }
 .wave { fill: none; stroke: #fff; stroke-opacity: 0.25; stroke-width: 2; stroke-linecap: round }

@@ -1,4 +1,5 @@
-// The board is a picture, with a grid of clear buttons laid over it.
+// The board is a picture, with a grid of clear buttons laid over it. The animals stand on top of
+// those, so that no mark on a square can hide a size.
 import ../art/coast { left_of, top_of }
 import ../forecast
 import ../rules/board { Board }
@@ -33,11 +34,13 @@ pub view BoardView(board: Board, recent: [Report]) {
       <Graticule/>
       if recent.last() is some(report) { <Tracks report={report}/> }
       for report in @news { <Ghosts report={report}/> }
+    </svg>
+    <SquareButtons/>
+    <svg class="animals" viewBox="-32 -28 764 764" aria-hidden="true">
       for animal in board.animals {
         <Piece animal={animal} doom={forecast.doom_of(animal)?.cause}/>
       }
     </svg>
-    <SquareButtons/>
     for report in @news {
       if report.extinction is some(extinction) { <TitleCard extinction={extinction}/> }
     }

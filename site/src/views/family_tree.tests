@@ -1,5 +1,5 @@
 import test_tabs { BoundingBox, BrowserTab, css, open_tab, wait }
-import ../helpers { load_match }
+import ../helpers { is_inside, load_match }
 import ../opponent/search { decide }
 import ../rules/position { Play, Position }
 import ../rules/worlds { World }
@@ -20,11 +20,6 @@ fn ending(world: World, choose: fn(Position) -> Play?) -> BrowserTab {
   tab.resize(1280, 850)
   wait(12s)
   tab
-}
-
-fn is_inside(inner: BoundingBox, outer: BoundingBox) -> Bool {
-  outer.x <= inner.x <= outer.x + outer.width - inner.width
-    and outer.y <= inner.y <= outer.y + outer.height - inner.height
 }
 
 fn expect_all_in_sight(tab: BrowserTab) {

@@ -1,0 +1,27 @@
+import test_tabs { css, wait }
+import ../helpers {
+  hatch_child, is_inside, let_turns_pass, move_piece, square, squares_with, two_players,
+}
+
+with test_tabs
+
+// A tab can't read the screen's pixels, so this goes by the order in which things are drawn.
+test "a possible prey's size is drawn over its ring, and whole inside its square" {
+  set_time_limit(120s)
+  (width, height) = each((1280, 850), (390, 800))
+  tab = two_players()
+  tab.set_reduced_motion(true)
+  tab.resize(width, height)
+  move_piece(tab, "d1", "d2")
+  hatch_child(tab, "d7", "smaller", "d6")
+  for (from, to) in [("d2", "d3"), ("d6", "d5"), ("d3", "d4")] { move_piece(tab, from, to) }
+  let_turns_pass(tab, 1)
+  tab.click(square("d4"))
+  wait(1s)
+  expect squares_with(tab, ".target.occupied") == "d5"
+  size = css(".squares ~ .animals .piece[data-square=d5] text")
+  expect tab.texts(size) == ["3"]
+  expect is_inside(tab.bounding_box(size), tab.bounding_box(square("d5")))
+  tab.click(square("d5"))
+  expect squares_with(tab, ".piece.rust") == "b7 d7 f7"
+}
