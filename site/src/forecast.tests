@@ -3,6 +3,7 @@ import random
 import test_tabs { BrowserTab, css, open_tab }
 import ./helpers { hatch_child, load_match, square, squares_with }
 import ./opponent/search { decide }
+import ./record { Record }
 import ./rules/board { Side }
 import ./rules/helpers as rule_helpers { hatch }
 import ./rules/history { History, replay }
@@ -14,7 +15,7 @@ with test_tabs
 
 // Indigo eats 20 of the Triassic's 24 food. Its founders stand on the marsh, which floods next.
 fn hungry_herd() -> BrowserTab {
-  load_match(game.Record {
+  load_match(Record {
     opponent: none,
     choices: [hatch("b1", :longer_stride, "b2"), none, hatch("f1", :longer_stride, "e2"), none],
   })
@@ -74,7 +75,7 @@ test "a preview marks just those who'd die by then, with the real age and cause"
   world = each(World.all)
   choices = crowded_match(world, each(0..5))
   (now, future) = (replay(world, choices).position, waited_out(world, choices))
-  tab = load_match(game.Record { world, opponent: none, choices })
+  tab = load_match(Record { world, opponent: none, choices })
   for index in now.age_index()..future.position.age_index() {
     tab.click(css(".age.era-{index}"))
     for animal in now.board.animals {
@@ -98,7 +99,7 @@ test "a gauge counts those who'd really come to the food, and is red just if one
   world = each(World.all)
   choices = crowded_match(world, each(0..5))
   (now, future) = (replay(world, choices).position, waited_out(world, choices))
-  tab = load_match(game.Record { world, opponent: none, choices })
+  tab = load_match(Record { world, opponent: none, choices })
   for index in now.age_index()..future.position.age_index() {
     (shown, last_turn) = (now.calendar[index], 10 * index + 10)
     tab.click(css(".age.era-{index}"))
@@ -124,7 +125,7 @@ test "a child's card tells how it would really end, and promises every age only 
   world = each(World.all)
   choices = crowded_match(world, each(0..5))
   now = replay(world, choices).position
-  tab = load_match(game.Record { world, opponent: none, choices })
+  tab = load_match(Record { world, opponent: none, choices })
   for parent in now.board.herd(now.mover()) {
     tab.click(square(parent.square.name()))
     for play in now.plays().filter(it => it.from == parent.square) {
@@ -145,7 +146,7 @@ test "a child's card tells how it would really end, and promises every age only 
 test "a preview is dropped if another tab plays past its age" {
   tab = hungry_herd()
   tab.click(css(".age.era-1"))
-  later = game.Record { opponent: none, choices: crowded_match(:pangaea, 4) }
+  later = Record { opponent: none, choices: crowded_match(:pangaea, 4) }
   tab.store(:local, "match", json.encode(later))
   expect tab.screen() == open_tab("/").screen()
 }

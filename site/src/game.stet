@@ -1,25 +1,13 @@
-// The match that's being played. Only its choices are saved, and the rest is replayed from them.
-import json { Json }
+// The match that's being played.
 import storage
 import ./opponent/search { Decision, Skill, decide }
+import ./record { Record }
 import ./rules/board { Side }
 import ./rules/history { replay }
 import ./rules/position { Play }
 import ./rules/undo { last_turn_by_person }
 import ./rules/worlds { World }
 import ./searcher { Searcher }
-
-pub data Record {
-  world: World = :pangaea,
-  // The skill with which the page plays, or none if two people share the screen.
-  opponent: Skill?,
-  // The player's side against the page. A match between friends only remembers it for the next.
-  side: Side = :indigo,
-  seed: Int = 0,
-  choices: List<Play?> = [],
-}
-
-pub Record is Json
 
 var first_seed = new_seed()
 live saved = storage.slot("match", Record { opponent: :gentle, seed: @first_seed })
@@ -28,12 +16,10 @@ pub live record = @saved.value
 pub live story = replay(@record.world, @record.choices)
 pub live now = @story.position
 
-live pages_side: Side? = if @record.opponent is none { none } else { @record.side.other() }
-
-pub live is_opponents_turn = not @now.is_over() and @now.mover() == @pages_side
+pub live is_opponents_turn = not @now.is_over() and @now.mover() == @record.pages_side()
 pub live is_players_turn = not @now.is_over() and not @is_opponents_turn
 
-live players_last_turn = last_turn_by_person(@now.turn, @pages_side)
+live players_last_turn = last_turn_by_person(@now.turn, @record.pages_side())
 pub live has_player_taken_turn = @players_last_turn is not none
 
 // The player's last turn, and any that the page has taken since.
@@ -59,18 +45,15 @@ pub fn start(world: World, opponent: Skill?, picked_side: Side) {
 pub fn take_turn(choice: Play?) {
   if not @is_players_turn { return }
   if choice is some(play) and not @now.allows(play) { return }
-  _ = save(with_turn(choice))
+  _ = save(@record.with_turn(@now.turn, choice))
 }
 
-// This drops any saved choices that the replay refused, so that they can't block the new one.
-fn with_turn(choice: Play?) -> List<Play?> { @record.choices[..@now.turn] + [choice] }
-
 // A frozen tab can miss what another has saved. Then this catches up instead, and returns false.
-fn save(choices: [Play?]) -> Bool {
+fn save(changed: Record) -> Bool {
   shown = @record
   @saved.change(newest => {
     if newest != shown { return false }
-    newest.choices = copy choices
+    newest = copy changed
     true
   })
 }
@@ -78,7 +61,7 @@ fn save(choices: [Play?]) -> Bool {
 // Takes back the player's last turn, along with the page's reply to it.
 pub fn undo() {
   turn = @players_last_turn else return
-  _ = save(@record.choices[..turn])
+  _ = save(@record.cut(turn))
 }
 
 task reply {
@@ -89,7 +72,7 @@ task reply {
   skill = @record.opponent else return
   await sleep(700ms)
   decision = await think(skill)
-  if save(with_turn(decision.choice)) { @searched = (decision, @record) }
+  if save(@record.with_turn(@now.turn, decision.choice)) { @searched = (decision, @record) }
 }
 
 // Chooses a play for the present turn. If the worker gives no answer, the search is made here.

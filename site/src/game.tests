@@ -1,3 +1,4 @@
+import json
 import random
 import test_tabs { BrowserTab, css, open_tab, wait }
 import ./helpers {

@@ -1,6 +1,6 @@
 import json
 import test_tabs { BoundingBox, BrowserTab, css, open_tab }
-import ./game { Record }
+import ./record { Record }
 
 pub fn square(name: Str) -> Text { css("button[data-square={name}]") }
 

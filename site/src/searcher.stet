@@ -1,7 +1,7 @@
 // Searches in a worker, so that the page stays lively. The browser has to download that worker
 // first, and this is a port so that a test can make that go wrong.
 import worker
-import ./game { Record }
+import ./record { Record }
 import ./opponent/search { Decision, Skill, decide }
 import ./rules/history { replay }
 

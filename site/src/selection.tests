@@ -4,6 +4,7 @@ import ./helpers {
   two_players,
 }
 import ./opponent/search { decide }
+import ./record { Record }
 import ./rules/worlds { World }
 
 with test_tabs
@@ -43,7 +44,7 @@ test "a hint that comes after the turn is over is dropped" {
 
 test "following a hint makes Fierce's play, whether that's a move, a hatching or a wait" {
   set_time_limit(120s)
-  tab = load_match(game.Record { world: :tethys, opponent: none, seed: 1 })
+  tab = load_match(Record { world: :tethys, opponent: none, seed: 1 })
   tab.set_frame_rate(2)
   var position = World.tethys.opening(), kinds = Set<Text>()
   while not position.is_over() {

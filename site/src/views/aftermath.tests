@@ -1,6 +1,6 @@
 import json
 import test_tabs { css, wait }
-import ../game { Record }
+import ../record { Record }
 import ../helpers { let_turns_pass, load_match, saved_match, two_players }
 
 with test_tabs

@@ -3,6 +3,7 @@ import ../helpers {
   hatch_child, let_turns_pass, load_match, move_piece, square, squares_with, two_players,
 }
 import ../opponent/search { decide }
+import ../record { Record }
 import ../rules/position { Play }
 import ../rules/worlds { World }
 
@@ -151,7 +152,7 @@ test "in every age of every world, the warnings and the deaths follow the posted
       choices.push(choice)
     }
 
-    tab = load_match(game.Record { world, opponent: none, choices })
+    tab = load_match(Record { world, opponent: none, choices })
     animals = sightings(tab)
     fates = fates_by_the_book(animals, posted_terms(tab)[..index + 1])
     var living = List<Text>()

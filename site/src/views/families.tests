@@ -2,6 +2,7 @@ import json
 import test_tabs { BrowserTab, becomes_true, css, role, wait }
 import ../art/silhouette { Form }
 import ../helpers { hatch_child, let_turns_pass, load_match, move_piece, squares_with, two_players }
+import ../record { Record }
 import ../rules/helpers as rule_helpers { hatch }
 import ../rules/position { Play }
 
@@ -85,7 +86,7 @@ test "the ending waits for any dialog, and follows it unless a new match has beg
     each(("How to play", "Got it"), ("New match", "Cancel"), ("New match", "Begin"))
 
   // Indigo's founders drown after the reply that Rust is about to make.
-  tab = load_match(game.Record { opponent: :gentle, choices: List.filled(19, none) })
+  tab = load_match(Record { opponent: :gentle, choices: List.filled(19, none) })
   tab.set_frame_rate(2)
   wait(each(0s, 2s))
   tab.click(opener)
@@ -179,7 +180,7 @@ test "a founder's traits and fate can be read from the keyboard" {
 }
 
 test "with motion reduced, an emblem shows a child that hatches while the trees are open" {
-  tab = load_match(game.Record { opponent: :keen })
+  tab = load_match(Record { opponent: :keen })
   tab.set_reduced_motion(true)
   tab.click("Wait")
   tab.click("Family trees")
@@ -203,7 +204,7 @@ test "with motion reduced, open trees and their emblem follow a line as it grows
 }
 
 // Each of Indigo's children is a size smaller than the one before.
-fn dwindling_line(children: Int) -> game.Record {
+fn dwindling_line(children: Int) -> Record {
   choices: List<Play?> = [hatch("d1", :smaller, "d2"), none, hatch("d2", :smaller, "d3"), none]
-  game.Record { opponent: none, choices: choices[..2 * children] }
+  Record { opponent: none, choices: choices[..2 * children] }
 }

@@ -1,6 +1,7 @@
 import test_tabs { BoundingBox, BrowserTab, css, open_tab, wait }
 import ../helpers { is_inside, load_match }
 import ../opponent/search { decide }
+import ../record { Record }
 import ../rules/position { Play, Position }
 import ../rules/worlds { World }
 
@@ -15,7 +16,7 @@ fn ending(world: World, choose: fn(Position) -> Play?) -> BrowserTab {
     choices.push(choice)
   }
 
-  tab = load_match(game.Record { world, opponent: none, choices })
+  tab = load_match(Record { world, opponent: none, choices })
   tab.set_frame_rate(1)
   tab.resize(1280, 850)
   wait(12s)

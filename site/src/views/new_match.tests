@@ -1,5 +1,6 @@
 import test_tabs { css, open_tab, wait }
 import ../helpers { begin, let_turns_pass, load_match, saved_match }
+import ../record { Record }
 
 with test_tabs
 
@@ -31,7 +32,7 @@ test "it warns just when a person has taken a turn and the match isn't over" {
   // Everyone has drowned after twenty waits.
   (turns, warns) = each((0, false), (1, true), (19, true), (20, false))
   opponent: Skill? = if each(false, true) { :gentle } else { none }
-  tab = load_match(game.Record { opponent, choices: List.filled(turns, none) })
+  tab = load_match(Record { opponent, choices: List.filled(turns, none) })
   tab.click("New match")
   expect tab.has_text(css("dialog footer"), warning) == warns
 }
