@@ -9,6 +9,7 @@ import ./views/guide { Welcome }
 import ./views/herds { Herds }
 import ./views/prompt { Prompt }
 import ./views/board_view { BoardView }
+import ./views/timeline { Timeline }
 
 with Searcher = InWorker {}
 
@@ -20,14 +21,15 @@ view Page() {
       <div class="middle">
         <Prompt/><BoardView board={game.now.board} recent={game.recent_reports}/>
       </div>
+      <Timeline/>
       <aside class="margin">
         <Herds/>
         if selection.animal is some(animal) {
           <Inspector animal={animal}/>
-        } else if game.now.age_index() == 0 {
+        } else if game.latest.age_index() == 0 {
           <Welcome/>
         }
-        if game.now.turn > 0 { <Chronicle/> }
+        if game.latest.turn > 0 { <Chronicle/> }
       </aside>
     </main>
   </div>

@@ -38,7 +38,7 @@ pub fn demand_of(side: Side) -> Int {
 }
 
 task return_to_present {
-  restart on game.record
+  restart on game.shown_record
 
   @previewed = none
 }

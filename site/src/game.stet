@@ -1,4 +1,4 @@
-// The match that's being played.
+// The match that's being played, and the turn of it that this tab shows.
 import storage
 import ./opponent/search { Decision, Skill, decide }
 import ./record { Record }
@@ -13,14 +13,31 @@ var first_seed = new_seed()
 live saved = storage.slot("match", Record { opponent: :gentle, seed: @first_seed })
 
 pub live record = @saved.value
-pub live story = replay(@record.world, @record.choices)
+pub live whole_story = replay(@record.world, @record.choices)
+pub live latest = @whole_story.position
+
+// The match as far as the turn that the player went back to. It holds while the match has all of
+// those turns, and more.
+var bookmark: Record? = none
+
+pub live is_looking_back =
+  @bookmark is some(past) and @record.begins_with(past) and past.choices.size < @latest.turn
+
+// The match as far as the shown turn. Only the timeline and the field notes see beyond it.
+pub live shown_record = if @is_looking_back and @bookmark is some(past) {
+  past
+} else {
+  @record.cut(@latest.turn)
+}
+
+pub live story = if @is_looking_back { replay(@shown_record.world, @shown_record.choices) } else { @whole_story }
 pub live now = @story.position
 
-pub live is_opponents_turn = not @now.is_over() and @now.mover() == @record.pages_side()
-pub live is_players_turn = not @now.is_over() and not @is_opponents_turn
+pub live is_opponents_turn = not @latest.is_over() and @latest.mover() == @record.pages_side()
+pub live is_players_turn = not (@is_looking_back or @latest.is_over() or @is_opponents_turn)
 
 live players_last_turn = last_turn_by_person(@now.turn, @record.pages_side())
-pub live has_player_taken_turn = @players_last_turn is not none
+pub live can_undo = not @is_looking_back and @players_last_turn is not none
 
 // The player's last turn, and any that the page has taken since.
 pub live recent_reports = @story.reports[(@players_last_turn else 0)..]
@@ -41,18 +58,29 @@ pub fn start(world: World, opponent: Skill?, picked_side: Side) {
   @saved.set(Record { world, opponent, side, seed: new_seed() })
 }
 
+pub fn show(turn: Size) {
+  @bookmark = if turn < @latest.turn { @record.cut(turn) } else { none }
+}
+
+// A bookmark that has stopped holding is dropped, or it would return if its turns were played again.
+task follow_match {
+  restart on @record
+
+  if not @is_looking_back { @bookmark = none }
+}
+
 // Takes the player's turn, if the rules allow it. None is a wait.
 pub fn take_turn(choice: Play?) {
   if not @is_players_turn { return }
-  if choice is some(play) and not @now.allows(play) { return }
-  _ = save(@record.with_turn(@now.turn, choice))
+  if choice is some(play) and not @latest.allows(play) { return }
+  _ = save(@record.with_turn(@latest.turn, choice))
 }
 
 // A frozen tab can miss what another has saved. Then this catches up instead, and returns false.
 fn save(changed: Record) -> Bool {
-  shown = @record
+  known = @record
   @saved.change(newest => {
-    if newest != shown { return false }
+    if newest != known { return false }
     newest = copy changed
     true
   })
@@ -60,8 +88,7 @@ fn save(changed: Record) -> Bool {
 
 // Takes back the player's last turn, along with the page's reply to it.
 pub fn undo() {
-  turn = @players_last_turn else return
-  _ = save(@record.cut(turn))
+  if @can_undo and @players_last_turn is some(turn) { _ = save(@record.cut(turn)) }
 }
 
 task reply {
@@ -72,12 +99,12 @@ task reply {
   skill = @record.opponent else return
   await sleep(700ms)
   decision = await think(skill)
-  if save(@record.with_turn(@now.turn, decision.choice)) { @searched = (decision, @record) }
+  if save(@record.with_turn(@latest.turn, decision.choice)) { @searched = (decision, @record) }
 }
 
 // Chooses a play for the present turn. If the worker gives no answer, the search is made here.
 pub fn think(skill: Skill) -> Decision {
-  (position, seed) = (@now, @record.seed)
+  (position, seed) = (@latest, @record.seed)
   if await Searcher.search(@record, skill) is :ok(some(found)) { return found }
   decide(position, skill, seed)
 }

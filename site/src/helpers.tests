@@ -1,6 +1,8 @@
 import json
 import test_tabs { BoundingBox, BrowserTab, css, open_tab }
 import ./record { Record }
+import ./rules/helpers as rule_helpers { hatch }
+import ./rules/position { Play }
 
 pub fn square(name: Str) -> Text { css("button[data-square={name}]") }
 
@@ -63,4 +65,15 @@ pub fn load_match(record: Record) -> BrowserTab {
 pub fn is_inside(inner: BoundingBox, outer: BoundingBox) -> Bool {
   outer.x <= inner.x <= outer.x + outer.width - inner.width
     and outer.y <= inner.y <= outer.y + outer.height - inner.height
+}
+
+// Indigo hatches a child on g2, and then both sides wait. Only that child outlives the Jurassic.
+pub fn finished_match() -> Record {
+  first: List<Play?> = [hatch("f1", :smaller, "g2")]
+  Record { world: :tethys, opponent: none, choices: first + List.filled(19, none) }
+}
+
+pub fn go_to_turn(tab: BrowserTab, turn: Int) {
+  if tab.is_enabled("First") { tab.click("First") }
+  for _ in 0..turn { tab.click("Forward") }
 }

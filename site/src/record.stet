@@ -2,7 +2,9 @@
 import json { Json }
 import ./opponent/search { Skill }
 import ./rules/board { Side }
+import ./rules/history { replay }
 import ./rules/position { Play }
+import ./rules/undo { last_turn_by_person }
 import ./rules/worlds { World }
 
 pub data Record {
@@ -21,6 +23,12 @@ pub fn Record.pages_side(self) -> Side? {
   if @opponent is none { none } else { @side.other() }
 }
 
+// Whether a person has taken a turn, and the match isn't over.
+pub fn Record.is_in_progress(self) -> Bool {
+  position = replay(@world, @choices).position
+  not position.is_over() and last_turn_by_person(position.turn, @pages_side()) is not none
+}
+
 // The match with only its first turns.
 pub fn Record.cut(self, turns: Size) -> Record {
   require turns <= @choices.size
@@ -33,4 +41,23 @@ pub fn Record.with_turn(self, turns_taken: Size, choice: Play?) -> Record {
   require turns_taken <= @choices.size
 
   Record { ..self, choices: @choices[..turns_taken] + [choice] }
+}
+
+// How many turns the two share before they part. It's none if they're different matches.
+pub fn Record.turns_in_common(self, other: Record) -> Size? {
+  if (@world, @opponent, @side, @seed) != (other.world, other.opponent, other.side, other.seed) {
+    return none
+  }
+
+  most = min(@choices.size, other.choices.size)
+  for turn in 0..most {
+    if @choices[turn] != other.choices[turn] { return turn }
+  }
+
+  most
+}
+
+// Whether this is the same match, with none of those turns removed or replaced.
+pub fn Record.begins_with(self, start: Record) -> Bool {
+  @turns_in_common(start) == start.choices.size
 }

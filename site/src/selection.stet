@@ -55,6 +55,13 @@ pub fn clear() {
   @mutation = none
 }
 
+// Moves along the timeline.
+pub fn go_to(turn: Size) {
+  if turn == game.now.turn { return }
+  clear()
+  game.show(turn)
+}
+
 pub fn toggle(wanted: Mutation) {
   drop_hint()
   @mutation = if @mutation == wanted { none } else { wanted }
@@ -75,7 +82,7 @@ pub fn press(square: Square) {
 
 // Another tab can move the match on while a child is waiting for its nest.
 task forget_plan {
-  restart on game.record
+  restart on game.shown_record
 
   drop_hint()
   @mutation = none

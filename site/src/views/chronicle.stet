@@ -9,7 +9,7 @@ pub view Chronicle() {
   <section class="panel chronicle">
     <h2>"Field notes"</h2>
     <div role="log" aria-label="Field notes" tabindex="0">
-      for report in game.story.reports.reversed() {
+      for report in game.whole_story.reports.reversed() {
         if report.extinction is some(extinction) {
           <p class="toll">"The {extinction.age.name} ended. {toll(extinction)}"</p>
         }

@@ -77,7 +77,7 @@ pub view NewMatch(on.close) {
         </fieldset>
       }
       <footer>
-        if game.has_player_taken_turn and not game.now.is_over() {
+        if game.record.is_in_progress() {
           <p>"This replaces the match in progress."</p>
         }
         <button type="button" on.click={on.close()}>"Cancel"</button>

@@ -7,8 +7,15 @@ import ../words { species, verdict }
 pub view Prompt() {
   live side = if game.now.is_over() { game.now.leader() else :indigo } else { game.now.mover() }
 
-  <div class="prompt {@side.name}" class.thinking={game.is_opponents_turn}>
-    <p role="status">{instruction()}</p>
+  <div class="prompt {@side.name}" class.thinking={game.is_opponents_turn and not game.is_looking_back}>
+    <p role="status">
+      if game.is_looking_back {
+        <span>"Looking back: turn {game.now.turn} of {game.latest.turn}."</span>
+        <small>{advice() else "{@side.title} was to play."}</small>
+      } else {
+        {instruction()}
+      }
+    </p>
     <button
       class="small"
       disabled={not game.is_players_turn}
@@ -26,19 +33,22 @@ fn wait() {
   selection.clear()
 }
 
-fn instruction() -> Text {
-  if game.now.is_over() { return verdict(game.now) }
-  if game.is_opponents_turn { return "{game.now.mover().title} is thinking…" }
+// The hint or the preview that the player has asked for.
+fn advice() -> Text? {
   if selection.is_told_to_wait { return "Hint: it's best to wait." }
   if selection.hinted is some(square) {
     verb = if selection.mutation is none { "move to" } else { "hatch this child on" }
     return "Hint: {verb} {square.name()}."
   }
 
-  if forecast.previewed is some(index) {
-    return "Looking ahead to the end of the {game.now.calendar[index].name}."
-  }
+  index = try forecast.previewed
+  "Looking ahead to the end of the {game.now.calendar[index].name}."
+}
 
+fn instruction() -> Text {
+  if game.now.is_over() { return verdict(game.now) }
+  if game.is_opponents_turn { return "{game.now.mover().title} is thinking…" }
+  if advice() is some(text) { return text }
   if selection.animal is some(animal) and selection.can_act {
     if selection.mutation is not none { return "Pick an egg on the board to hatch it." }
     if game.now.eggs(animal.side) == 0 { return "Move your {species(animal.body)}." }

@@ -23,7 +23,7 @@ pub view Toolbar() {
   <Tool
     icon={icons.undo_2}
     label="Undo"
-    disabled={not game.has_player_taken_turn}
+    disabled={not game.can_undo}
     on.click={undo()}
   />
   <Tool icon={icons.network} label="Family trees" on.click={@popup = :families}/>

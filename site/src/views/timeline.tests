@@ -1,0 +1,100 @@
+import json
+import test_tabs { BrowserTab, css, open_tab, wait }
+import ../helpers {
+  begin, finished_match, go_to_turn, let_turns_pass, load_match, move_piece, saved_match, square,
+  squares_with,
+}
+import ../record { Record }
+import ../rules/helpers as rule_helpers { move }
+
+with test_tabs
+
+const opening = "b1 b7 d1 d7 f1 f7"
+
+fn enabled_steps(tab: BrowserTab) -> Text {
+  ["First", "Back", "Forward", "Latest"].filter(step => tab.is_enabled(step)).join(" ")
+}
+
+fn is_looking_back(tab: BrowserTab) -> Bool { tab.has_text(css(".prompt"), "Looking back") }
+
+test "a step is one turn, whoever took it, and each is disabled at its end" {
+  tab = open_tab("/")
+  expect enabled_steps(tab) == ""
+  tab.click("Wait")
+  wait(1s)
+  expect enabled_steps(tab) == "First Back" and not is_looking_back(tab)
+  tab.click("Back")
+  expect tab.is_visible("Looking back: turn 1 of 2.") and tab.is_visible("Rust was to play.")
+  expect enabled_steps(tab) == "First Back Forward Latest"
+  tab.click("Back")
+  expect enabled_steps(tab) == "Forward Latest"
+  tab.click("Latest")
+  expect tab.is_visible("Indigo to play. Pick one of your animals.")
+}
+
+test "an earlier turn is as it was, can't be played, and is forgotten by a reload" {
+  tab = load_match(finished_match())
+  go_to_turn(tab, 10)
+  expect tab.is_visible("b1, water") and squares_with(tab, ".piece") == "b7 f1 g2"
+  expect tab.count(css(".spent")) == 0
+
+  tab.click("Back")
+  expect tab.is_visible("Looking back: turn 9 of 20.") and tab.count(css(".board .sunk")) == 0
+  expect squares_with(tab, ".piece:has(.drowned)") == "b1 d1 d7 f7"
+  expect tab.attribute(css(".indigo .eggs"), "aria-label") == "2 eggs left"
+  expect tab.texts(css(".indigo .food")) == ["Eats 7 of 24 food"]
+  tab.click(square("b7"))
+  expect squares_with(tab, ".in-reach") == "a6 b6 c6 c7"
+  tab.click(square("b6"))
+  expect tab.is_disabled("Wait") and tab.is_disabled("Undo")
+  expect saved_match(tab) == finished_match()
+
+  tab.reload()
+  expect tab.is_visible("Indigo wins, with 1 survivor to 0.") and enabled_steps(tab) == "First Back"
+}
+
+test "the page takes the turn that it owes, and the view stays put" {
+  tab = open_tab("/")
+  begin(tab, "Pangaea", "Keen")
+  for button in ["Wait", "First", css(".age.era-3"), square("d1")] { tab.click(button) }
+  wait(5s)
+  expect saved_match(tab).choices.size == 2 and squares_with(tab, ".piece") == opening
+  expect tab.is_visible("Looking back: turn 0 of 2.") and tab.is_visible("on d1")
+  expect tab.is_visible("Looking ahead to the end of the Impact.")
+}
+
+test "another tab's change leaves the view, unless it reaches the shown turn or is a new match" {
+  start = Record { opponent: none, choices: List.filled(8, none) }
+  (newer, stays) = each(
+    (Record { ..start, choices: List.filled(9, none) }, true),
+    (start.cut(6), true),
+    (start.with_turn(5, move("d7", "d6")), true),
+    (start.cut(5), false),
+    (start.cut(4), false),
+    (start.with_turn(4, move("d1", "d2")).with_turn(5, none), false),
+    (Record { ..start, seed: 1 }, false),
+  )
+
+  tab = load_match(start)
+  go_to_turn(tab, 5)
+  tab.store(:local, "match", json.encode(newer))
+  expect is_looking_back(tab) == stays
+  expect tab.is_visible("Looking back: turn 5 of {newer.choices.size}.") == stays
+
+  // A view that has been lost doesn't return with its turns.
+  tab.store(:local, "match", json.encode(start))
+  expect is_looking_back(tab) == stays
+}
+
+test "the shown turn belongs to one tab, and New match goes by the latest" {
+  (first, second) = (load_match(Record { opponent: none }), open_tab("/"))
+  let_turns_pass(first, 2)
+  first.click("First")
+  move_piece(second, "d1", "d2")
+  expect first.is_visible("Looking back: turn 0 of 3.") and not is_looking_back(second)
+  first.click("New match")
+  expect first.is_visible("This replaces the match in progress.")
+  first.click("Begin")
+  let_turns_pass(first, 1)
+  expect not is_looking_back(first)
+}
