@@ -33,6 +33,13 @@ pub live shown_record = if @is_looking_back and @bookmark is some(past) {
 pub live story = if @is_looking_back { replay(@shown_record.world, @shown_record.choices) } else { @whole_story }
 pub live now = @story.position
 
+// The turns that there were when the player last used the timeline, less any that have gone since.
+var browsed: Record? = none
+
+// This many turns are old news, and bring up no title card or ending.
+pub live old_turns =
+  if @is_looking_back { @latest.turn } else { @browsed?.turns_in_common(@record) else 0 }
+
 pub live is_opponents_turn = not @latest.is_over() and @latest.mover() == @record.pages_side()
 pub live is_players_turn = not (@is_looking_back or @latest.is_over() or @is_opponents_turn)
 
@@ -60,13 +67,15 @@ pub fn start(world: World, opponent: Skill?, picked_side: Side) {
 
 pub fn show(turn: Size) {
   @bookmark = if turn < @latest.turn { @record.cut(turn) } else { none }
+  @browsed = @record.cut(@latest.turn)
 }
 
-// A bookmark that has stopped holding is dropped, or it would return if its turns were played again.
+// Turns that have gone are forgotten, so that they count as new if they're played again.
 task follow_match {
   restart on @record
 
   if not @is_looking_back { @bookmark = none }
+  @browsed = @record.cut(@old_turns)
 }
 
 // Takes the player's turn, if the rules allow it. None is a wait.

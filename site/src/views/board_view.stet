@@ -10,7 +10,7 @@ import ./pieces { Piece }
 import ./square_buttons { SquareButtons }
 import ./terrain { Terrain, motif }
 
-pub view BoardView(board: Board, recent: [Report]) {
+pub view BoardView(board: Board, recent: [Report], old_turns: Int) {
   // The end of an age stays on the board through the page's reply, which soon follows Rust's turn.
   live news = recent.filter(it => it.extinction is not none or it.turn == recent.last()?.turn)
 
@@ -42,7 +42,7 @@ pub view BoardView(board: Board, recent: [Report]) {
       }
     </svg>
     for report in @news {
-      if report.extinction is some(extinction) { <TitleCard extinction={extinction}/> }
+      if report.turn > old_turns and report.extinction is some(extinction) { <TitleCard extinction={extinction}/> }
     }
   </div>
 }

@@ -14,7 +14,7 @@ import ./morph { Morph, prefers_stillness }
 
 const milliseconds_per_row = 380.0
 
-pub view Families(on.close, on.rematch) {
+pub view Families(on.close, on.look_back, on.rematch) {
   var growth = 0.0
   var room = 0.0
 
@@ -44,6 +44,7 @@ pub view Families(on.close, on.rematch) {
       </h2>
       <button autofocus on.click={on.close()}>"Back to the board"</button>
       if game.now.is_over() {
+        <button on.click={on.look_back()}>"Look back"</button>
         <button class="primary" on.click={on.rematch()}>"Play again"</button>
       }
     </header>

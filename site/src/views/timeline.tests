@@ -98,3 +98,58 @@ test "the shown turn belongs to one tab, and New match goes by the latest" {
   let_turns_pass(first, 1)
   expect not is_looking_back(first)
 }
+
+test "the ending's Look back shows the opening, and Latest doesn't bring the ending back" {
+  tab = load_match(finished_match())
+  tab.set_frame_rate(2)
+  wait(4s)
+  tab.click("Look back")
+  expect tab.is_visible("Looking back: turn 0 of 20.") and squares_with(tab, ".piece") == opening
+  expect enabled_steps(tab) == "Forward Latest"
+  tab.click("Latest")
+  expect tab.count(css(".title-card")) == 0
+  wait(5s)
+  expect tab.count(css("dialog")) == 0
+
+  // The same last turn is news when it's taken again.
+  for button in ["Undo", "Wait"] { tab.click(button) }
+  expect tab.is_visible("The Jurassic ends")
+  wait(4s)
+  expect tab.is_visible("Look back")
+}
+
+test "no step brings up a title card or the ending, even if one was about to show" {
+  tab = load_match(finished_match())
+  tab.set_frame_rate(2)
+  expect tab.count(css(".title-card")) == 1
+  for step in ["First"] + List.filled(20, "Forward") {
+    tab.click(step)
+    expect tab.count(css(".title-card")) == 0
+  }
+
+  wait(5s)
+  expect tab.count(css("dialog")) == 0
+}
+
+test "an age and a match that end behind the player's back aren't announced" {
+  tab = load_match(Record { opponent: :gentle, choices: List.filled(18, none) })
+  tab.set_frame_rate(2)
+  for button in ["Wait", "Back"] { tab.click(button) }
+  wait(5s)
+  expect tab.is_visible("Looking back: turn 18 of 20.") and tab.count(css("dialog")) == 0
+  tab.click("Latest")
+  expect tab.count(css(".title-card")) == 0
+  wait(5s)
+  expect tab.count(css("dialog")) == 0
+  tab.click("Family trees")
+  expect tab.is_visible("Play again")
+}
+
+test "a title card that the player has stepped away from doesn't return with the page's reply" {
+  tab = load_match(Record { opponent: :gentle, side: :rust, choices: List.filled(9, none) })
+  tab.click("Wait")
+  expect tab.is_visible("The Triassic ends")
+  for step in ["Back", "Latest"] { tab.click(step) }
+  wait(1s)
+  expect saved_match(tab).choices.size == 11 and tab.count(css(".title-card")) == 0
+}

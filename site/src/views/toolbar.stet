@@ -12,7 +12,7 @@ var popup: Popup? = none
 
 // The trees wait for the last extinction to play out, and for any other dialog to close.
 task finale {
-  run while game.now.is_over()
+  run while game.latest.is_over() and game.latest.turn > game.old_turns
 
   await sleep(3s)
   await until @popup is none or @popup == :families
@@ -31,7 +31,7 @@ pub view Toolbar() {
   <Tool icon={icons.egg} label="New match" on.click={@popup = :setup}/>
   match @popup {
     some(:setup) => <NewMatch on.close={@popup = none}/>
-    some(:families) => <Families on.close={@popup = none} on.rematch={@popup = :setup}/>
+    some(:families) => <Families on.close={@popup = none} on.look_back={look_back()} on.rematch={@popup = :setup}/>
     some(:rules) => <Rules on.close={@popup = none}/>
     none => {}
   }
@@ -46,4 +46,9 @@ view Tool(icon: icons.Drawing, label: Str, ...button) {
 fn undo() {
   game.undo()
   selection.clear()
+}
+
+fn look_back() {
+  @popup = none
+  selection.go_to(0)
 }
