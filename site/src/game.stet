@@ -41,7 +41,8 @@ pub live old_turns =
   if @is_looking_back { @latest.turn } else { @browsed?.turns_in_common(@record) else 0 }
 
 pub live is_opponents_turn = not @latest.is_over() and @latest.mover() == @record.pages_side()
-pub live is_players_turn = not (@is_looking_back or @latest.is_over() or @is_opponents_turn)
+pub live is_person_to_play = not @now.is_over() and @now.mover() != @record.pages_side()
+pub live is_players_turn = @is_person_to_play and not @is_looking_back
 
 live players_last_turn = last_turn_by_person(@now.turn, @record.pages_side())
 pub live can_undo = not @is_looking_back and @players_last_turn is not none
@@ -107,13 +108,12 @@ task reply {
   // The player's own move is given time to play out.
   skill = @record.opponent else return
   await sleep(700ms)
-  decision = await think(skill)
+  decision = await think(@record, skill)
   if save(@record.with_turn(@latest.turn, decision.choice)) { @searched = (decision, @record) }
 }
 
-// Chooses a play for the present turn. If the worker gives no answer, the search is made here.
-pub fn think(skill: Skill) -> Decision {
-  (position, seed) = (@latest, @record.seed)
-  if await Searcher.search(@record, skill) is :ok(some(found)) { return found }
-  decide(position, skill, seed)
+// Chooses the turn that follows these. If the worker gives no answer, the search is made here.
+pub fn think(so_far: Record, skill: Skill) -> Decision {
+  if await Searcher.search(so_far, skill) is :ok(some(found)) { return found }
+  decide(replay(so_far.world, so_far.choices).position, skill, so_far.seed)
 }

@@ -1,6 +1,6 @@
 import sim
 import test_tabs { becomes_true, css, wait }
-import ./helpers { load_match, saved_match }
+import ./helpers { load_match, saved_match, squares_with }
 import ./rules/helpers as rule_helpers { move }
 import ./rules/position { Play }
 
@@ -62,4 +62,13 @@ test "however and whenever the download ends, a hint and a reply are prompt and 
 
   wait(10s)
   expect saved_match(tab).choices == choices + [hint, reply]
+}
+
+test "if the download is refused, a hint for an earlier turn is still that turn's"
+    with test_tabs, Searcher = Download { is_refused: true } {
+  hint = decide(replay(:pangaea, []).position, :fierce, 7).choice else panic("the hint is a wait")
+  tab = load_match(Record { opponent: none, seed: 7, choices: [move("d1", "d2")] })
+  for button in ["First", "Hint"] { tab.click(button) }
+  wait(1s)
+  expect squares_with(tab, ".hinted") == hint.to.name()
 }

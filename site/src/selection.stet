@@ -11,7 +11,8 @@ pub var mutation: Mutation? = none
 
 // Either side's animal can be chosen, to see what it can do.
 pub live animal = game.now.board.animals.first_where(it => it.id == @chosen_id)
-pub live can_act = game.is_players_turn and @animal?.side == game.now.mover()
+pub live is_to_play = game.is_person_to_play and @animal?.side == game.now.mover()
+pub live can_act = @is_to_play and not game.is_looking_back
 
 pub live targets: List<Square> = match @animal {
   some(chosen) if @mutation is not none => game.now.board.nests(chosen.square)
@@ -25,7 +26,7 @@ pub var is_told_to_wait = false
 
 pub fn is_risky(target: Square) -> Bool {
   chosen = @animal else return false
-  @can_act
+  @is_to_play
     and @targets.has(target)
     and game.now.is_risky(Play { from: chosen.square, to: target, mutation: @mutation })
 }
@@ -34,8 +35,8 @@ pub fn is_risky(target: Square) -> Bool {
 pub action hint() {
   skip if running
 
-  if not game.is_players_turn { return }
-  decision = await game.think(:fierce)
+  if not game.is_person_to_play { return }
+  decision = await game.think(game.shown_record, :fierce)
   @is_told_to_wait = decision.choice is none
   play = decision.choice else return
   @chosen_id = game.now.board.animal_at(play.from)?.id

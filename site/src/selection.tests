@@ -1,7 +1,7 @@
-import test_tabs { css, wait }
+import test_tabs { BrowserTab, css, wait }
 import ./helpers {
-  egg, hatch_child, let_turns_pass, load_match, move_piece, saved_match, square, squares_with,
-  two_players,
+  egg, go_to_turn, hatch_child, let_turns_pass, load_match, move_piece, saved_match, square,
+  squares_with, two_players,
 }
 import ./opponent/search { decide }
 import ./record { Record }
@@ -68,4 +68,61 @@ test "following a hint makes Fierce's play, whether that's a move, a hatching or
 
   // Fierce seldom waits. If it is tuned, this test may need another world or seed.
   expect kinds.size == 3
+}
+
+// The words of a hint, and the squares and the child that it marks.
+fn ask_for_hint(tab: BrowserTab) -> List<Text> {
+  tab.click("Hint")
+  wait(100ms)
+  words = tab.texts(css(".prompt p")).join("").cut_text("Hint: ").1 else panic("no hint came")
+  marks = ["[aria-pressed=true]", ".hinted", ".risky"].map(mark => squares_with(tab, mark))
+  marks + [words] + tab.texts(css(".egg[aria-pressed=true]"))
+}
+
+test "looking back, Hint gives what it gave then, just where a person was to play" {
+  set_time_limit(120s)
+  tab = load_match(Record { opponent: :keen, side: :rust, seed: 7 })
+  tab.set_frame_rate(2)
+  var hints = List<List<Text>>()
+  for _ in 0..2 {
+    wait(1s)
+    hints.push(ask_for_hint(tab))
+    tab.click("Wait")
+  }
+
+  wait(1s)
+  played = saved_match(tab)
+  expect hints[0] != hints[1] and hints.any(hint => hint[3].starts_with("hatch"))
+  for turn in 0..5 {
+    go_to_turn(tab, turn)
+    expect tab.is_enabled("Hint") == (turn % 2 == 1)
+    if turn % 2 == 0 { continue }
+    expect ask_for_hint(tab) == hints[turn / 2]
+    expect tab.is_visible("Looking back: turn {turn} of 5.")
+    expect tab.count(css(".egg:enabled")) == 0
+    tab.click(css(".hinted"))
+    expect saved_match(tab) == played
+  }
+}
+
+test "leaving a turn drops its hint, even one that's still coming" {
+  tab = load_match(Record { opponent: none, choices: List.filled(4, none) })
+  go_to_turn(tab, 2)
+  tab.click("Hint")
+  if each(false, true) {
+    wait(1s)
+    expect tab.count(css(".hinted")) == 1
+  }
+
+  for step in each(["Back"], ["Latest"], ["Back", "Forward"]) { tab.click(step) }
+  wait(5s)
+  expect tab.count(css(".hinted, .inspector")) == 0 and not tab.has_text(css(".prompt p"), "Hint")
+}
+
+test "a hint for an earlier turn outlasts the page's reply" {
+  tab = load_match(Record { opponent: :keen })
+  for button in ["Wait", "First"] { tab.click(button) }
+  tab.click("Hint")
+  wait(5s)
+  expect tab.is_visible("Looking back: turn 0 of 2.") and tab.count(css(".hinted")) == 1
 }

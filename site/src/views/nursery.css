@@ -19,6 +19,7 @@ h3 { margin: 0.7rem 0 0.4rem; font-size: 1rem }
 
 .egg:hover:enabled { border-color: var(--side) }
 .egg:disabled { opacity: 0.45 }
+.egg.bygone { opacity: 1; border-style: dashed }
 .egg[aria-pressed="true"] { background: #fff1bf; box-shadow: 0 0 0 2px var(--side) }
 
 small { font-size: 0.67rem; color: var(--faint-ink) }

@@ -16,6 +16,8 @@ pub view Nursery(parent: Animal) {
       "No eggs left in this age"
     } else if not @has_room {
       "No dry, empty square to nest on"
+    } else if game.is_looking_back {
+      "Its possible children ({@eggs.with_noun("egg", "eggs")} left)"
     } else {
       "Or hatch a child ({@eggs.with_noun("egg", "eggs")} left)"
     }
@@ -35,7 +37,8 @@ view Egg(mutation: Mutation, child: Body, can_hatch: Bool) {
   <button
     class="plain egg"
     data-mutation={mutation.name}
-    disabled={not can_hatch}
+    class.bygone={can_hatch and game.is_looking_back}
+    disabled={not can_hatch or game.is_looking_back}
     aria-pressed={selection.mutation == mutation}
     on.click={selection.toggle(mutation)}
   >

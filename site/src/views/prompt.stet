@@ -18,7 +18,7 @@ pub view Prompt() {
     </p>
     <button
       class="small"
-      disabled={not game.is_players_turn}
+      disabled={not game.is_person_to_play}
       aria-busy={selection.hint.running}
       on.click={selection.hint()}
     >

@@ -22,7 +22,7 @@ button::after { position: absolute; inset: 37%; border-radius: 50% }
 .occupied::after { inset: 2%; background: none; border: 3px dashed var(--ink) }
 .occupied.target::after { border: 4px solid #ffd23f; box-shadow: 0 0 0 2px var(--ink) }
 
-.nesting .target::after {
+.nesting .target::after, .nesting .in-reach::after {
   inset: 27% 33%;
   border: 2px solid var(--ink);
   border-radius: 50% / 62% 62% 38% 38%;
