@@ -4,7 +4,7 @@
   --board: max(28rem, min(37rem, 100dvh - 7.6rem), 100dvh - 14.8rem);
   max-width: calc(var(--board) + 41.7rem);
   margin: 0 auto;
-  padding: 0 1.25rem 1rem;
+  padding: 0 1.25rem 0.8rem;
   outline: none;
   background: none;
   color: inherit;

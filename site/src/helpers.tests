@@ -73,7 +73,4 @@ pub fn finished_match() -> Record {
   Record { world: :tethys, opponent: none, choices: first + List.filled(19, none) }
 }
 
-pub fn go_to_turn(tab: BrowserTab, turn: Int) {
-  if tab.is_enabled("First") { tab.click("First") }
-  for _ in 0..turn { tab.click("Forward") }
-}
+pub fn go_to_turn(tab: BrowserTab, turn: Int) { tab.type("Shown turn", "{turn}") }

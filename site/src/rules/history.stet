@@ -1,5 +1,5 @@
 // A match with its past: every animal that has lived, and what happened on every turn.
-import ./board { Animal, Side }
+import ./board { Animal, Board, Side }
 import ./body { Body, Mutation, founder, is_one_step_apart }
 import ./calendar { Age }
 import ./extinction { Cause, fate }
@@ -27,6 +27,8 @@ pub type History {
   // An animal's id is its place in this list.
   pub readonly lives: List<Life>,
   pub readonly reports: List<Report> = [],
+  // The board after each turn, from the opening on.
+  boards: List<Board>,
 }
   // Every animal is a founder, or is exactly one trait step from an older one of its own side.
   claim every id, life in @lives {
@@ -51,7 +53,8 @@ spec fn is_recorded(animal: Animal, lives: [Life]) -> Bool {
 pub fn History.new(world: World) -> History {
   position = world.opening()
   lives = position.board.animals.map(animal => life_of(animal, none, 0))
-  History { position, lives }
+  boards: List<Board> = [position.board]
+  History { position, lives, boards }
 }
 
 fn life_of(animal: Animal, parent: Size?, born: Int) -> Life {
@@ -90,6 +93,7 @@ pub fn History.take_turn(edit self, choice: Play?) -> Bool {
 
   @reports.push(report)
   @position = @position.after(choice)
+  @boards.push(@position.board)
   true
 }
 
@@ -145,6 +149,11 @@ pub fn Report.deaths(self) -> List<Death> {
 
 pub fn History.cause_of_death(self, id: Size) -> Cause? {
   @reports.flat_map(report => report.deaths()).first_where(death => death.animal.id == id)?.cause
+}
+
+// How many animals the side had alive at each turn, from the opening on.
+pub fn History.head_counts(self, side: Side) -> List<Int> {
+  @boards.map(board => board.head_count(side))
 }
 
 // Plays the choices in order. Saved ones can't be trusted, so it stops at the first that's illegal.

@@ -25,3 +25,18 @@ test "every animal that has lived is on the board, or has died once" (
   dead = history.reports.flat_map(report => report.deaths()).map(death => death.animal.id)
   expect (living + dead).sorted() == history.lives.map(life => life.id)
 }
+
+test "the head count at each turn is those born by then, less those dead" (
+  world: World,
+  side: Side,
+  picks: [u16; 50],
+) {
+  history = random_history(world, picks)
+  expected = List.filled_by(history.position.turn + 1, turn => {
+    born = history.lives.count(life => life.side == side and life.born <= turn)
+    deaths = history.reports[..turn].flat_map(report => report.deaths())
+    born - deaths.count(death => death.animal.side == side)
+  })
+
+  expect history.head_counts(side) == expected
+}

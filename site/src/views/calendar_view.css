@@ -36,7 +36,8 @@ strong { font: 700 1.05rem var(--font-heading); color: var(--era) }
 b { padding: 0 0.25rem; border-radius: 0.25rem; background: var(--ground); font-weight: inherit }
 
 @media (max-width: 68rem) {
-  hgroup, li:has(:disabled) { display: none }
+  /* A finished match keeps its ages, or the timeline would jump at the first step back. */
+  hgroup, ol:has(:enabled) li:has(:disabled) { display: none }
   ol { grid-auto-flow: column; grid-auto-columns: 14.5rem; overflow-x: auto; padding: 3px }
   .age { grid-template-columns: 3.4rem 1fr; grid-template-rows: auto 1fr; row-gap: 0; padding-block: 0.25rem }
   .terms { line-height: 1.25 }

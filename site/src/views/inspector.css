@@ -12,10 +12,8 @@ p { margin: 0.4rem 0 0; font-size: 0.85rem; line-height: 1.35 }
 .doom { display: flex; gap: 0.4rem; align-items: center; font-size: 0.8rem; color: var(--alarm) }
 .red-mark { width: 0.7rem; height: 0.7rem; margin: 0 0.15rem; border-radius: 50%; background: #e5372c }
 
-/* On a phone, the children come straight after the board, so that both are in view. The timeline
-   keeps that place for a player who's looking back. */
+/* On a phone, the children come straight after the board, so that both are in view. */
 @media (max-width: 46rem) {
-  .inspector { display: grid; padding: 0 0.5rem 0.5rem }
-  .inspector:not(.past) { order: -1 }
+  .inspector { order: -1; display: grid; padding: 0 0.5rem 0.5rem }
   .specimen, .habits { order: 1; margin-top: 0.5rem }
 }

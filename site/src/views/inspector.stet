@@ -1,5 +1,4 @@
 // The card for the chosen animal.
-import ../game
 import ../rules/board { Animal }
 import ../rules/body { Body }
 import ../selection
@@ -12,7 +11,7 @@ import ./nursery { Nursery }
 pub view Inspector(animal: Animal) {
   live body = animal.body
 
-  <section class="panel inspector {animal.side.name}" class.past={game.is_looking_back} aria-label={full_name(animal)}>
+  <section class="panel inspector {animal.side.name}" aria-label={full_name(animal)}>
     <div class="specimen">
       <Portrait body={@body}/>
       <div>

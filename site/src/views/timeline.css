@@ -4,3 +4,9 @@
 @media (width > 46rem) {
   .timeline { grid-area: timeline }
 }
+
+/* On a phone, a picked animal's card comes straight after the board, unless it can't be played. */
+@media (max-width: 46rem) {
+  .past { order: -2 }
+  .controls > button { min-width: 3rem; min-height: 2.4rem }
+}

@@ -2,28 +2,31 @@
 import icons { Icon }
 import ../game
 import ../selection
+import ./chart { Chart, slider_id }
 
 pub view Timeline() {
   live turn = game.now.turn
   live last = game.latest.turn
 
-  <section class="panel timeline" aria-label="Timeline">
+  <section class="panel timeline" class.past={game.is_looking_back} aria-label="Timeline">
     <div class="controls">
       <Step icon={icons.chevron_first} label="First" to={0}/>
       <Step icon={icons.chevron_left} label="Back" to={max(0, @turn - 1)}/>
       <Step icon={icons.chevron_right} label="Forward" to={min(@last, @turn + 1)}/>
       <Step icon={icons.chevron_last} label="Latest" to={@last}/>
     </div>
+    <Chart/>
   </section>
 }
 
 view Step(icon: icons.Drawing, label: Str, to: Size) {
-  <button
-    class="small ghost"
-    aria-label={label}
-    disabled={to == game.now.turn}
-    on.click={selection.go_to(to)}
-  >
+  // A button that disables itself hands the focus on, so that the keys still work.
+  fn step() {
+    if to == 0 or to == game.latest.turn { Window.focus(slider_id) }
+    selection.go_to(to)
+  }
+
+  <button class="small ghost" aria-label={label} disabled={to == game.now.turn} on.click={step()}>
     <Icon name={icon}/><span class="wide-only">{label}</span>
   </button>
 }

@@ -1,0 +1,91 @@
+import json
+import test_tabs { BoundingBox, BrowserTab, css, open_blank_tab, wait }
+import ../helpers { finished_match, go_to_turn, is_inside, let_turns_pass, load_match, two_players }
+
+with test_tabs
+
+fn charted(tab: BrowserTab, side: Str) -> List<Int> {
+  points = tab.attribute(css(".chart polyline.{side}"), "points") else panic("there's no line")
+  var counts = List<Int>()
+  for point in points.words() {
+    height = point.strip_prefix("{counts.size},") else panic("a turn is out of place")
+    counts.push(-(height.to_int() else panic("not a number")))
+  }
+
+  counts
+}
+
+test "the chart has both herds at every turn of the match, whichever is shown" {
+  tab = load_match(finished_match())
+  go_to_turn(tab, each(0, 10))
+  expect charted(tab, "indigo") == [3] + List.filled(9, 4) + List.filled(10, 2) + [1]
+  expect charted(tab, "rust") == List.filled(10, 3) + List.filled(10, 1) + [0]
+  expect tab.texts(css(".stretch")) == ["Triassic", "Jurassic"]
+  expect tab.texts(css(".scale span")) == ["4", "0"]
+}
+
+test "the chart grows with the match, and its slider follows" {
+  tab = two_players()
+  expect charted(tab, "rust") == [3] and tab.texts(css(".stretch")) == ["Triassic"]
+  let_turns_pass(tab, 11)
+  expect charted(tab, "rust").size == 12 and tab.count(css(".stretch")) == 2
+  expect tab.value("Shown turn") == "11" and tab.bounding_box("Shown turn").width > 0.0
+}
+
+test "the keys move along the chart, and a step that reaches its end hands them over" {
+  tab = load_match(finished_match())
+  tab.press_in("First", "enter")
+  expect tab.is_focused("Shown turn")
+  for (key, turn) in [
+    ("right", 1), ("right", 2), ("left", 1), ("end", 20), ("left", 19), ("home", 0),
+  ] {
+    tab.press(key)
+    expect tab.is_visible("Looking back: turn {turn} of 20.") == (turn < 20)
+  }
+
+  expect tab.attribute("Shown turn", "aria-valuetext") == "Turn 0: Indigo 3, Rust 3"
+}
+
+test "a click or a touch on the chart shows the turn there, and marks it" {
+  set_time_limit(120s)
+  is_phone = each(false, true)
+  tab = open_blank_tab()
+  if is_phone { tab.add_touch_screen() }
+  tab.visit("/")
+  if is_phone { tab.resize(390, 800) } else { tab.resize(1280, 850) }
+  tab.store(:local, "match", json.encode(finished_match().cut(16)))
+  plot = tab.bounding_box(css(".plot"))
+
+  // The chart runs to the end of the Jurassic, which the match hasn't reached.
+  for (place, turn) in [(1, 1), (10, 10), (0, 0), (15, 15), (19, 16)] {
+    x = 1.0 + plot.width * F64(place) / 20.0
+    if is_phone {
+      tab.finger_down(css(".plot"), x, 30.0)
+      tab.finger_up()
+    } else {
+      tab.point_at(css(".plot"), x, 30.0)
+      tab.pointer_down()
+      tab.pointer_up()
+    }
+
+    wait(500ms)
+    expect tab.is_visible("Looking back: turn {turn} of 16.") == (turn < 16)
+    mark = tab.bounding_box(css(".chart .shown"))
+    expect (mark.x - plot.x - plot.width * F64(turn) / 20.0).abs() <= 2.0
+  }
+}
+
+test "the whole board and the timeline are in sight together, and a step moves neither" {
+  set_time_limit(120s)
+  (width, height) = each((1280, 850), (390, 800))
+  window = BoundingBox { x: 0.0, y: 0.0, width: F64(width), height: F64(height) }
+  tab = load_match(finished_match())
+  tab.resize(width, height)
+  parts = css(".board, .timeline")
+  at_end = tab.bounding_boxes(parts)
+  expect at_end.size == 2 and at_end.all(box => is_inside(box, window))
+  for step in ["Back", "First", css("button[data-square=d1]")] {
+    tab.click(step)
+    expect tab.bounding_boxes(parts) == at_end and not tab.overflows_horizontally(css("html"))
+  }
+}
