@@ -1,20 +1,37 @@
 // What has happened so far, with the latest turn first.
+import page
 import ../game
 import ../rules/board { Side }
 import ../rules/extinction { Cause }
 import ../rules/history { Extinction, Report }
+import ../selection
 import ../words { full_name, mutation_name, species }
 
 pub view Chronicle() {
+  // This scrolls the notes alone. Scrolling the page too would take a phone's board out of sight.
+  task reveal_shown_turn {
+    restart on game.now.turn, game.latest.turn
+
+    await next_draw()
+    window = page.rect("#notes") else return
+    top = page.rect("#notes p") else return
+    note = page.rect("#notes p:has([aria-current=step])") else return
+    if window.y <= note.y and note.y + note.height <= window.y + window.height { return }
+    Window.scroll("notes", 0, (note.y - top.y).to_int_clamped(0, Int.max_value()))
+  }
+
   <section class="panel chronicle">
     <h2>"Field notes"</h2>
-    <div role="log" aria-label="Field notes" tabindex="0">
+    <div id="notes" role="log" aria-label="Field notes">
       for report in game.whole_story.reports.reversed() {
         if report.extinction is some(extinction) {
-          <p class="toll">"The {extinction.age.name} ended. {toll(extinction)}"</p>
+          <Note turn={report.turn} class="toll">
+            "The {extinction.age.name} ended. {toll(extinction)}"
+          </Note>
         }
-        <p class={report.side.name}>{tell(report)}</p>
+        <Note turn={report.turn} class={report.side.name}>{tell(report)}</Note>
       }
+      <Note turn={0}>"The match began."</Note>
     </div>
     if game.last_search is some(search) {
       side = game.record.side.other()
@@ -26,6 +43,18 @@ pub view Chronicle() {
       </small>
     }
   </section>
+}
+
+view Note(turn: Int, children: view(), ...p) {
+  <p data-turn="{turn}" ...>
+    <button
+      class="plain"
+      aria-current={if turn == game.now.turn { "step" } else { "false" }}
+      on.click={selection.go_to(turn)}
+    >
+      children()
+    </button>
+  </p>
 }
 
 pub fn tell(report: Report) -> Text {

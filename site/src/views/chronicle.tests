@@ -1,5 +1,8 @@
-import test_tabs { css, open_tab, wait }
-import ../helpers { hatch_child, let_turns_pass, move_piece, squares_with, two_players }
+import test_tabs { BoundingBox, css, open_tab, wait }
+import ../helpers {
+  finished_match, go_to_turn, hatch_child, is_inside, let_turns_pass, load_match, move_piece,
+  squares_with, two_players,
+}
 
 with test_tabs
 
@@ -38,4 +41,39 @@ test "the page says how much it searched, until the match moves on" {
     == ["Rust weighed 13 moves and 52 hatchings, and judged 66 futures against the calendar."]
   tab.click("Wait")
   expect tab.count(css(".chronicle small")) == 0
+}
+
+const marked = css(".chronicle [aria-current=step]")
+
+test "a note shows its turn, and the notes keep the whole match with that turn marked" {
+  tab = load_match(finished_match())
+  notes = tab.texts(css(".chronicle p"))
+  triassic = "The Triassic ended. Indigo: 2 drowned. Rust: 2 drowned."
+  tab.click(triassic)
+  expect tab.is_visible("Looking back: turn 10 of 20.") and tab.count(css(".title-card")) == 0
+  expect squares_with(tab, ".piece") == "b7 f1 g2"
+  expect tab.texts(marked) == [triassic, "Rust waited."]
+  for (note, turn) in [("Indigo Prowler hatched on g2: smaller.", 1), ("The match began.", 0)] {
+    tab.press_in(note, "enter")
+    expect tab.is_visible("Looking back: turn {turn} of 20.") and tab.texts(marked) == [note]
+  }
+
+  expect tab.texts(css(".chronicle p")) == notes and notes.size == 23
+}
+
+test "the notes scroll to the shown turn, and the page stays still" {
+  set_time_limit(120s)
+  tab = load_match(finished_match())
+  tab.resize(390, 800)
+  board = tab.bounding_box(css(".board"))
+  for turn in [1, 19, 7] {
+    go_to_turn(tab, turn)
+    wait(500ms)
+    note = tab.bounding_box(marked)
+    expect is_inside(
+      BoundingBox { ..note, y: note.y + 1.0, height: note.height - 2.0 },
+      tab.bounding_box(css("#notes")),
+    )
+    expect tab.bounding_box(css(".board")) == board
+  }
 }
