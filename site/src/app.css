@@ -10,7 +10,7 @@
   color: inherit;
 }
 
-header { display: flex; align-items: center; gap: 0.25rem; padding: 0.7rem 0 }
+header { display: flex; flex-wrap: wrap; align-items: center; gap: 0.25rem; padding: 0.7rem 0 }
 h1 { margin: 0 auto 0 0; font-size: 1.7rem; white-space: nowrap }
 h1 em { color: #932c14; font-weight: 400 }
 

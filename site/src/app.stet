@@ -10,12 +10,17 @@ import ./views/herds { Herds }
 import ./views/prompt { Prompt }
 import ./views/board_view { BoardView }
 import ./views/timeline { Timeline }
+import ./views/trial_bar { TrialBar }
 
 with Searcher = InWorker {}
 
 view Page() {
   <div class="page light" on.keydown.escape={selection.clear()}>
-    <header><h1>"From Claws " <em>"to"</em> " Feathers"</h1><Toolbar/></header>
+    <header>
+      <h1>"From Claws " <em>"to"</em> " Feathers"</h1>
+      if game.record.original is not none { <TrialBar/> }
+      <Toolbar/>
+    </header>
     <main class="table">
       <CalendarView/>
       <div class="middle">

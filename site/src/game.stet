@@ -101,6 +101,15 @@ pub fn undo() {
   if @can_undo and @players_last_turn is some(turn) { _ = save(@record.cut(turn)) }
 }
 
+pub fn try_from_here() {
+  if @is_looking_back { _ = save(@record.tried_from(@now.turn)) }
+}
+
+pub fn back_to_original() {
+  turn = @record.original?.tried_from else return
+  if save(@record.without_trial()) { show(turn) }
+}
+
 task reply {
   run while @is_opponents_turn
   restart on @record

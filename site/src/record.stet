@@ -3,7 +3,7 @@ import json { Json }
 import ./opponent/search { Skill }
 import ./rules/board { Side }
 import ./rules/history { replay }
-import ./rules/position { Play }
+import ./rules/position { Play, Turn }
 import ./rules/undo { last_turn_by_person }
 import ./rules/worlds { World }
 
@@ -15,9 +15,14 @@ pub data Record {
   side: Side = :indigo,
   seed: Int = 0,
   choices: List<Play?> = [],
+  // If the choices are a trial, this is the match that was set aside for it.
+  original: Original? = none,
 }
 
 pub Record is Json
+
+pub data Original { choices: List<Play?>, tried_from: Turn }
+pub Original is Json
 
 pub fn Record.pages_side(self) -> Side? {
   if @opponent is none { none } else { @side.other() }
@@ -60,4 +65,16 @@ pub fn Record.turns_in_common(self, other: Record) -> Size? {
 // Whether this is the same match, with none of those turns removed or replaced.
 pub fn Record.begins_with(self, start: Record) -> Bool {
   @turns_in_common(start) == start.choices.size
+}
+
+// A trial from this turn. Within a trial, that only cuts it.
+pub fn Record.tried_from(self, turn: Turn) -> Record {
+  require turn <= @choices.size
+
+  Record { ..@cut(turn), original: @original else Original { choices: @choices, tried_from: turn } }
+}
+
+// The original of a trial, and any other match as it is.
+pub fn Record.without_trial(self) -> Record {
+  Record { ..self, choices: @original?.choices else @choices, original: none }
 }

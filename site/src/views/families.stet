@@ -11,6 +11,7 @@ import ../words { verdict }
 import ./causes { CauseIcon }
 import ./family_tree { FamilyTree }
 import ./morph { Morph, prefers_stillness }
+import ./trial_bar { TrialMark }
 
 const milliseconds_per_row = 380.0
 
@@ -39,6 +40,7 @@ pub view Families(on.close, on.look_back, on.rematch) {
 
   <dialog.Dialog aria-label="Family trees" class="families" on.close={on.close()}>
     <header>
+      if game.record.original is not none { <TrialMark/> }
       <h2>
         if game.now.is_over() { {verdict(game.now)} } else { "The families so far" }
       </h2>

@@ -77,7 +77,7 @@ pub view NewMatch(on.close) {
         </fieldset>
       }
       <footer>
-        if game.record.is_in_progress() {
+        if game.record.is_in_progress() or game.record.without_trial().is_in_progress() {
           <p>"This replaces the match in progress."</p>
         }
         <button type="button" on.click={on.close()}>"Cancel"</button>

@@ -14,9 +14,17 @@ pub view Timeline() {
       <Step icon={icons.chevron_left} label="Back" to={max(0, @turn - 1)}/>
       <Step icon={icons.chevron_right} label="Forward" to={min(@last, @turn + 1)}/>
       <Step icon={icons.chevron_last} label="Latest" to={@last}/>
+      <button class="small primary" disabled={not game.is_looking_back} on.click={try_from_here()}>
+        "Try from here"
+      </button>
     </div>
     <Chart/>
   </section>
+}
+
+fn try_from_here() {
+  game.try_from_here()
+  Window.focus(slider_id)
 }
 
 view Step(icon: icons.Drawing, label: Str, to: Size) {

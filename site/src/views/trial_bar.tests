@@ -1,0 +1,114 @@
+import test_tabs { BrowserTab, css, open_tab, wait }
+import ../helpers {
+  finished_match, go_to_turn, let_turns_pass, load_match, move_piece, saved_match, squares_with,
+}
+import ../opponent/search { decide }
+import ../record { Original, Record }
+import ../rules/worlds { World }
+
+with test_tabs
+
+fn try_from(tab: BrowserTab, turn: Int) {
+  go_to_turn(tab, turn)
+  tab.click("Try from here")
+}
+
+// Rust's last founder steps out of the flood, where it had waited.
+fn rescue() -> BrowserTab {
+  tab = load_match(finished_match())
+  tab.set_frame_rate(2)
+  expect tab.is_disabled("Try from here") and not tab.is_visible("Trial")
+  try_from(tab, 19)
+  move_piece(tab, "b7", "b6")
+  tab
+}
+
+fn expect_rescued(tab: BrowserTab) {
+  expect squares_with(tab, ".piece") == "b6 g2" and tab.value("Shown turn") == "20"
+  expect tab.texts(css(".age[aria-current=step] strong")) == ["Cretaceous"]
+  expect tab.is_visible("Indigo to play. Pick one of your animals.")
+}
+
+test "a trial is saved, and however it's undone or tried again, its original is as it was" {
+  tab = rescue()
+  expect_rescued(tab)
+  tab.reload()
+  expect_rescued(tab)
+  expect tab.is_visible("Trial")
+  for _ in 0..3 { tab.click("Undo") }
+  expect saved_match(tab).choices.size == 17
+  try_from(tab, 0)
+  tab.click("Wait")
+  expect saved_match(tab).choices == [none]
+
+  tab.click("Back to the original")
+  expect tab.is_visible("Looking back: turn 19 of 20.") and not tab.is_visible("Trial")
+  tab.click("Forward")
+  expect tab.is_visible("Indigo wins, with 1 survivor to 0.") and tab.count(css(".title-card")) == 0
+  wait(5s)
+  expect saved_match(tab) == finished_match() and tab.count(css("dialog")) == 0
+}
+
+test "a trial has its own title cards and ending, even if it repeats the original" {
+  tab = load_match(finished_match())
+  tab.set_frame_rate(2)
+  try_from(tab, 10)
+  expect tab.count(css(".title-card")) == 0
+  let_turns_pass(tab, 10)
+  expect tab.is_visible("The Jurassic ends")
+  wait(4s)
+  expect tab.texts(css("dialog header :is(strong, h2)"))
+    == ["Trial", "Indigo wins, with 1 survivor to 0."]
+}
+
+test "a tab that's looking back stays through another's Undo, and follows a trial from earlier" {
+  (first, second) = (load_match(finished_match()), open_tab("/"))
+  go_to_turn(first, 5)
+  second.click("Undo")
+  expect first.is_visible("Looking back: turn 5 of 19.")
+  try_from(second, 3)
+  expect first.is_visible("Trial") and first.value("Shown turn") == "3"
+  expect first.is_visible("Rust to play. Pick one of your animals.")
+}
+
+const warning = "This replaces the match in progress."
+
+test "the page opens a trial with one turn, and New match warns for the original's sake" {
+  tab = load_match(Record { opponent: :keen, side: :rust, seed: 7 })
+  wait(1s)
+  tab.click("Wait")
+  wait(1s)
+  try_from(tab, 0)
+  wait(5s)
+  expect saved_match(tab).choices == [decide(World.pangaea.opening(), :keen, 7).choice]
+  expect tab.is_disabled("Undo") and tab.texts(css(".herd small")) == ["the page, keen", "you"]
+  tab.click("New match")
+  expect tab.is_visible(warning)
+  tab.click("Begin")
+  expect saved_match(tab).original is none and not tab.is_visible("Trial")
+}
+
+test "New match warns just if the trial or the original is in progress" {
+  // Everyone has drowned after twenty waits.
+  (trial, original) = (each(0, 5, 20), each(5, 20))
+  tab = load_match(Record {
+    opponent: none,
+    choices: List.filled(trial, none),
+    original: Original { choices: List.filled(original, none), tried_from: 0 },
+  })
+
+  tab.click("New match")
+  expect tab.is_visible(warning) == (trial == 5 or original == 5)
+}
+
+test "a turn that the page owes the original waits for it, and is then taken once" {
+  tab = load_match(Record { opponent: :gentle })
+  tab.click("Wait")
+  wait(each(0ms, 600ms))
+  try_from(tab, 0)
+  wait(5s)
+  expect saved_match(tab).choices == [] and saved_match(tab).original?.choices.size == 1
+  tab.click("Back to the original")
+  wait(5s)
+  expect tab.is_visible("Looking back: turn 0 of 2.")
+}
