@@ -1,3 +1,4 @@
+import widgets/dialog
 import ./game
 import ./searcher { InWorker, Searcher }
 import ./selection
@@ -37,5 +38,6 @@ view Page() {
         if game.latest.turn > 0 { <Chronicle/> }
       </aside>
     </main>
+    <dialog.ConfirmDialog/>
   </div>
 }

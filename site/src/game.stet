@@ -20,15 +20,15 @@ pub live latest = @whole_story.position
 // those turns, and more.
 var bookmark: Record? = none
 
-pub live is_looking_back =
-  @bookmark is some(past) and @record.begins_with(past) and past.choices.size < @latest.turn
+live shown_turn = match @bookmark {
+  some(past) if @record.begins_with(past) => min(past.choices.size, @latest.turn)
+  else => @latest.turn
+}
+
+pub live is_looking_back = @shown_turn < @latest.turn
 
 // The match as far as the shown turn. Only the timeline and the field notes see beyond it.
-pub live shown_record = if @is_looking_back and @bookmark is some(past) {
-  past
-} else {
-  @record.cut(@latest.turn)
-}
+pub live shown_record = @record.cut(@shown_turn).without_original()
 
 pub live story = if @is_looking_back { replay(@shown_record.world, @shown_record.choices) } else { @whole_story }
 pub live now = @story.position
@@ -109,6 +109,11 @@ pub fn back_to_original() {
   turn = @record.original?.tried_from else return
   if save(@record.without_trial()) { show(turn) }
 }
+
+pub fn keep_trial() { _ = save(@record.without_original()) }
+
+// A tab that has fallen behind catches up, and returns false.
+pub fn was_up_to_date() -> Bool { save(@record) }
 
 task reply {
   run while @is_opponents_turn

@@ -78,3 +78,5 @@ pub fn Record.tried_from(self, turn: Turn) -> Record {
 pub fn Record.without_trial(self) -> Record {
   Record { ..self, choices: @original?.choices else @choices, original: none }
 }
+
+pub fn Record.without_original(self) -> Record { Record { ..self, original: none } }

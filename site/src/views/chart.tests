@@ -79,7 +79,7 @@ test "the whole board and the timeline are in sight together, and a step moves n
   set_time_limit(120s)
   (width, height) = each((1280, 850), (390, 800))
   window = BoundingBox { x: 0.0, y: 0.0, width: F64(width), height: F64(height) }
-  tab = load_match(finished_match())
+  tab = load_match(each(finished_match(), finished_match().tried_from(20)))
   tab.resize(width, height)
   parts = css(".board, .timeline")
   at_end = tab.bounding_boxes(parts)

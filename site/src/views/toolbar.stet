@@ -5,6 +5,7 @@ import ../selection
 import ./families { Families }
 import ./guide { Rules }
 import ./new_match { NewMatch }
+import ./trial_bar
 
 type Popup = setup | families | rules
 
@@ -15,7 +16,7 @@ task finale {
   run while game.latest.is_over() and game.latest.turn > game.old_turns
 
   await sleep(3s)
-  await until @popup is none or @popup == :families
+  await until (@popup is none or @popup == :families) and not trial_bar.ask_to_keep.running
   @popup = :families
 }
 

@@ -1,9 +1,11 @@
+import json
 import test_tabs { BrowserTab, css, open_tab, wait }
 import ../helpers {
   finished_match, go_to_turn, let_turns_pass, load_match, move_piece, saved_match, squares_with,
 }
 import ../opponent/search { decide }
 import ../record { Original, Record }
+import ../rules/helpers as rule_helpers { move }
 import ../rules/worlds { World }
 
 with test_tabs
@@ -111,4 +113,76 @@ test "a turn that the page owes the original waits for it, and is then taken onc
   tab.click("Back to the original")
   wait(5s)
   expect tab.is_visible("Looking back: turn 0 of 2.")
+}
+
+test "Keep this line asks, and then makes the trial the match" {
+  tab = rescue()
+  trial = saved_match(tab)
+  for button in ["Keep this line", "Cancel"] { tab.click(button) }
+  expect saved_match(tab) == trial and tab.is_visible("Trial")
+  for button in ["Keep this line", "Drop the original"] { tab.click(button) }
+  for _ in 0..2 {
+    expect not tab.is_visible("Trial") and not tab.is_visible("Back to the original")
+    expect_rescued(tab)
+    tab.reload()
+  }
+
+  expect saved_match(tab) == finished_match().with_turn(19, move("b7", "b6"))
+}
+
+test "the page's reply and the trial's ending don't disturb the question" {
+  tab = load_match(Record { opponent: :gentle, choices: List.filled(20, none) })
+  tab.set_frame_rate(2)
+  try_from(tab, 19)
+  tab.click("Keep this line")
+  wait(6s)
+  expect saved_match(tab).choices.size == 20 and tab.count(css("dialog")) == 1
+  tab.click("Drop the original")
+  wait(1s)
+  expect saved_match(tab).original is none and tab.is_visible("Play again")
+}
+
+const short_trial = Record {
+  opponent: none,
+  choices: List.filled(4, none),
+  original: Original { choices: List.filled(8, none), tried_from: 2 },
+}
+
+// Another tab has taken a turn back, gone back to the original, or kept the trial and tried again.
+fn changed_elsewhere() -> Record {
+  each(
+    short_trial.cut(3),
+    short_trial.without_trial(),
+    short_trial.without_original().tried_from(4),
+  )
+}
+
+test "the question is withdrawn if another tab changes what it's about" {
+  tab = load_match(short_trial)
+  tab.click("Keep this line")
+  expect tab.is_visible("Drop the original")
+  newer = changed_elsewhere()
+  tab.store(:local, "match", json.encode(newer))
+  expect tab.count(css("dialog")) == 0 and saved_match(tab) == newer
+}
+
+test "in a tab that fell behind, each of a trial's buttons only catches up" {
+  set_time_limit(120s)
+  button = each("Try from here", "Back to the original", "Keep this line", "Drop the original")
+  tab = load_match(short_trial)
+  go_to_turn(tab, 1)
+  if button == "Drop the original" { tab.click("Keep this line") }
+  newer = changed_elsewhere()
+  tab.store(:local, "match", json.encode(newer), is_heard: false)
+  tab.click(button)
+  expect saved_match(tab) == newer and tab.count(css("dialog")) == 0
+  expect tab.is_visible("Looking back: turn 1 of {newer.choices.size}.")
+}
+
+test "a hint for an earlier turn can be followed in a trial from it" {
+  tab = load_match(Record { opponent: none, seed: 7, choices: List.filled(3, none) })
+  for button in ["First", "Hint"] { tab.click(button) }
+  wait(1s)
+  for button in ["Try from here", css(".hinted")] { tab.click(button) }
+  expect saved_match(tab).choices == [decide(World.pangaea.opening(), :fierce, 7).choice]
 }
