@@ -11,7 +11,7 @@ pub view SquareButtons() {
 
   fn step(across: Int, up: Int) {
     next = @cursor.offset(across, up) else return
-    Window.focus("square-{next.index()}")
+    Window.focus(square_id(next))
   }
 
   <div
@@ -27,7 +27,7 @@ pub view SquareButtons() {
     for square in squares key square.index() {
       is_target = selection.targets.has(square)
       <button
-        id="square-{square.index()}"
+        id={square_id(square)}
         class="plain"
         class.target={is_target and selection.can_act}
         class.in-reach={is_target and not selection.can_act}
@@ -44,6 +44,8 @@ pub view SquareButtons() {
     }
   </div>
 }
+
+pub fn square_id(square: Square) -> HtmlName { "square-{square.index()}" }
 
 fn offer(square: Square) -> Str {
   if not (selection.can_act and selection.targets.has(square)) { return "" }

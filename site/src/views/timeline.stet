@@ -3,6 +3,7 @@ import icons { Icon }
 import ../game
 import ../selection
 import ./chart { Chart, slider_id }
+import ./square_buttons { square_id }
 
 pub view Timeline() {
   live turn = game.now.turn
@@ -22,9 +23,10 @@ pub view Timeline() {
   </section>
 }
 
+// On a phone, a picked animal's card pushes the timeline down, so the focus then goes to the board.
 fn try_from_here() {
   game.try_from_here()
-  Window.focus(slider_id)
+  Window.focus(if selection.animal is some(animal) { square_id(animal.square) } else { slider_id })
 }
 
 view Step(icon: icons.Drawing, label: Str, to: Size) {

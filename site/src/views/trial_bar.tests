@@ -1,7 +1,8 @@
 import json
 import test_tabs { BrowserTab, css, open_tab, wait }
 import ../helpers {
-  finished_match, go_to_turn, let_turns_pass, load_match, move_piece, saved_match, squares_with,
+  finished_match, go_to_turn, let_turns_pass, load_match, move_piece, saved_match, square,
+  squares_with,
 }
 import ../opponent/search { decide }
 import ../record { Original, Record }
@@ -185,4 +186,14 @@ test "a hint for an earlier turn can be followed in a trial from it" {
   wait(1s)
   for button in ["Try from here", css(".hinted")] { tab.click(button) }
   expect saved_match(tab).choices == [decide(World.pangaea.opening(), :fierce, 7).choice]
+}
+
+test "on a phone, the board stays in sight when a trial begins with an animal picked" {
+  tab = load_match(short_trial)
+  tab.resize(390, 800)
+  go_to_turn(tab, 0)
+  tab.click(square("d1"))
+  board = tab.bounding_box(css(".board"))
+  tab.click("Try from here")
+  expect tab.is_focused(square("d1")) and tab.bounding_box(css(".board")) == board
 }
