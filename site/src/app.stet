@@ -25,7 +25,8 @@ view Page() {
     <main class="table">
       <CalendarView/>
       <div class="middle">
-        <Prompt/><BoardView board={game.now.board} recent={game.recent_reports} old_turns={game.old_turns}/>
+        <Prompt/>
+        <BoardView board={game.now.board} recent={game.recent_reports} old_turns={game.old_turns}/>
       </div>
       <Timeline/>
       <aside class="margin">

@@ -89,7 +89,8 @@ test "the introduction's dinosaur evolves, and the full rules can be read" {
   wait(2s)
   expect tab.attribute(css(".morph .hide"), "d") != founder
   tab.click("How to play")
-  expect tab.texts(css("dialog h3")) == ["Move", "Hatch", "Survive"]
+  expect tab.texts(css("dialog h3"))
+    == ["Move", "Hatch", "Survive", "Look back", "Try another line"]
   tab.click("Got it")
   expect tab.count(css("dialog")) == 0
 }

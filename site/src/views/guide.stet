@@ -68,6 +68,14 @@ pub view Rules(on.close) {
         "Animals over the size limit starve. The rest eat their size, and if a herd has too little food, its biggest starve, the oldest first."
       </li>
     </ul>
+    <h3>"Look back"</h3>
+    <p>
+      "The timeline under the board charts how many each side had alive. To see an earlier turn, pick a place on the chart or a field note, or use the arrows: First, Back, Forward and Latest. There you can pick an animal or ask for a hint, but you can't play. Looking back never changes the match."
+    </p>
+    <h3>"Try another line"</h3>
+    <p>
+      "On an earlier turn, " <b>"Try from here"</b> " sets the match aside as the original, and you play on from that turn as a trial. " <b>"Back to the original"</b> " drops the trial. " <b>"Keep this line"</b> " drops the original, and the trial becomes the match. Both are saved until you choose, or begin a new match."
+    </p>
     <footer><button class="primary" on.click={on.close()}>"Got it"</button></footer>
   </dialog.Dialog>
 }
