@@ -4,8 +4,10 @@ import ../helpers {
   begin, finished_match, go_to_turn, let_turns_pass, load_match, move_piece, saved_match, square,
   squares_with,
 }
+import ../opponent/search { decide }
 import ../record { Record }
 import ../rules/helpers as rule_helpers { move }
+import ../rules/worlds { World }
 
 with test_tabs
 
@@ -152,4 +154,43 @@ test "a title card that the player has stepped away from doesn't return with the
   for step in ["Back", "Latest"] { tab.click(step) }
   wait(1s)
   expect saved_match(tab).choices.size == 11 and tab.count(css(".title-card")) == 0
+}
+
+// Everything that depends on the shown turn, with a later age previewed and an animal picked.
+fn shown_things(tab: BrowserTab, picked: Str) -> List<Text> {
+  for button in [css(".age.era-4"), square(picked)] { tab.click(button) }
+  parts = tab.texts(css(".calendar, .herds, .specimen, .doom, .egg"))
+  marks = [".piece.indigo", ".piece.rust", ".piece:has(.cause)", ".departed > ", ".risky"]
+  counts = [".spent", ".short", ".board .sunk", ".sinking"].map(it => "{tab.count(css(it))}")
+  things = parts + marks.map(mark => squares_with(tab, mark)) + counts
+  tab.click("Family trees")
+  trees = tab.texts(css("dialog :is(h2, .summary, .member, .band)"))
+  tab.click("Back to the board")
+  things + trees
+}
+
+test "each turn of a whole match looks as it does in a match that has only come that far" {
+  set_time_limit(120s)
+  var position = World.gondwana.opening(), whole = Record { world: :gondwana, opponent: none }
+  var picked = List<Text>()
+  while not position.is_over() {
+    choice = decide(position, :gentle, 1).choice
+    picked.push(position.board.herd(position.mover())[0].square.name())
+    whole.choices.push(choice)
+    position = position.after(choice)
+  }
+
+  turn = each(0, 9, 20, 33, 49)
+  var seen = List<List<Text>>()
+  for record in [whole.cut(turn), whole] {
+    tab = load_match(record)
+    tab.set_reduced_motion(true)
+    go_to_turn(tab, turn)
+    expect tab.is_visible("Looking back: turn {turn} of 50.") == (record == whole)
+    seen.push(shown_things(tab, picked[turn]))
+    expect saved_match(tab) == record
+    tab.close()
+  }
+
+  expect seen[0] == seen[1]
 }
