@@ -15,6 +15,9 @@ import ./views/trial_bar { TrialBar }
 
 with Searcher = InWorker {}
 
+// The original is dropped only once the player has agreed to it.
+claim before game.keep_trial() { dialog.confirm returned true }
+
 view Page() {
   <div class="page light" on.keydown.escape={selection.clear()}>
     <header>

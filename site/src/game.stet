@@ -30,15 +30,23 @@ pub live is_looking_back = @shown_turn < @latest.turn
 // The match as far as the shown turn. Only the timeline and the field notes see beyond it.
 pub live shown_record = @record.cut(@shown_turn).without_original()
 
-pub live story = if @is_looking_back { replay(@shown_record.world, @shown_record.choices) } else { @whole_story }
+pub live story = if @is_looking_back {
+  replay(@shown_record.world, @shown_record.choices)
+} else {
+  @whole_story
+}
+
 pub live now = @story.position
 
 // The turns that there were when the player last used the timeline, less any that have gone since.
 var browsed: Record? = none
 
 // This many turns are old news, and bring up no title card or ending.
-pub live old_turns =
-  if @is_looking_back { @latest.turn } else { @browsed?.turns_in_common(@record) else 0 }
+pub live old_turns = if @is_looking_back {
+  @latest.turn
+} else {
+  @browsed?.turns_in_common(@record) else 0
+}
 
 pub live is_opponents_turn = not @latest.is_over() and @latest.mover() == @record.pages_side()
 pub live is_person_to_play = not @now.is_over() and @now.mover() != @record.pages_side()

@@ -37,25 +37,39 @@ pub fn Record.is_in_progress(self) -> Bool {
 // The match with only its first turns.
 pub fn Record.cut(self, turns: Size) -> Record {
   require turns <= @choices.size
+  claim result.choices == @choices[..turns] and result.original == @original
+  claim is_same_match(result, self)
 
   Record { ..self, choices: @choices[..turns] }
 }
 
 // This drops any later choices, which the replay refused, so that they can't block the new one.
-pub fn Record.with_turn(self, turns_taken: Size, choice: Play?) -> Record {
+pub fn Record.with_turn(self, turns_taken: Turn, choice: Play?) -> Record {
   require turns_taken <= @choices.size
+  claim result.choices == @choices[..turns_taken] + [choice] and result.original == @original
+  claim is_same_match(result, self)
 
   Record { ..self, choices: @choices[..turns_taken] + [choice] }
 }
 
 // How many turns the two share before they part. It's none if they're different matches.
 pub fn Record.turns_in_common(self, other: Record) -> Size? {
+  claim (result is not none) == is_same_match(self, other)
+  claim if result is some(count) {
+    count <= min(@choices.size, other.choices.size)
+      and (every turn in 0..count { @choices[turn] == other.choices[turn] })
+      and (count == min(@choices.size, other.choices.size)
+        or @choices[count] != other.choices[count])
+  }
+
   if (@world, @opponent, @side, @seed) != (other.world, other.opponent, other.side, other.seed) {
     return none
   }
 
   most = min(@choices.size, other.choices.size)
   for turn in 0..most {
+    invariant every earlier in 0..turn { @choices[earlier] == other.choices[earlier] }
+
     if @choices[turn] != other.choices[turn] { return turn }
   }
 
@@ -64,12 +78,21 @@ pub fn Record.turns_in_common(self, other: Record) -> Size? {
 
 // Whether this is the same match, with none of those turns removed or replaced.
 pub fn Record.begins_with(self, start: Record) -> Bool {
+  claim result
+    == (is_same_match(self, start)
+      and every turn, choice in start.choices { turn < @choices.size and @choices[turn] == choice })
+
   @turns_in_common(start) == start.choices.size
 }
 
 // A trial from this turn. Within a trial, that only cuts it.
 pub fn Record.tried_from(self, turn: Turn) -> Record {
   require turn <= @choices.size
+  claim is_same_match(result, self) and result.choices == @choices[..turn]
+  claim result.original is some(original) and match @original {
+    some(earlier) => original == earlier
+    none => original.choices == @choices and original.tried_from == turn
+  }
 
   Record { ..@cut(turn), original: @original else Original { choices: @choices, tried_from: turn } }
 }
@@ -79,4 +102,37 @@ pub fn Record.without_trial(self) -> Record {
   Record { ..self, choices: @original?.choices else @choices, original: none }
 }
 
-pub fn Record.without_original(self) -> Record { Record { ..self, original: none } }
+pub fn Record.without_original(self) -> Record {
+  claim is_same_match(result, self) and result.choices == @choices and result.original is none
+
+  Record { ..self, original: none }
+}
+
+spec fn is_same_match(a: Record, b: Record) -> Bool {
+  a.world == b.world and a.opponent == b.opponent and a.side == b.side and a.seed == b.seed
+}
+
+// All that can happen in a trial. Each has the number of turns that it keeps.
+pub type Change = play(Turn, Play?) | undo(Turn) | try_again(Turn)
+
+spec fn after_changes(trial: Record, changes: [Change]) -> Record {
+  last = changes.last() else return trial
+  before = after_changes(trial, changes[..changes.size - 1])
+  match last {
+    :play(turns, choice) if turns <= before.choices.size => before.with_turn(turns, choice)
+    :undo(turns) if turns <= before.choices.size => before.cut(turns)
+    :try_again(turn) if turn <= before.choices.size => before.tried_from(turn)
+    else => before
+  }
+}
+
+pub proof fn no_trial_changes_its_original(original: Record, turn: Turn, changes: [Change]) {
+  require original.original is none and turn <= original.choices.size
+
+  spec trial = after_changes(original.tried_from(turn), changes)
+  claim trial.without_trial() == original and trial.original?.tried_from == turn
+
+  if changes.size > 0 {
+    no_trial_changes_its_original(original, turn, changes[..changes.size - 1])
+  }
+}

@@ -41,6 +41,7 @@ pub type History {
   claim every animal in @position.board.animals { is_recorded(animal, @lives) }
   claim @position.next_id == @lives.size
   claim @reports.size == @position.turn
+  claim @boards.size == @position.turn + 1
 
 spec fn is_child_of(child: Life, parent: Life) -> Bool {
   child.side == parent.side and is_one_step_apart(parent.body, child.body)
@@ -82,6 +83,7 @@ pub fn History.take_turn(edit self, choice: Play?) -> Bool {
   }
 
   claim if result { @reports == old @reports + [report_of(start, choice)] }
+  claim if result { @boards == old @boards + [@position.board] }
 
   if @position.is_over() { return false }
   if choice is some(play) and not @position.allows(play) { return false }
@@ -153,6 +155,9 @@ pub fn History.cause_of_death(self, id: Size) -> Cause? {
 
 // How many animals the side had alive at each turn, from the opening on.
 pub fn History.head_counts(self, side: Side) -> List<Int> {
+  claim result.size == @position.turn + 1
+  claim every turn, board in @boards { result[turn] == board.animals.count(it => it.side == side) }
+
   @boards.map(board => board.head_count(side))
 }
 
@@ -165,13 +170,63 @@ pub fn replay(world: World, choices: [Play?]) -> History {
     result.position.is_over() or (refused is some(play) and not result.position.allows(play))
   }
 
+  // It plays those very turns, and keeps the board that each of them led to.
+  claim result.position == position_at(world, choices, result.position.turn)
+  claim every turn in 0..result.position.turn {
+    is_allowed(position_at(world, choices, turn), choices[turn])
+  }
+
+  claim every turn, board in result.boards { board == position_at(world, choices, turn).board }
+
   var history = History(world)
   for index, choice in choices {
     invariant history.position.turn == index
     invariant history.position.calendar == world.opening().calendar
+    invariant history.position == position_at(world, choices, index)
+    invariant every turn in 0..index {
+      is_allowed(position_at(world, choices, turn), choices[turn])
+    }
+
+    invariant every turn, board in history.boards {
+      board == position_at(world, choices, turn).board
+    }
 
     if not history.take_turn(choice) { break }
   }
 
   history
+}
+
+// The position that a match had after this many turns.
+pub spec fn position_at(world: World, choices: [Play?], turn: Int) -> Position {
+  decreases turn
+
+  if turn <= 0 or turn > choices.size { return world.opening() }
+  (before, choice) = (position_at(world, choices, turn - 1), choices[turn - 1])
+  if is_allowed(before, choice) { before.after(choice) } else { before }
+}
+
+spec fn is_allowed(position: Position, choice: Play?) -> Bool {
+  not position.is_over() and (if choice is some(play) { position.allows(play) })
+}
+
+// This is how the page finds an earlier turn.
+pub proof fn replaying_the_first_turns_gives_the_position_then(
+  world: World,
+  choices: [Play?],
+  turn: Size,
+) {
+  require turn <= replay(world, choices).position.turn
+
+  spec past = replay(world, choices[..turn]).position
+  claim past.turn == turn and past == position_at(world, choices, turn)
+
+  later_turns_change_nothing(world, choices, turn, past.turn)
+}
+
+proof fn later_turns_change_nothing(world: World, choices: [Play?], kept: Size, turn: Size) {
+  require turn <= kept <= choices.size
+  claim position_at(world, choices[..kept], turn) == position_at(world, choices, turn)
+
+  if turn > 0 { later_turns_change_nothing(world, choices, kept, turn - 1) }
 }

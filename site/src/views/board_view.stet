@@ -42,7 +42,9 @@ pub view BoardView(board: Board, recent: [Report], old_turns: Int) {
       }
     </svg>
     for report in @news {
-      if report.turn > old_turns and report.extinction is some(extinction) { <TitleCard extinction={extinction}/> }
+      if report.turn > old_turns and report.extinction is some(extinction) {
+        <TitleCard extinction={extinction}/>
+      }
     }
   </div>
 }

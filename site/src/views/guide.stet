@@ -74,7 +74,13 @@ pub view Rules(on.close) {
     </p>
     <h3>"Try another line"</h3>
     <p>
-      "On an earlier turn, " <b>"Try from here"</b> " sets the match aside as the original, and you play on from that turn as a trial. " <b>"Back to the original"</b> " drops the trial. " <b>"Keep this line"</b> " drops the original, and the trial becomes the match. Both are saved until you choose, or begin a new match."
+      "On an earlier turn, "
+      <b>"Try from here"</b>
+      " sets the match aside as the original, and you play on from that turn as a trial. "
+      <b>"Back to the original"</b>
+      " drops the trial. "
+      <b>"Keep this line"</b>
+      " drops the original, and the trial becomes the match. Both are saved until you choose, or begin a new match."
     </p>
     <footer><button class="primary" on.click={on.close()}>"Got it"</button></footer>
   </dialog.Dialog>

@@ -7,7 +7,10 @@ import ../words { species, verdict }
 pub view Prompt() {
   live side = if game.now.is_over() { game.now.leader() else :indigo } else { game.now.mover() }
 
-  <div class="prompt {@side.name}" class.thinking={game.is_opponents_turn and not game.is_looking_back}>
+  <div
+    class="prompt {@side.name}"
+    class.thinking={game.is_opponents_turn and not game.is_looking_back}
+  >
     <p role="status">
       if game.is_looking_back {
         <span>"Looking back: turn {game.now.turn} of {game.latest.turn}."</span>

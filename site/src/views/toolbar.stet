@@ -21,18 +21,17 @@ task finale {
 }
 
 pub view Toolbar() {
-  <Tool
-    icon={icons.undo_2}
-    label="Undo"
-    disabled={not game.can_undo}
-    on.click={undo()}
-  />
+  <Tool icon={icons.undo_2} label="Undo" disabled={not game.can_undo} on.click={undo()}/>
   <Tool icon={icons.network} label="Family trees" on.click={@popup = :families}/>
   <Tool icon={icons.book_open} label="How to play" on.click={@popup = :rules}/>
   <Tool icon={icons.egg} label="New match" on.click={@popup = :setup}/>
   match @popup {
     some(:setup) => <NewMatch on.close={@popup = none}/>
-    some(:families) => <Families on.close={@popup = none} on.look_back={look_back()} on.rematch={@popup = :setup}/>
+    some(:families) => <Families
+      on.close={@popup = none}
+      on.look_back={look_back()}
+      on.rematch={@popup = :setup}
+    />
     some(:rules) => <Rules on.close={@popup = none}/>
     none => {}
   }
