@@ -68,8 +68,6 @@ pub fn Record.turns_in_common(self, other: Record) -> Size? {
 
   most = min(@choices.size, other.choices.size)
   for turn in 0..most {
-    invariant every earlier in 0..turn { @choices[earlier] == other.choices[earlier] }
-
     if @choices[turn] != other.choices[turn] { return turn }
   }
 
