@@ -73,6 +73,13 @@ test "a click or a touch on the chart shows the turn there, and marks it" {
     mark = tab.bounding_box(css(".chart .shown"))
     expect (mark.x - plot.x - plot.width * F64(turn) / 20.0).abs() <= 2.0
   }
+
+  if not is_phone { return }
+  tab.finger_down(css(".plot"), plot.width * 0.8, 30.0)
+  for share in [0.7, 0.5, 0.2] { tab.finger_move(css(".plot"), plot.width * share, 30.0) }
+  tab.finger_up()
+  wait(500ms)
+  expect tab.is_visible("Looking back: turn 4 of 16.")
 }
 
 test "the whole board and the timeline are in sight together, and a step moves neither" {
