@@ -36,7 +36,7 @@ waited. It leaves out those that an earlier age kills, and those that this one d
 over its size limit. It's red just when the rest eat more than there is.
 
 As an age ends, a title card gives its toll for four seconds, or until a person takes the next turn. With
-motion reduced, the card is still.
+motion reduced, the card is still. The animals are drawn over the board's marks, so no ring hides a size.
 
 At 1280 by 850, both family trees open whole. In a smaller window they scroll and don't shrink, so none
 of their labels' type is under 10 pixels.
@@ -109,6 +109,10 @@ race to hatch on every turn.
   or cut off.
 - A preview and its gauges run the calendar as far as the age that you pick, even if a side would die
   out and end the match before then.
+- In a window under about 830 pixels high, the board keeps its size, so the timeline may need a scroll.
+  On a phone, an animal that's picked in play puts its card between the board and the timeline.
+- An earlier version of the page doesn't know of trials. It would open a trial as the match, and drop the
+  original at its next save.
 - A browser that's killed can lose the last minute's turns.
 
 ## What's proved
@@ -141,12 +145,21 @@ race to hatch on every turn.
   the search chooses, for a reply or a hint, is an allowed play or a wait. That it weighs the whole list,
   or ever does more than wait, is only tested.
 - **Undo** is told to go back to the latest turn that a person took, and has nowhere to go just when
-  there's been none. Cutting the match there is only tested.
-- **Replaying** a list of saved turns never panics, and stops early only at a turn that isn't allowed.
-  That it plays those very turns is only tested.
+  there's been none. That the button cuts the match there is only tested.
+- **Replaying** a list of saved turns plays those very turns, never panics, and stops early only at one
+  that isn't allowed.
+- **Turn N.** Replaying a match's first N turns gives the position that it had after N turns. The head
+  counts for the chart are those of the board at each turn. That the page shows these is only tested.
+- **Two copies of a match** agree up to a turn just when they have the same world, opponent, side and
+  seed, and the same turns that far. That a tab keeps or loses its view by this is only tested.
+- **Trials.** A trial begins with the turns up to the one that's tried, and the same world, opponent and
+  side. After any turns, Undos and further tries, dropping it gives exactly the original, and the turn
+  that was first tried. Keeping it keeps its turns. That each button makes its own change and no other is
+  only tested, but the step that keeps a trial is never taken without a yes.
 
-The proofs stop at the rules and the search's answer. They take the ground on each square and the terms
-of each age as given, and say nothing of what the page draws or passes to the rules.
+But for that yes, the proofs stop at the rules, the saved record and the search's answer. They take the
+ground on each square and the terms of each age as given, and say nothing of what the page draws or passes
+to the rules.
 
 ## What's only tested
 
@@ -168,7 +181,12 @@ of each age as given, and say nothing of what the page draws or passes to the ru
   each age of each world.
 - That the player and the page keep to their own turns, on either side and from two tabs, and that two
   matches saved by earlier versions open on the same boards.
-- That no turn or Undo in a tab that has fallen behind replaces a newer match.
+- That no turn, Undo or trial's button in a tab that has fallen behind replaces a newer match.
+- That an earlier turn looks as it did and gives the same hint, and that looking back changes nothing and
+  brings up no title card or ending. Two tabs that play, look back and try lines follow a plain model.
+- That the timeline works by keys, pointer and touch, and is in sight with the board at 1280 by 850 and
+  390 by 800.
+- That a prey's size is drawn over its ring. The test goes by the order of drawing, and not by pixels.
 - That a square is marked red just when some reply could take the animal there, once any extinction has
   had its turn.
 - That trees of four shapes in each world open whole, with nothing overlapping or too small to read.
@@ -186,9 +204,10 @@ It's all under site/src.
 | Where | What |
 |-|-|
 | rules/ | The game, and nearly all of the claims |
+| record | A match as it's saved, with any trial's original |
 | opponent/ | The search, and how it judges a position |
 | art/ | The geometry of silhouettes, coasts and family trees |
-| game, selection, forecast | The page's state |
+| game, selection, forecast | The page's state, including the shown turn |
 | searcher | The worker that the search runs in |
 | views/ | The markup, with a style sheet beside each file |
 
@@ -197,7 +216,8 @@ It uses Stet's look, icons, dialogs and tooltips. It leaves out these parts:
 - extra/tree_view draws rows that fold, where the family trees are pictures. They fit their dialog or
   scroll in it, at a size that can be read, so they aren't in extra/zoomable either.
 - extra/undo keeps copies of a value. A match is saved as its list of turns, so Undo shortens that list,
-  which also works after a reload.
+  which also works after a reload. The timeline replays part of the same list.
+- widgets/range_slider has two thumbs. The chart needs one, so it uses the browser's own slider.
 - widgets/toasts would announce the end of an age in a corner. That news belongs on the board, and the
   field notes already read it out.
-- widgets/shortcuts is for a list of commands, and the only keys here are the board's own.
+- widgets/shortcuts is for a list of commands, and the only keys here are the board's and the slider's.
