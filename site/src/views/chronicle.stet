@@ -8,9 +8,16 @@ import ../selection
 import ../words { full_name, mutation_name, species }
 
 pub view Chronicle() {
+  live earlier_turn: Int? = if game.is_looking_back { game.now.turn } else { none }
+
   // This scrolls the notes alone. Scrolling the page too would take a phone's board out of sight.
   task reveal_shown_turn {
-    restart on game.now.turn, game.latest.turn
+    restart on @earlier_turn
+
+    if @earlier_turn is none {
+      Window.scroll("notes", 0, 0)
+      return
+    }
 
     await next_draw()
     window = page.rect("#notes") else return

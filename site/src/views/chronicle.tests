@@ -66,10 +66,10 @@ test "the notes scroll to the shown turn, and the page stays still" {
   tab = load_match(finished_match())
   tab.resize(390, 800)
   board = tab.bounding_box(css(".board"))
-  for turn in [1, 19, 7] {
+  for turn in [1, 19, 7, 1, 20] {
     go_to_turn(tab, turn)
     wait(500ms)
-    note = tab.bounding_box(marked)
+    note = tab.bounding_boxes(marked)[0]
     expect is_inside(
       BoundingBox { ..note, y: note.y + 1.0, height: note.height - 2.0 },
       tab.bounding_box(css("#notes")),
