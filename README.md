@@ -79,6 +79,23 @@ Both are saved.
   any of the trial's turns or ends the trial meanwhile.
 - In a tab that has fallen behind, each of those three buttons only brings it up to date.
 
+### As before
+
+In a trial of N turns, As before repeats the turn that followed turn N in the original. That's then a turn
+like any other, and it puts down a picked animal and drops any hint. With a friend, it serves either side.
+
+- It goes by squares. The animal on the square where a move began goes to where it ended, and takes any
+  prey there. The animal on a parent's square hatches a child with the same traits on the same nest, by
+  whichever step leads to that child. A wait is a wait.
+- **It never bends the rules below.** It's disabled if the animal that's there now can't make that move,
+  if that child isn't exactly one step from it, or if the nest is taken. It's also disabled when you're
+  looking back, on the page's turn, once the trial is over, if the original has no such turn, or if you
+  have no animal on that square or no egg.
+- Whenever a person can take a turn and the original has that turn, its field note shows after
+  "Originally:", even if it can't be repeated. An age's toll is left out.
+- One press takes one turn at most, and never the page's. Holding a key down is one press.
+- With a friend, pressing it for every turn from turn 0 gives the original match again.
+
 ## The rules that it keeps
 
 - Each side begins with three founders of size 4 and stride 1, with scales. It has five turns in each
