@@ -58,6 +58,12 @@ pub live can_undo = not @is_looking_back and @players_last_turn is not none
 // The player's last turn, and any that the page has taken since.
 pub live recent_reports = @story.reports[(@players_last_turn else 0)..]
 
+// In a trial, what the original did with the turn that the player has now.
+pub live original_report = if @is_players_turn { @record.original_report(@latest.turn) } else { none }
+
+live repeated = if @is_looking_back { none } else { @record.as_before() }
+pub live can_repeat = @repeated is not none
+
 // The page's latest search, and the record that it led to. It's shown only while that's current.
 var searched: (Decision, Record)? = none
 
@@ -92,6 +98,10 @@ pub fn take_turn(choice: Play?) {
   if not @is_players_turn { return }
   if choice is some(play) and not @latest.allows(play) { return }
   _ = save(@record.with_turn(@latest.turn, choice))
+}
+
+pub fn repeat_original() {
+  if @repeated is some(next) { _ = save(next) }
 }
 
 // A frozen tab can miss what another has saved. Then this catches up instead, and returns false.

@@ -74,3 +74,8 @@ pub fn finished_match() -> Record {
 }
 
 pub fn go_to_turn(tab: BrowserTab, turn: Int) { tab.type("Shown turn", "{turn}") }
+
+pub fn try_from(tab: BrowserTab, turn: Int) {
+  go_to_turn(tab, turn)
+  tab.click("Try from here")
+}

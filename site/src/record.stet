@@ -2,8 +2,9 @@
 import json { Json }
 import ./opponent/search { Skill }
 import ./rules/board { Side }
-import ./rules/history { replay }
+import ./rules/history { Report, replay }
 import ./rules/position { Play, Turn }
+import ./rules/repeat { repeat }
 import ./rules/undo { last_turn_by_person }
 import ./rules/worlds { World }
 
@@ -104,6 +105,22 @@ pub fn Record.without_original(self) -> Record {
   claim is_same_match(result, self) and result.choices == @choices and result.original is none
 
   Record { ..self, original: none }
+}
+
+// What happened in the original after this many turns, if this is a trial and it went on that long.
+pub fn Record.original_report(self, turns_taken: Turn) -> Report? {
+  original = try @original
+  replay(@world, original.choices).reports.get(turns_taken)
+}
+
+// The trial once a person has repeated the original's next turn, or none if they can't.
+pub fn Record.as_before(self) -> Record? {
+  if @original is none { return none }
+  position = replay(@world, @choices).position
+  if position.mover() == @pages_side() { return none }
+  report = try @original_report(position.turn)
+  found = try repeat(position, report.deed)
+  @with_turn(position.turn, found.choice)
 }
 
 spec fn is_same_match(a: Record, b: Record) -> Bool {

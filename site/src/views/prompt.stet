@@ -3,6 +3,7 @@ import ../forecast
 import ../game
 import ../selection
 import ../words { species, verdict }
+import ./as_before { AsBefore }
 
 pub view Prompt() {
   live side = if game.now.is_over() { game.now.leader() else :indigo } else { game.now.mover() }
@@ -19,6 +20,7 @@ pub view Prompt() {
         {instruction()}
       }
     </p>
+    if game.record.original is not none { <AsBefore/> }
     <button
       class="small"
       disabled={not game.is_person_to_play}

@@ -3,7 +3,7 @@ import random
 import test_tabs { BrowserTab, css, open_tab, wait }
 import ../helpers {
   finished_match, go_to_turn, let_turns_pass, load_match, move_piece, saved_match, square,
-  squares_with,
+  squares_with, try_from,
 }
 import ../opponent/search { decide }
 import ../record { Original, Record }
@@ -14,11 +14,6 @@ import ../rules/position { Play }
 import ../rules/worlds { World }
 
 with test_tabs
-
-fn try_from(tab: BrowserTab, turn: Int) {
-  go_to_turn(tab, turn)
-  tab.click("Try from here")
-}
 
 // Rust's last founder steps out of the flood, where it had waited.
 fn rescue() -> BrowserTab {
