@@ -24,7 +24,7 @@ h1 em { color: #932c14; font-weight: 400 }
   align-items: start;
 }
 
-.middle { grid-area: middle; display: grid; gap: 0.5rem }
+.middle { grid-area: middle; container-type: inline-size; display: grid; gap: 0.5rem }
 .margin { grid-area: side; display: grid; gap: 0.6rem }
 
 /* On a tablet, the calendar runs along the top. */

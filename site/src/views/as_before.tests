@@ -1,7 +1,8 @@
 import json
-import test_tabs { BrowserTab, css, open_tab, wait }
+import test_tabs { BoundingBox, BrowserTab, css, open_blank_tab, open_tab, wait }
 import ../helpers {
-  begin, hatch_child, load_match, move_piece, saved_match, square, squares_with, try_from,
+  begin, hatch_child, is_inside, load_match, move_piece, saved_match, square, squares_with,
+  try_from,
 }
 import ../record { Original, Record }
 import ../rules/helpers as rule_helpers { hatch, move }
@@ -179,4 +180,44 @@ test "in a tab that fell behind, it only catches up" {
   tab.store(:local, "match", json.encode(newer), is_heard: false)
   tab.click("As before")
   expect saved_match(tab) == newer and tab.value("Shown turn") == "{newer.choices.size}"
+}
+
+// Its last note is about the longest there is, and takes two lines on a phone.
+fn wordy_match() -> Record {
+  Record {
+    opponent: none,
+    choices: [
+      hatch("d1", :more_plumage, "d2"), none, hatch("d2", :longer_stride, "d3"), none,
+      hatch("d3", :shorter_stride, "d4"),
+    ],
+  }
+}
+
+test "the board, the timeline, the button and the note are in sight together, and stay put" {
+  set_time_limit(120s)
+  (width, height) = each((1280, 850), (390, 800))
+  window = BoundingBox { x: 0.0, y: 0.0, width: F64(width), height: F64(height) }
+  original = each(hunt(), wordy_match())
+
+  // A touch screen makes every button taller.
+  is_phone = width == 390
+  tab = open_blank_tab()
+  if is_phone { tab.add_touch_screen() }
+  tab.visit("/")
+  tab.resize(width, height)
+  tab.store(:local, "match", json.encode(original))
+  try_from(tab, 0)
+  parts = css(".board, .timeline, .prompt button")
+  at_start = tab.bounding_boxes(parts)
+  expect at_start.size == 5 and at_start.all(box => is_inside(box, window))
+  for _ in original.choices {
+    note = tab.bounding_box(css("#originally"))
+    expect is_inside(note, tab.bounding_box(css(".prompt"))) and is_inside(note, window)
+    if is_phone { tab.tap("As before") } else { tab.click("As before") }
+    expect tab.bounding_boxes(parts) == at_start and not tab.overflows_horizontally(css("html"))
+  }
+
+  expect saved_match(tab).choices == original.choices
+  tab.click("Back")
+  expect tab.bounding_boxes(parts) == at_start
 }

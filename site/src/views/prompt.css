@@ -6,4 +6,15 @@ small { display: block; font-size: 0.75rem; font-weight: 400; color: var(--ink) 
 button { border: 1px solid var(--rule); background: var(--sheet) }
 button:hover:enabled { border-color: var(--side) }
 
+/* The original's note has its room even when it's gone, so that no button moves between presses. */
+.in-trial { display: grid; grid-template: "dot status repeat hint wait" 1fr "dot note repeat hint wait" auto / auto 1fr auto auto auto; row-gap: 0 }
+.in-trial::before { grid-area: dot }
+.in-trial p { grid-area: status }
+.in-trial button { grid-area: hint }
+.in-trial button:last-child { grid-area: wait }
+
+@container (width < 36rem) {
+  .in-trial { grid-template: "note note repeat repeat" minmax(2rem, auto) "dot status hint wait" minmax(2.5rem, auto) / auto 1fr auto auto }
+}
+
 @keyframes think { to { scale: 0.5 } }

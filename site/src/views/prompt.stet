@@ -7,9 +7,11 @@ import ./as_before { AsBefore }
 
 pub view Prompt() {
   live side = if game.now.is_over() { game.now.leader() else :indigo } else { game.now.mover() }
+  live is_trial = game.record.original is not none
 
   <div
     class="prompt {@side.name}"
+    class.in-trial={@is_trial}
     class.thinking={game.is_opponents_turn and not game.is_looking_back}
   >
     <p role="status">
@@ -20,7 +22,7 @@ pub view Prompt() {
         {instruction()}
       }
     </p>
-    if game.record.original is not none { <AsBefore/> }
+    if @is_trial { <AsBefore/> }
     <button
       class="small"
       disabled={not game.is_person_to_play}
