@@ -1,4 +1,5 @@
 // What the original did with this turn of a trial, and the button that does it again.
+import page
 import ../game
 import ../selection
 import ./chronicle { tell }
@@ -8,16 +9,25 @@ pub view AsBefore() {
     <small id="originally">"Originally: {tell(report)}"</small>
   }
   <button
+    id="as-before"
     class="small"
     disabled={not game.can_repeat}
     aria-describedby={if game.can_repeat { "originally" } else { none }}
-    on.click={repeat()}
+    on.click={repeat(is_by_key: event.click_count == 0)}
   >
     "As before"
   </button>
 }
 
-fn repeat() {
+action repeat(is_by_key: Bool) {
+  restart if running
+
   game.repeat_original()
   selection.clear()
+
+  // The page's turn disables the button, which loses the focus. It gets that back for the next
+  // press, unless the player has gone elsewhere.
+  if not (is_by_key and game.is_opponents_turn) { return }
+  await until not game.is_opponents_turn
+  if game.can_repeat and page.rect(":focus") is none { Window.focus("as-before") }
 }

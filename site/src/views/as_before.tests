@@ -221,3 +221,30 @@ test "the board, the timeline, the button and the note are in sight together, an
   tab.click("Back")
   expect tab.bounding_boxes(parts) == at_start
 }
+
+test "it works by keyboard, and a key that's held down takes one turn" {
+  tab = load_match(hunt().tried_from(0))
+  tab.press_in("Hint", "shift+tab")
+  for key in ["enter", "space"] {
+    tab.key_down(key)
+    for _ in 0..3 { tab.key_repeat(key) }
+    tab.key_up(key)
+  }
+
+  expect saved_match(tab).choices == hunt().choices[..2]
+}
+
+test "it has the focus again after the page's reply, unless the player has gone elsewhere" {
+  tab = load_match(Record { opponent: :gentle, choices: List.filled(8, none) }.tried_from(0))
+  tab.focus("As before")
+  for turns in [2, 4] {
+    tab.press("enter")
+    wait(2s)
+    expect saved_match(tab).choices.size == turns and tab.is_focused("As before")
+  }
+
+  tab.press("enter")
+  tab.focus(square("d1"))
+  wait(2s)
+  expect tab.is_enabled("As before") and tab.is_focused(square("d1"))
+}
