@@ -91,6 +91,7 @@ test "the introduction's dinosaur evolves, and the full rules can be read" {
   tab.click("How to play")
   expect tab.texts(css("dialog h3"))
     == ["Move", "Hatch", "Survive", "Look back", "Try another line"]
+  expect tab.has_text(css("dialog"), "As before repeats the original's next turn")
   tab.click("Got it")
   expect tab.count(css("dialog")) == 0
 }

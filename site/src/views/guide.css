@@ -10,7 +10,7 @@
 .welcome h2 { margin: 0.6rem 0 0; font-size: 1.2rem }
 .welcome p { margin: 0.35rem 0 0; font-size: 0.88rem; line-height: 1.4 }
 
-.rules { width: 50rem; background: var(--sheet) }
+.rules { width: 53rem; background: var(--sheet) }
 .rules h2 { font-size: 1.6rem; outline: none }
 .rules h3 { margin: 0.8rem 0 0; font-size: 1.15rem }
 .rules p { margin: 0.2rem 0 0; color: var(--ink) }

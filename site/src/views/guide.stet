@@ -76,7 +76,9 @@ pub view Rules(on.close) {
     <p>
       "On an earlier turn, "
       <b>"Try from here"</b>
-      " sets the match aside as the original, and you play on from that turn as a trial. "
+      " sets the match aside as the original, and you play on from that turn as a trial. There, "
+      <b>"As before"</b>
+      " repeats the original's next turn on the same squares, if the rules allow it. "
       <b>"Back to the original"</b>
       " drops the trial. "
       <b>"Keep this line"</b>
