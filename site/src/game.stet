@@ -59,7 +59,11 @@ pub live can_undo = not @is_looking_back and @players_last_turn is not none
 pub live recent_reports = @story.reports[(@players_last_turn else 0)..]
 
 // In a trial, what the original did with the turn that the player has now.
-pub live original_report = if @is_players_turn { @record.original_report(@latest.turn) } else { none }
+pub live original_report = if @is_players_turn {
+  @record.original_report(@latest.turn)
+} else {
+  none
+}
 
 live repeated = if @is_looking_back { none } else { @record.as_before() }
 pub live can_repeat = @repeated is not none

@@ -2,7 +2,10 @@
 import json { Json }
 import ./opponent/search { Skill }
 import ./rules/board { Side }
-import ./rules/history { Report, replay }
+import ./rules/history {
+  Report, carries_out, is_allowed, position_at, replay,
+  replaying_the_first_turns_gives_the_position_then,
+}
 import ./rules/position { Play, Turn }
 import ./rules/repeat { repeat }
 import ./rules/undo { last_turn_by_person }
@@ -109,12 +112,43 @@ pub fn Record.without_original(self) -> Record {
 
 // What happened in the original after this many turns, if this is a trial and it went on that long.
 pub fn Record.original_report(self, turns_taken: Turn) -> Report? {
+  claim (result is not none)
+    == (@original is some(original)
+      and turns_taken < replay(@world, original.choices).position.turn)
+  claim if result is some(report) and @original is some(original) {
+    then = position_at(@world, original.choices, turns_taken)
+    carries_out(then, original.choices[turns_taken], report.deed)
+  }
+
   original = try @original
   replay(@world, original.choices).reports.get(turns_taken)
 }
 
 // The trial once a person has repeated the original's next turn, or none if they can't.
 pub fn Record.as_before(self) -> Record? {
+  // It adds one turn, which is never the page's and never breaks the rules.
+  spec now = replay(@world, @choices).position
+  claim if result is some(next) {
+    next.choices.last() is some(choice)
+      and next.choices == @choices[..now.turn] + [choice]
+      and now.mover() != @pages_side()
+      and is_allowed(now, choice)
+      and @original_report(now.turn) is some(report)
+      and carries_out(now, choice, report.deed)
+  }
+
+  claim if result is some(next) { is_same_match(next, self) and next.original == @original }
+
+  // It's there whenever a person could take that turn by hand.
+  claim every choice: Play? {
+    if now.mover() != @pages_side()
+        and is_allowed(now, choice)
+        and @original_report(now.turn) is some(report)
+        and carries_out(now, choice, report.deed) {
+      result == @with_turn(now.turn, choice)
+    }
+  }
+
   if @original is none { return none }
   position = replay(@world, @choices).position
   if position.mover() == @pages_side() { return none }
@@ -150,4 +184,18 @@ pub proof fn no_trial_changes_its_original(original: Record, turn: Turn, changes
   if changes.size > 0 {
     no_trial_changes_its_original(original, turn, changes[..changes.size - 1])
   }
+}
+
+// Each press gives the original's next turn, so pressing for every turn gives the whole of it.
+pub proof fn with_a_friend_as_before_follows_the_original(
+  trial: Record,
+  original: Original,
+  turn: Turn,
+) {
+  require trial.opponent is none and trial.original == original
+  require turn < replay(trial.world, original.choices).position.turn
+  require trial.choices == original.choices[..turn]
+  claim trial.as_before() == Record { ..trial, choices: original.choices[..turn + 1] }
+
+  replaying_the_first_turns_gives_the_position_then(trial.world, original.choices, turn)
 }

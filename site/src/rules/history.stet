@@ -102,6 +102,7 @@ pub fn History.take_turn(edit self, choice: Play?) -> Bool {
 fn report_of(position: Position, choice: Play?) -> Report {
   proved require not position.is_over() and (if choice is some(play) { position.allows(play) })
   claim result.turn == position.turn + 1
+  claim carries_out(position, choice, result.deed)
   claim (result.extinction is not none) == (result.turn % 10 == 0)
 
   // An age's toll names just the animals that it kills, each with the cause.
@@ -142,6 +143,19 @@ fn deed_of(position: Position, choice: Play?) -> Deed {
   }
 }
 
+// Whether the choice has the deed's squares, and hatches a child with the same traits if that did.
+pub spec fn carries_out(position: Position, choice: Play?, deed: Deed) -> Bool {
+  match deed {
+    :waited => choice is none
+    :moved(animal, to) => choice == Play { from: animal.square, to }
+    :took(hunter, prey) => choice == Play { from: hunter.square, to: prey.square }
+    :hatched(parent, _, child) => choice is some(play)
+      and play.from == parent.square
+      and play.to == child.square
+      and position.hatchling(play)?.body == child.body
+  }
+}
+
 pub fn Report.deaths(self) -> List<Death> {
   var deaths = List<Death>()
   if @deed is :took(_, prey) { deaths.push(Death { animal: prey, cause: :taken }) }
@@ -177,6 +191,9 @@ pub fn replay(world: World, choices: [Play?]) -> History {
   }
 
   claim every turn, board in result.boards { board == position_at(world, choices, turn).board }
+  claim every turn, report in result.reports {
+    carries_out(position_at(world, choices, turn), choices[turn], report.deed)
+  }
 
   var history = History(world)
   for index, choice in choices {
@@ -189,6 +206,10 @@ pub fn replay(world: World, choices: [Play?]) -> History {
 
     invariant every turn, board in history.boards {
       board == position_at(world, choices, turn).board
+    }
+
+    invariant every turn, report in history.reports {
+      carries_out(position_at(world, choices, turn), choices[turn], report.deed)
     }
 
     if not history.take_turn(choice) { break }
@@ -206,7 +227,7 @@ pub spec fn position_at(world: World, choices: [Play?], turn: Int) -> Position {
   if is_allowed(before, choice) { before.after(choice) } else { before }
 }
 
-spec fn is_allowed(position: Position, choice: Play?) -> Bool {
+pub spec fn is_allowed(position: Position, choice: Play?) -> Bool {
   not position.is_over() and (if choice is some(play) { position.allows(play) })
 }
 

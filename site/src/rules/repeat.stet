@@ -1,6 +1,6 @@
 // Doing again what was done in another line of the match.
 import ./body { Mutation }
-import ./history { Deed }
+import ./history { Deed, carries_out, is_allowed }
 import ./position { Play, Position }
 
 // A turn to take. None is a wait.
@@ -8,6 +8,16 @@ pub data Repeat { choice: Play? }
 
 // This goes by squares, so another animal may do the deed. It's none if the rules don't allow that.
 pub fn repeat(position: Position, deed: Deed) -> Repeat? {
+  claim if result is some(found) {
+    is_allowed(position, found.choice) and carries_out(position, found.choice, deed)
+  }
+
+  claim every choice: Play? {
+    if is_allowed(position, choice) and carries_out(position, choice, deed) {
+      result == Repeat { choice }
+    }
+  }
+
   if position.is_over() { return none }
   play = match deed {
     :waited => return Repeat { choice: none }
