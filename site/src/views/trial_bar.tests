@@ -216,7 +216,12 @@ fn Model.go_on_from(edit self, line: [Play?]) {
   if position.mover() != @side { @line.push(decide(position, :gentle, 3).choice) }
 }
 
-type Deed = wait | undo | look_back | latest | try_again | go_back | keep | reload
+// The player only ever waits, so any turn of theirs that the original has can be repeated.
+fn Model.can_repeat(self, tab: Int) -> Bool {
+  @places[tab] is none and @original is some(original) and @line.size < original.choices.size
+}
+
+type Deed = wait | undo | look_back | latest | try_again | as_before | go_back | keep | reload
 
 test "from two tabs at once, trials and looking back follow a plain model" {
   set_time_limit(120s)
@@ -237,6 +242,7 @@ test "from two tabs at once, trials and looking back follow a plain model" {
       :undo => place is none and line.size >= 2
       :look_back => line.size > 0
       :latest | :try_again => place is not none
+      :as_before => model.can_repeat(index)
       :go_back | :keep => model.original is not none
       :reload => place is not none
     })
@@ -245,8 +251,8 @@ test "from two tabs at once, trials and looking back follow a plain model" {
     deed = possible.first_where(it => not done.has(it)) else possible[rng.below(possible.size)]
     done.add(deed)
     match deed {
-      :wait => {
-        tab.click("Wait")
+      :wait | :as_before => {
+        tab.click(if deed == :wait { "Wait" } else { "As before" })
         model.go_on_from(line + [none])
       }
       :undo => {
@@ -288,6 +294,8 @@ test "from two tabs at once, trials and looking back follow a plain model" {
     for at, other in tabs {
       expect other.value("Shown turn") == "{model.places[at] else model.line.size}"
       expect other.is_visible("Trial") == (model.original is not none)
+      expect other.is_visible("Originally: {model.side.title} waited.") == model.can_repeat(at)
+      if model.original is not none { expect other.is_enabled("As before") == model.can_repeat(at) }
     }
   }
 
