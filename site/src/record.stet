@@ -128,10 +128,11 @@ pub fn Record.original_report(self, turns_taken: Turn) -> Report? {
 pub fn Record.as_before(self) -> Record? {
   // It adds one turn, which is never the page's and never breaks the rules.
   spec now = replay(@world, @choices).position
+  spec is_persons_turn = @opponent is none or now.turn % 2 == Int(@side == :rust)
   claim if result is some(next) {
     next.choices.last() is some(choice)
       and next.choices == @choices[..now.turn] + [choice]
-      and now.mover() != @pages_side()
+      and is_persons_turn
       and is_allowed(now, choice)
       and @original_report(now.turn) is some(report)
       and carries_out(now, choice, report.deed)
@@ -141,7 +142,7 @@ pub fn Record.as_before(self) -> Record? {
 
   // It's there whenever a person could take that turn by hand.
   claim every choice: Play? {
-    if now.mover() != @pages_side()
+    if is_persons_turn
         and is_allowed(now, choice)
         and @original_report(now.turn) is some(report)
         and carries_out(now, choice, report.deed) {
