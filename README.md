@@ -93,7 +93,9 @@ like any other, and it puts down a picked animal and drops any hint. With a frie
   have no animal on that square or no egg.
 - Whenever a person can take a turn and the original has that turn, its field note shows after
   "Originally:", even if it can't be repeated. An age's toll is left out.
-- One press takes one turn at most, and never the page's. Holding a key down is one press.
+- One press takes one turn at most, and never the page's. Holding a key down is one press. After the
+  page's reply, the keyboard is on the button again, unless you've moved on or it's disabled.
+- In a tab that has fallen behind, it only brings that tab up to date.
 - With a friend, pressing it for every turn from turn 0 gives the original match again.
 
 ## The rules that it keeps
@@ -128,6 +130,8 @@ race to hatch on every turn.
   out and end the match before then.
 - In a window under about 830 pixels high, the board keeps its size, so the timeline may need a scroll.
   On a phone, an animal that's picked in play puts its card between the board and the timeline.
+- In a trial, a board under 576 pixels wide has As before and its note on a row of their own, which moves
+  the board and the timeline down by that row.
 - An earlier version of the page doesn't know of trials. It would open a trial as the match, and drop the
   original at its next save.
 - A browser that's killed can lose the last minute's turns.
@@ -173,6 +177,11 @@ race to hatch on every turn.
   side. After any turns, Undos and further tries, dropping it gives exactly the original, and the turn
   that was first tried. Keeping it keeps its turns. That each button makes its own change and no other is
   only tested, but the step that keeps a trial is never taken without a yes.
+- **As before** adds one turn to a trial, never the page's, and leaves the original alone. The rules allow
+  that turn, it has the squares of the original's turn, and any child has the same traits. It's offered
+  whenever a person could take such a turn by hand. With a friend, in a trial that has the original's first
+  N turns, it gives the first N + 1, up to the original's end. That a press does this just once, that it's
+  off while looking back, and the words after "Originally:" are only tested.
 
 But for that yes, the proofs stop at the rules, the saved record and the search's answer. They take the
 ground on each square and the terms of each age as given, and say nothing of what the page draws or passes
@@ -202,7 +211,7 @@ to the rules.
 - That an earlier turn looks as it did and gives the same hint, and that looking back changes nothing and
   brings up no title card or ending. Two tabs that play, look back and try lines follow a plain model.
 - That the timeline works by keys, pointer and touch, and is in sight with the board at 1280 by 850 and
-  390 by 800.
+  390 by 800. The same goes for As before and the original's note.
 - That a prey's size is drawn over its ring. The test goes by the order of drawing, and not by pixels.
 - That a square is marked red just when some reply could take the animal there, once any extinction has
   had its turn.
@@ -221,7 +230,7 @@ It's all under site/src.
 | Where | What |
 |-|-|
 | rules/ | The game, and nearly all of the claims |
-| record | A match as it's saved, with any trial's original |
+| record | A match as it's saved, with any trial's original, and what As before makes of it |
 | opponent/ | The search, and how it judges a position |
 | art/ | The geometry of silhouettes, coasts and family trees |
 | game, selection, forecast | The page's state, including the shown turn |
