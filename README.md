@@ -138,10 +138,13 @@ race to hatch on every turn.
 
 ## What's proved
 
+The proofs are about the game's rules and a match's list of turns. They take each map and each age's terms
+as given. **The page around them is only tested:** what it shows, what each button asks of the rules, and
+saving and loading. The one exception is the last item below.
+
 - **Descent.** Each side begins with three founders. In every match, each other animal is exactly one
   trait step from the animal that hatched it, in the way that was chosen, and keeps the body and side
-  that it was born with. For any two bodies that are one step apart, some mutation leads from one to
-  the other.
+  that it was born with. Every body that's one step from a parent's is a possible child.
 - **Moves.** A move is allowed just when it's straight or diagonal, is within the stride and wings, ends
   on land or is a flier's, and ends on an empty square or a smaller enemy, with nothing in the way.
   Water, including flooded land, is in a walker's way, and an animal is in the way of all but a flier.
@@ -157,35 +160,29 @@ race to hatch on every turn.
 - **Famine.** No survivor is over the age's size limit, and each side's survivors fit its food. An animal
   within the size limit starves only if the survivors leave too little for it. None starves while a
   bigger one of its herd survives, or an older one of its size.
-- **The gauge.** A herd's demand is more than an age's food just when one of its animals within the size
-  limit would starve there. The board that it's counted on is the one that the age would strike, if both
-  sides waited and the match lasted until then. The figure itself, and its color, are only tested.
+- **The gauge.** A herd needs more than an age's food just when one of its animals within the size limit
+  would starve in that age. It's counted on the board that the age would strike, if both sides waited and
+  the match lasted until then. The exact figure, a preview's marks and a child's card are only tested.
 - **The end.** A match is over just when 50 turns have been taken or a side has died out. The winner is
   the side with more than half of the living animals.
-- **The opponent.** The rules' list of plays has every allowed move and hatching, and no others. What
-  the search chooses, for a reply or a hint, is an allowed play or a wait. That it weighs the whole list,
-  or ever does more than wait, is only tested.
-- **Undo** is told to go back to the latest turn that a person took, and has nowhere to go just when
-  there's been none. That the button cuts the match there is only tested.
-- **Replaying** a list of saved turns plays those very turns, never panics, and stops early only at one
-  that isn't allowed.
-- **Turn N.** Replaying a match's first N turns gives the position that it had after N turns. The head
-  counts for the chart are those of the board at each turn. That the page shows these is only tested.
-- **Two copies of a match** agree up to a turn just when they have the same world, opponent, side and
-  seed, and the same turns that far. That a tab keeps or loses its view by this is only tested.
+- **The opponent.** A reply or a hint is always an allowed play or a wait. The list that it picks from has
+  every allowed move and hatching. That it weighs them all, or ever does more than wait, is only tested.
+- **Undo** finds the latest turn that a person took, if there is one. Taking it back is only tested.
+- **Replaying** a match plays its turns in order, never panics, and stops early only at a turn that isn't
+  allowed.
+- **Turn N.** Replaying a match's first N turns gives the position that it had after N turns. The chart's
+  counts are those of the board at each turn.
+- **Two tabs.** Their matches count as the same up to a turn just when they have the same world, opponent,
+  side and random seed, and the same turns that far. What a tab then does with its view is only tested.
 - **Trials.** A trial begins with the turns up to the one that's tried, and the same world, opponent and
   side. After any turns, Undos and further tries, dropping it gives exactly the original, and the turn
-  that was first tried. Keeping it keeps its turns. That each button makes its own change and no other is
-  only tested, but the step that keeps a trial is never taken without a yes.
-- **As before** adds one turn to a trial, never the page's, and leaves the original alone. The rules allow
-  that turn, it has the squares of the original's turn, and any child has the same traits. It's offered
-  whenever a person could take such a turn by hand. With a friend, in a trial that has the original's first
-  N turns, it gives the first N + 1, up to the original's end. That a press does this just once, that it's
-  off while looking back, and the words after "Originally:" are only tested.
-
-But for that yes, the proofs stop at the rules, the saved record and the search's answer. They take the
-ground on each square and the terms of each age as given, and say nothing of what the page draws or passes
-to the rules.
+  that was first tried. Keeping it keeps its turns.
+- **As before** adds one turn to a trial, never the page's, and leaves the original alone. That turn is
+  allowed, and has the same squares as the original's, and any child has the same traits. It finds that
+  turn whenever a person could take it by hand. With a friend, using it for every turn from turn 0 gives
+  the original again.
+- **Keep this line** drops the original only after a yes. New match drops it too, without that question.
+  That no other button drops it is only tested.
 
 ## What's only tested
 
@@ -212,6 +209,8 @@ to the rules.
   brings up no title card or ending. Two tabs that play, look back and try lines follow a plain model.
 - That the timeline works by keys, pointer and touch, and is in sight with the board at 1280 by 850 and
   390 by 800. The same goes for As before and the original's note.
+- That one press of As before takes one turn at most, that it's off while looking back, and the words
+  after "Originally:".
 - That a prey's size is drawn over its ring. The test goes by the order of drawing, and not by pixels.
 - That a square is marked red just when some reply could take the animal there, once any extinction has
   had its turn.
