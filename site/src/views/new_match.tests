@@ -1,5 +1,5 @@
-import test_tabs { css, open_tab, wait }
-import ../helpers { begin, let_turns_pass, load_match, saved_match }
+import test_tabs { css, open_tab, role, wait }
+import ../helpers { begin, let_turns_pass, load_match, saved_match, two_players }
 import ../record { Record }
 
 with test_tabs
@@ -48,4 +48,27 @@ test "the page's opening turn brings no warning, and the player's answer does" {
   tab.reload()
   tab.click("New match")
   expect tab.is_visible(warning)
+}
+
+test "Enter on New match doesn't get past a warning, and begins at once if there's none" {
+  tab = two_players()
+  let_turns_pass(tab, 6)
+  tab.focus("New match")
+  for _ in 0..3 { tab.press("enter") }
+  expect tab.is_visible(role(:dialog, "New match")) and tab.is_visible(warning)
+  tab.press("escape")
+  tab.reload()
+  expect saved_match(tab).choices.size == 6 and tab.value("Shown turn") == "6"
+
+  tab.press_in("New match", "enter")
+  for _ in 0..3 { tab.press("tab") }
+  expect tab.is_focused("Begin")
+  tab.press("enter")
+  expect saved_match(tab).choices == [] and tab.count(css("dialog")) == 0
+
+  tab.press_in("New match", "enter")
+  tab.press("right")
+  expect not tab.is_visible(warning)
+  tab.press("enter")
+  expect saved_match(tab).world == :tethys and tab.count(css("dialog")) == 0
 }
