@@ -1,4 +1,5 @@
-import test_tabs { css, open_tab, role, wait }
+import json
+import test_tabs { BrowserTab, css, open_tab, role, wait }
 import ../helpers { begin, let_turns_pass, load_match, saved_match, two_players }
 import ../record { Record }
 
@@ -71,4 +72,51 @@ test "Enter on New match doesn't get past a warning, and begins at once if there
   expect not tab.is_visible(warning)
   tab.press("enter")
   expect saved_match(tab).world == :tethys and tab.count(css("dialog")) == 0
+}
+
+// Each key is pressed with the focus on the control.
+const presses = ["click", "tap", "enter", "shift+enter", "ctrl+enter", "space", "right", "escape"]
+
+fn press_on(tab: BrowserTab, control: Str, press: Str) {
+  match press {
+    "click" => tab.click(control)
+    "tap" => tab.tap(control)
+    else => tab.press_in(control, press)
+  }
+}
+
+// The dialog is open before the warning is, as when another tab takes the first turn.
+fn warned_of(record: Record) -> BrowserTab {
+  tab = load_match(Record { opponent: :gentle })
+  tab.set_frame_rate(1)
+  tab.click("New match")
+  tab.store(:local, "match", json.encode(record))
+  tab
+}
+
+const at_stake = [Record { opponent: :gentle, choices: [none, none] }]
+
+test "while it warns, no press on any other control replaces the match" {
+  set_time_limit(120s)
+  (record, press) = (each(at_stake), each(presses))
+  tab = warned_of(record)
+  controls = World.all.map(world => "{world.title}")
+    + ["Gentle", "Keen", "Fierce", "Indigo", "Rust", "A friend", "Cancel"]
+  expect tab.count(css("dialog :is(input, button)")) == controls.size + 1
+  for control in controls {
+    if tab.count(css("dialog")) == 0 { tab.click("New match") }
+    expect tab.count(css("dialog footer p")) == 1
+    press_on(tab, control, press)
+    expect saved_match(tab) == record
+    if tab.count(css("dialog")) == 1 { tab.click("Gentle") }
+  }
+}
+
+test "while it warns, Begin works by pointer, touch and keyboard" {
+  tab = warned_of(each(at_stake))
+  tab.click("Tethys")
+  press_on(tab, "Begin", each("click", "tap", "enter", "space"))
+  begun = saved_match(tab)
+  expect begun == Record { world: :tethys, opponent: :gentle, seed: begun.seed }
+  expect tab.count(css("dialog")) == 0
 }
