@@ -13,6 +13,8 @@ pub view NewMatch(on.close) {
   var opponent = game.record.opponent
   var side = game.record.side
 
+  live warns = game.record.is_in_progress() or game.record.without_trial().is_in_progress()
+
   fn begin() {
     game.start(@world, @opponent, @side)
     selection.clear()
@@ -20,7 +22,7 @@ pub view NewMatch(on.close) {
   }
 
   <dialog.Dialog aria-label="New match" class="setup" on.close={on.close()}>
-    <form on.submit={begin()}>
+    <form on.submit={if not @warns { begin() }}>
       <h2>"A new match"</h2>
       <fieldset>
         <legend>"World"</legend>
@@ -77,11 +79,16 @@ pub view NewMatch(on.close) {
         </fieldset>
       }
       <footer>
-        if game.record.is_in_progress() or game.record.without_trial().is_in_progress() {
-          <p>"This replaces the match in progress."</p>
-        }
+        if @warns { <p>"This replaces the match in progress."</p> }
         <button type="button" on.click={on.close()}>"Cancel"</button>
-        <button class="primary">"Begin"</button>
+        // Enter on a card presses a form's submit button, so under a warning there's none.
+        <button
+          class="primary"
+          type={if @warns { "button" } else { "submit" }}
+          on.click={if @warns { begin() }}
+        >
+          "Begin"
+        </button>
       </footer>
     </form>
   </dialog.Dialog>
