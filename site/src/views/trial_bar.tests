@@ -103,6 +103,24 @@ test "New match warns just if the trial or the original is in progress" {
   expect tab.is_visible(warning) == (trial == 5 or original == 5)
 }
 
+test "Play again warns of a finished trial's original, and Cancel keeps it" {
+  set_time_limit(120s)
+  dropping = "This drops the trial and its original."
+  tab = load_match(finished_match())
+  tab.set_frame_rate(1)
+  try_from(tab, 0)
+  tab.click("New match")
+  expect tab.texts(css("dialog footer p")) == [dropping]
+  tab.click("Cancel")
+  for _ in 0..20 { tab.click("As before") }
+  wait(4s)
+  tab.click("Play again")
+  expect tab.texts(css("dialog footer p")) == [dropping]
+  tab.press_in("Pangaea", "enter")
+  for button in ["Cancel", "Back to the original"] { tab.click(button) }
+  expect tab.is_visible("Looking back: turn 0 of 20.") and saved_match(tab) == finished_match()
+}
+
 test "a turn that the page owes the original waits for it, and is then taken once" {
   tab = load_match(Record { opponent: :gentle })
   tab.click("Wait")
