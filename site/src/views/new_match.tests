@@ -94,7 +94,11 @@ fn warned_of(record: Record) -> BrowserTab {
   tab
 }
 
-const at_stake = [Record { opponent: :gentle, choices: [none, none] }]
+// A match in progress, and a trial with no turns whose original is over.
+const at_stake = [
+  Record { opponent: :gentle, choices: [none, none] },
+  Record { opponent: :gentle, choices: List.filled(20, none) }.tried_from(0),
+]
 
 test "while it warns, no press on any other control replaces the match" {
   set_time_limit(120s)

@@ -5,7 +5,7 @@ import ../helpers {
   finished_match, go_to_turn, let_turns_pass, load_match, move_piece, saved_match, square,
   squares_with, try_from,
 }
-import ../opponent/search { decide }
+import ../opponent/search { Skill, decide }
 import ../record { Original, Record }
 import ../rules/board { Side }
 import ../rules/helpers as rule_helpers { move }
@@ -73,7 +73,7 @@ test "a tab that's looking back stays through another's Undo, and follows a tria
   expect first.is_visible("Rust to play. Pick one of your animals.")
 }
 
-const warning = "This replaces the match in progress."
+const warning = "This drops the trial and its original."
 
 test "the page opens a trial with one turn, and New match warns for the original's sake" {
   tab = load_match(Record { opponent: :keen, side: :rust, seed: 7 })
@@ -90,32 +90,35 @@ test "the page opens a trial with one turn, and New match warns for the original
   expect saved_match(tab).original is none and not tab.is_visible("Trial")
 }
 
-test "New match warns just if the trial or the original is in progress" {
+test "New match has the one warning in any trial, even one that this tab hasn't heard of" {
+  set_time_limit(120s)
+
   // Everyone has drowned after twenty waits.
-  (trial, original) = (each(0, 5, 20), each(5, 20))
-  tab = load_match(Record {
-    opponent: none,
+  (trial, original) = (each(0, 5, 20), each(1, 5, 20))
+  record = Record {
+    opponent: each(none, Skill.gentle),
     choices: List.filled(trial, none),
     original: Original { choices: List.filled(original, none), tried_from: 0 },
-  })
+  }
 
+  tab = open_tab("/")
+  tab.store(:local, "match", json.encode(record), is_heard: each(true, false))
   tab.click("New match")
-  expect tab.is_visible(warning) == (trial == 5 or original == 5)
+  expect tab.texts(css("dialog footer p")) == [warning]
 }
 
 test "Play again warns of a finished trial's original, and Cancel keeps it" {
   set_time_limit(120s)
-  dropping = "This drops the trial and its original."
   tab = load_match(finished_match())
   tab.set_frame_rate(1)
   try_from(tab, 0)
   tab.click("New match")
-  expect tab.texts(css("dialog footer p")) == [dropping]
+  expect tab.texts(css("dialog footer p")) == [warning]
   tab.click("Cancel")
   for _ in 0..20 { tab.click("As before") }
   wait(4s)
   tab.click("Play again")
-  expect tab.texts(css("dialog footer p")) == [dropping]
+  expect tab.texts(css("dialog footer p")) == [warning]
   tab.press_in("Pangaea", "enter")
   for button in ["Cancel", "Back to the original"] { tab.click(button) }
   expect tab.is_visible("Looking back: turn 0 of 20.") and saved_match(tab) == finished_match()
