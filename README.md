@@ -25,8 +25,9 @@ only your own side, and the page takes exactly one turn whenever it's the other'
 last turn and any reply, and is disabled until you've taken a turn.
 
 If a person has taken a turn and the match isn't over, New match warns that it replaces that match. In a
-trial it drops the original too, and warns if either calls for it. While it warns, only pressing Begin
-itself begins a match. Otherwise, Enter on any card does too.
+trial, finished or not, it warns instead that it drops the trial and its original. A tab that has fallen
+behind catches up as the dialog opens. While there's a warning, only pressing Begin itself begins a
+match. Otherwise, Enter on any card does too.
 
 Pick an age on the calendar to see who would survive it, if both sides waited until it ended. A possible
 child's card says how it would die on the same terms, supposing that it kept clear of the floods. If it

@@ -137,6 +137,8 @@ pub fn keep_trial() { _ = save(@record.without_original()) }
 // A tab that has fallen behind catches up, and returns false.
 pub fn was_up_to_date() -> Bool { save(@record) }
 
+pub fn catch_up() { @saved.read_again() }
+
 task reply {
   run while @is_opponents_turn
   restart on @record

@@ -1,6 +1,7 @@
 import widgets/dialog
 import ../game
 import ../opponent/search { Skill }
+import ../record { Record }
 import ../rules/board { Side }
 import ../rules/worlds { World }
 import ../selection
@@ -13,7 +14,8 @@ pub view NewMatch(on.close) {
   var opponent = game.record.opponent
   var side = game.record.side
 
-  live warns = game.record.is_in_progress() or game.record.without_trial().is_in_progress()
+  live warning = warning_for(game.record)
+  live warns = @warning is not none
 
   fn begin() {
     game.start(@world, @opponent, @side)
@@ -79,7 +81,7 @@ pub view NewMatch(on.close) {
         </fieldset>
       }
       <footer>
-        if @warns { <p>"This replaces the match in progress."</p> }
+        if @warning is some(warning) { <p>{warning}</p> }
         <button type="button" on.click={on.close()}>"Cancel"</button>
         // Enter on a card presses a form's submit button, so under a warning there's none.
         <button
@@ -92,6 +94,11 @@ pub view NewMatch(on.close) {
       </footer>
     </form>
   </dialog.Dialog>
+}
+
+fn warning_for(record: Record) -> Text? {
+  if record.original is not none { return "This drops the trial and its original." }
+  if record.is_in_progress() { "This replaces the match in progress." } else { none }
 }
 
 fn introduce(opponent: Skill?) -> (Str, Str) {

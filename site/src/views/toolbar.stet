@@ -24,13 +24,13 @@ pub view Toolbar() {
   <Tool icon={icons.undo_2} label="Undo" disabled={not game.can_undo} on.click={undo()}/>
   <Tool icon={icons.network} label="Family trees" on.click={@popup = :families}/>
   <Tool icon={icons.book_open} label="How to play" on.click={@popup = :rules}/>
-  <Tool icon={icons.egg} label="New match" on.click={@popup = :setup}/>
+  <Tool icon={icons.egg} label="New match" on.click={set_up_match()}/>
   match @popup {
     some(:setup) => <NewMatch on.close={@popup = none}/>
     some(:families) => <Families
       on.close={@popup = none}
       on.look_back={look_back()}
-      on.rematch={@popup = :setup}
+      on.rematch={set_up_match()}
     />
     some(:rules) => <Rules on.close={@popup = none}/>
     none => {}
@@ -46,6 +46,12 @@ view Tool(icon: icons.Drawing, label: Str, ...button) {
 fn undo() {
   game.undo()
   selection.clear()
+}
+
+// The dialog has to warn of what's saved, which a tab that has fallen behind doesn't know yet.
+fn set_up_match() {
+  game.catch_up()
+  @popup = :setup
 }
 
 fn look_back() {
