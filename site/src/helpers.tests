@@ -1,5 +1,5 @@
 import json
-import test_tabs { BoundingBox, BrowserTab, css, open_tab }
+import test_tabs { BoundingBox, BrowserTab, css, open_blank_tab, open_tab }
 import ./record { Record }
 import ./rules/helpers as rule_helpers { hatch }
 import ./rules/position { Play }
@@ -59,6 +59,15 @@ pub fn load_match(record: Record) -> BrowserTab {
   tab = open_tab("/")
   tab.store(:local, "match", json.encode(record))
   tab.reload()
+  tab
+}
+
+pub fn load_on_phone(record: Record) -> BrowserTab {
+  tab = open_blank_tab()
+  tab.add_touch_screen()
+  tab.store(:local, "match", json.encode(record))
+  tab.visit("/")
+  tab.resize(390, 800)
   tab
 }
 

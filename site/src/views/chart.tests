@@ -1,6 +1,10 @@
 import json
 import test_tabs { BoundingBox, BrowserTab, css, open_blank_tab, wait }
-import ../helpers { finished_match, go_to_turn, is_inside, let_turns_pass, load_match, two_players }
+import ../helpers {
+  finished_match, go_to_turn, is_inside, let_turns_pass, load_match, load_on_phone, squares_with,
+  two_players,
+}
+import ../record { Record }
 
 with test_tabs
 
@@ -80,6 +84,59 @@ test "a click or a touch on the chart shows the turn there, and marks it" {
   tab.finger_up()
   wait(500ms)
   expect tab.is_visible("Looking back: turn 4 of 16.")
+}
+
+fn waited(turns: Int) -> Record { Record { opponent: none, choices: List.filled(turns, none) } }
+
+// How far across the chart a turn is.
+fn place_of(tab: BrowserTab, turn: Int) -> F64 {
+  tab.bounding_box(css(".plot")).width * F64(turn) / F64(10 * tab.count(css(".stretch")))
+}
+
+// Puts a finger on the chart at a turn, takes it through these offsets from there, and lifts it.
+fn stroke(tab: BrowserTab, turn: Int, path: [(F64, F64)]) {
+  x = place_of(tab, turn)
+  tab.finger_down(css(".plot"), x, 30.0)
+  for (across, down) in path { tab.finger_move(css(".plot"), x + across, 30.0 + down) }
+  tab.finger_up()
+  wait(500ms)
+}
+
+fn page_top(tab: BrowserTab) -> F64 { tab.bounding_box(css(".page")).y }
+
+test "a swipe from the chart only scrolls, and a tap or a sideways drag picks a turn" {
+  set_time_limit(120s)
+  tab = load_on_phone(waited(8))
+  tab.click("Hint")
+  wait(1s)
+  (hint, picked) = (tab.texts(css(".prompt p")), squares_with(tab, "[aria-pressed=true]"))
+  expect hint[0].starts_with("Hint: ") and picked != ""
+  tab.scroll_by(css(".board"), 0.0, 300.0)
+  top = page_top(tab)
+  stroke(tab, 2, [(0.0, 200.0)])
+  expect tab.value("Shown turn") == "8" and page_top(tab) > top
+  expect tab.texts(css(".prompt p")) == hint and squares_with(tab, "[aria-pressed=true]") == picked
+
+  tab.scroll_by(css(".board"), 0.0, 200.0)
+  stroke(tab, 2, [])
+  expect tab.is_visible("Looking back: turn 2 of 8.")
+  stroke(tab, 2, [(place_of(tab, 4), 0.0)])
+  expect tab.is_visible("Looking back: turn 6 of 8.")
+  stroke(tab, 2, [(0.0, -200.0)])
+  expect tab.is_visible("Looking back: turn 6 of 8.") and tab.value("Shown turn") == "6"
+}
+
+test "a swipe from the chart just after the last turn leaves the ending to open" {
+  set_time_limit(120s)
+  tab = load_on_phone(waited(19))
+  tab.click("Wait")
+  stroke(tab, 4, [(0.0, -200.0)])
+  expect tab.value("Shown turn") == "20"
+  tab.set_frame_rate(2)
+  wait(3s)
+  expect tab.texts(css("dialog h2")) == ["A draw, with 0 survivors each."]
+  tab.click("Play again")
+  expect tab.is_visible("Begin") and tab.count(css("dialog footer p")) == 0
 }
 
 test "the whole board and the timeline are in sight together, and a step moves neither" {
