@@ -1,8 +1,8 @@
 import json
 import test_tabs { BoundingBox, BrowserTab, css, open_blank_tab, wait }
 import ../helpers {
-  finished_match, go_to_turn, is_inside, let_turns_pass, load_match, load_on_phone, squares_with,
-  two_players,
+  finished_match, go_to_turn, is_inside, let_turns_pass, load_match, load_on_phone, square,
+  squares_with, two_players,
 }
 import ../record { Record }
 
@@ -137,6 +137,58 @@ test "a swipe from the chart just after the last turn leaves the ending to open"
   expect tab.texts(css("dialog h2")) == ["A draw, with 0 survivors each."]
   tab.click("Play again")
   expect tab.is_visible("Begin") and tab.count(css("dialog footer p")) == 0
+}
+
+// The ways to scroll or zoom, and a touch that's interrupted.
+type Gesture = up | down | slanted | wobbly | bent | there_and_back | pinch | interrupted | wheel
+
+fn make(tab: BrowserTab, gesture: Gesture, target: Str, x: F64, y: F64) {
+  if gesture == :wheel { return tab.scroll_by(target, 0.0, 80.0) }
+  tab.finger_down(target, x, y)
+  match gesture {
+    :up => tab.finger_move(target, x, y - 120.0)
+    :down => tab.finger_move(target, x, y + 60.0)
+    :slanted => tab.finger_move(target, x + 70.0, y - 100.0)
+    :wobbly => for (across, up) in [(12.0, 0.0), (12.0, 120.0)] {
+      tab.finger_move(target, x + across, y - up)
+    }
+    :bent => for across in [0.0, 150.0] { tab.finger_move(target, x + across, y - 40.0) }
+    :there_and_back => for up in [60.0, -60.0] { tab.finger_move(target, x, y - up) }
+    :pinch => {
+      tab.finger_down(target, x + 10.0, y, finger: 2)
+      tab.finger_move(target, x + 90.0, y, finger: 2)
+      tab.finger_up(finger: 2)
+    }
+    :interrupted | :wheel => return tab.cancel_touch()
+  }
+
+  tab.finger_up()
+}
+
+test "no way of scrolling, from any part of the page, changes the shown turn or anything else" {
+  set_time_limit(120s)
+  gesture = each(Gesture.all)
+  tab = load_on_phone(waited(14))
+  tab.set_frame_rate(4)
+  go_to_turn(tab, each(7, 14))
+  tab.tap(square("d1"))
+  before = tab.screen()
+
+  // On the chart, these are an early turn, the middle one, the latest and one that's still to come.
+  for (part, share) in [
+    (".plot", 0.1), (".plot", 0.35), (".plot", 0.7), (".plot", 0.9), (".board", 0.5),
+    (".timeline .controls", 0.1), ("#notes", 0.5), (".calendar", 0.8),
+  ] {
+    tab.scroll_by(css(".page"), 0.0, tab.bounding_box(css(part)).y - 400.0)
+    make(tab, gesture, css(part), tab.bounding_box(css(part)).width * share, 30.0)
+    wait(500ms)
+    expect tab.screen() == before
+  }
+
+  // The slider still hears the keys, and goes on from the shown turn.
+  turn = tab.value("Shown turn").to_int() else panic("not a turn")
+  tab.press_in("Shown turn", "left")
+  expect tab.is_visible("Looking back: turn {turn - 1} of 14.")
 }
 
 test "the whole board and the timeline are in sight together, and a step moves neither" {
