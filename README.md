@@ -58,6 +58,8 @@ side's living animals at every turn. First, Back, Forward and Latest move along 
 place on the chart or a field note. On the chart, the arrows, Home and End work too. The ending's Look
 back shows turn 0.
 
+- Scrolling never changes the shown turn, or anything else. A finger picks a turn on the chart by a tap or
+  a sideways drag. One that swipes up or down, is one of two, or lands to stop a coasting page picks nothing.
 - An earlier turn shows the board, calendar, previews, herds and trees as they were. The chart and the
   notes keep the whole match. You can pick an animal, but can't move, hatch, wait or Undo.
 - Where a person was to play, Hint gives what it would have given then. Leaving the turn drops it, and

@@ -1,4 +1,5 @@
 // How many each side had alive at every turn. A slider lies over it, for the pointer and the keys.
+import browser
 import ../game
 import ../rules/board { Side }
 import ../rules/calendar { turns_per_age }
@@ -11,12 +12,15 @@ pub view Chart() {
   live span = @ages * turns_per_age
   live most =
     Side.all.flat_map(side => game.whole_story.head_counts(side)).max() else panic("no turns")
-  live herds = Side.all.map(side => "{side.title} {game.now.board.head_count(side)}").join(", ")
 
   <div class="chart">
     <p class="scale" aria-hidden="true"><span>"{@most}"</span><span>"0"</span></p>
     // The turns that are still to come lead to the latest.
-    <div class="plot" on.click={if event.target_is_self { selection.go_to(game.latest.turn) }}>
+    <div
+      class="plot"
+      role="presentation"
+      on.click={if event.target_is_self { selection.go_to(game.latest.turn) }}
+    >
       for index in 0..@ages {
         <span class="stretch era-{index}">{game.latest.calendar[index].name}</span>
       }
@@ -27,19 +31,80 @@ pub view Chart() {
         }
       </svg>
       <i class="shown" style.left="{percent(game.now.turn, @span)}%"></i>
-      <input
-        type="range"
-        id={slider_id}
-        aria-label="Shown turn"
-        aria-valuetext="Turn {game.now.turn}: {@herds}"
-        style.width="calc({percent(game.latest.turn, @span)}% + var(--thumb))"
-        min="0"
-        max={game.latest.turn}
-        value={game.now.turn}
-        on.input={selection.go_to(value)}
-      />
+      <Slider span={@span}/>
     </div>
   </div>
+}
+
+// A browser has decided whether to scroll by the time that a finger has gone this many pixels.
+const tap_radius = 15.0
+
+// An undecided finger has the place where it landed, and any turn that it would pick.
+type Finger = away | undecided(x: F64, y: F64, turn: Size?) | dragging | scrolling
+
+// The slider jumps to a finger as soon as it lands, even one that's about to scroll the page. So
+// that turn is held back until the finger lifts or goes sideways.
+view Slider(span: Int) {
+  var finger = Finger.away
+
+  live herds = Side.all.map(side => "{side.title} {game.now.board.head_count(side)}").join(", ")
+
+  fn land(event: TouchEvent?) {
+    // A touch can't be canceled if it lands on a page that's still coasting, to stop it.
+    @finger = match only_touch(event) {
+      some(touch) if event?.cancelable == true => :undecided(touch.client_x, touch.client_y, none)
+      else => :scrolling
+    }
+  }
+
+  fn follow(event: TouchEvent?) {
+    touch = only_touch(event) else {
+      @finger = :scrolling
+      return
+    }
+
+    :undecided(x, y, _) = @finger else return
+    (across, down) = ((touch.client_x - x).abs(), (touch.client_y - y).abs())
+    if max(across, down) > tap_radius {
+      @finger = if across > down { :dragging } else { :scrolling }
+    }
+  }
+
+  fn slide(turn: Size) {
+    match @finger {
+      :away | :dragging => selection.go_to(turn)
+      :undecided(x, y, _) => @finger = :undecided(x, y, turn)
+      :scrolling => {}
+    }
+  }
+
+  fn lift() {
+    if @finger is :undecided(_, _, some(turn)) { selection.go_to(turn) }
+    @finger = :away
+  }
+
+  <input
+    type="range"
+    id={slider_id}
+    aria-label="Shown turn"
+    aria-valuetext="Turn {game.now.turn}: {@herds}"
+    style.width="calc({percent(game.latest.turn, span)}% + var(--thumb))"
+    min="0"
+    max={game.latest.turn}
+    value={game.now.turn}
+    on.input={slide(value)}
+    on.touchstart={land(browser.event_of(event.handle)?.as<TouchEvent>())}
+    on.touchmove={follow(browser.event_of(event.handle)?.as<TouchEvent>())}
+    on.pointercancel={if @finger != :away { @finger = :scrolling }}
+    on.touchend={lift()}
+    on.touchcancel={@finger = :away}
+  />
+}
+
+// Two fingers are for scrolling or zooming, even if one of them is off the chart.
+fn only_touch(event: TouchEvent?) -> Touch? {
+  [touch] = (try event).touches else return none
+  touch
 }
 
 fn points(side: Side) -> Text {

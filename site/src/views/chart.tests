@@ -102,6 +102,10 @@ fn stroke(tab: BrowserTab, turn: Int, path: [(F64, F64)]) {
   wait(500ms)
 }
 
+fn scroll_to_middle(tab: BrowserTab, part: Str) {
+  tab.scroll_by(css(".board"), 0.0, tab.bounding_box(css(part)).y - 400.0)
+}
+
 fn page_top(tab: BrowserTab) -> F64 { tab.bounding_box(css(".page")).y }
 
 test "a swipe from the chart only scrolls, and a tap or a sideways drag picks a turn" {
@@ -111,13 +115,12 @@ test "a swipe from the chart only scrolls, and a tap or a sideways drag picks a 
   wait(1s)
   (hint, picked) = (tab.texts(css(".prompt p")), squares_with(tab, "[aria-pressed=true]"))
   expect hint[0].starts_with("Hint: ") and picked != ""
-  tab.scroll_by(css(".board"), 0.0, 300.0)
+  scroll_to_middle(tab, ".plot")
   top = page_top(tab)
   stroke(tab, 2, [(0.0, 200.0)])
   expect tab.value("Shown turn") == "8" and page_top(tab) > top
   expect tab.texts(css(".prompt p")) == hint and squares_with(tab, "[aria-pressed=true]") == picked
 
-  tab.scroll_by(css(".board"), 0.0, 200.0)
   stroke(tab, 2, [])
   expect tab.is_visible("Looking back: turn 2 of 8.")
   stroke(tab, 2, [(place_of(tab, 4), 0.0)])
@@ -140,7 +143,17 @@ test "a swipe from the chart just after the last turn leaves the ending to open"
 }
 
 // The ways to scroll or zoom, and a touch that's interrupted.
-type Gesture = up | down | slanted | wobbly | bent | there_and_back | pinch | interrupted | wheel
+type Gesture =
+  | up
+  | down
+  | slanted
+  | wobbly
+  | bent
+  | there_and_back
+  | pinch
+  | wide_pinch
+  | interrupted
+  | wheel
 
 fn make(tab: BrowserTab, gesture: Gesture, target: Str, x: F64, y: F64) {
   if gesture == :wheel { return tab.scroll_by(target, 0.0, 80.0) }
@@ -148,15 +161,18 @@ fn make(tab: BrowserTab, gesture: Gesture, target: Str, x: F64, y: F64) {
   match gesture {
     :up => tab.finger_move(target, x, y - 120.0)
     :down => tab.finger_move(target, x, y + 60.0)
-    :slanted => tab.finger_move(target, x + 70.0, y - 100.0)
+    :slanted => tab.finger_move(target, x + 40.0, y - 50.0)
     :wobbly => for (across, up) in [(12.0, 0.0), (12.0, 120.0)] {
       tab.finger_move(target, x + across, y - up)
     }
-    :bent => for across in [0.0, 150.0] { tab.finger_move(target, x + across, y - 40.0) }
+    :bent => for across in [0.0, 50.0] { tab.finger_move(target, x + across, y - 40.0) }
     :there_and_back => for up in [60.0, -60.0] { tab.finger_move(target, x, y - up) }
-    :pinch => {
-      tab.finger_down(target, x + 10.0, y, finger: 2)
-      tab.finger_move(target, x + 90.0, y, finger: 2)
+    :pinch | :wide_pinch => {
+      // In a wide pinch, the other finger is off the part.
+      below_top = tab.bounding_box(target).y + y - page_top(tab)
+      gap = if gesture == :pinch { 0.0 } else { 90.0 }
+      tab.finger_down(css(".page"), x + 20.0, below_top - gap, finger: 2)
+      tab.finger_move(target, x + 45.0, y)
       tab.finger_up(finger: 2)
     }
     :interrupted | :wheel => return tab.cancel_touch()
@@ -176,10 +192,10 @@ test "no way of scrolling, from any part of the page, changes the shown turn or 
 
   // On the chart, these are an early turn, the middle one, the latest and one that's still to come.
   for (part, share) in [
-    (".plot", 0.1), (".plot", 0.35), (".plot", 0.7), (".plot", 0.9), (".board", 0.5),
-    (".timeline .controls", 0.1), ("#notes", 0.5), (".calendar", 0.8),
+    (".plot", 0.1), (".plot", 0.35), (".plot", 0.7), (".plot", 0.85), (".board", 0.5),
+    (".timeline .controls", 0.1), ("#notes", 0.5), (".herds", 0.5),
   ] {
-    tab.scroll_by(css(".page"), 0.0, tab.bounding_box(css(part)).y - 400.0)
+    scroll_to_middle(tab, part)
     make(tab, gesture, css(part), tab.bounding_box(css(part)).width * share, 30.0)
     wait(500ms)
     expect tab.screen() == before
