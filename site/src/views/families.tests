@@ -1,7 +1,10 @@
 import json
-import test_tabs { BrowserTab, becomes_true, css, role, wait }
+import test_tabs { BoundingBox, BrowserTab, becomes_true, css, role, wait }
 import ../art/silhouette { Form }
-import ../helpers { hatch_child, let_turns_pass, load_match, move_piece, squares_with, two_players }
+import ../helpers {
+  finished_match, hatch_child, is_inside, let_turns_pass, load_match, load_on_phone, move_piece,
+  squares_with, two_players,
+}
 import ../record { Record }
 import ../rules/helpers as rule_helpers { hatch }
 import ../rules/position { Play }
@@ -177,6 +180,31 @@ test "a founder's traits and fate can be read from the keyboard" {
   tab.press_in("Play again", "tab")
   wait(1s)
   expect tab.texts(role(:tooltip)) == ["Brute (size 4, stride 1, scales): drowned"]
+}
+
+const phone = BoundingBox { x: 0.0, y: 0.0, width: 390.0, height: 800.0 }
+const prowler = "Prowler (size 3, stride 1, scales): alive"
+
+fn ending_on_phone() -> BrowserTab {
+  tab = load_on_phone(finished_match())
+  tab.set_frame_rate(4)
+  wait(6s)
+  tab
+}
+
+test "a tap shows one animal's traits and fate, until a tap elsewhere" {
+  set_time_limit(120s)
+  tab = ending_on_phone()
+  tab.tap(role(:img, prowler))
+  wait(3s)
+  expect tab.texts(role(:tooltip)) == [prowler]
+  expect is_inside(tab.bounding_box(role(:tooltip)), phone)
+  tab.tap(css(".rust .member:nth-child(1 of .member)"))
+  wait(1s)
+  expect tab.texts(role(:tooltip)) == ["Brute (size 4, stride 1, scales): drowned"]
+  tab.tap(css("dialog h2"))
+  wait(1s)
+  expect tab.count(role(:tooltip)) == 0
 }
 
 test "with motion reduced, an emblem shows a child that hatches while the trees are open" {
