@@ -58,7 +58,7 @@ test "a move can be made from the keyboard" {
   expect squares_with(tab, ".piece.indigo") == "b1 e2 f1"
 }
 
-test "on every screen, Tab reaches every tooltip that a pointer can" {
+test "on every screen, Tab and a tap each show every tooltip that a mouse can, one at a time" {
   set_time_limit(120s)
   tab = two_players()
   tab.set_frame_rate(2)
@@ -75,7 +75,11 @@ test "on every screen, Tab reaches every tooltip that a pointer can" {
     tab.press("tab")
     wait(1s)
     if tab.count(css("[data-tip]:focus")) == 0 { continue }
-    expect tab.texts(role(:tooltip)).first() == tab.attribute(css(":focus"), "data-tip")
+    tip = tab.attribute(css(":focus"), "data-tip") else panic("it has a tip")
+    expect tab.texts(role(:tooltip)) == [tip]
+    tab.tap(css(":focus"))
+    wait(1s)
+    expect tab.texts(role(:tooltip)) == [tip]
     box = tab.bounding_box(css(":focus"))
     reached.add("{box.x} {box.y}")
   }

@@ -6,7 +6,7 @@ import ../helpers {
   squares_with, two_players,
 }
 import ../record { Record }
-import ../rules/helpers as rule_helpers { hatch }
+import ../rules/helpers as rule_helpers { hatch, move }
 import ../rules/position { Play }
 
 with test_tabs
@@ -205,6 +205,44 @@ test "a tap shows one animal's traits and fate, until a tap elsewhere" {
   tab.tap(css("dialog h2"))
   wait(1s)
   expect tab.count(role(:tooltip)) == 0
+}
+
+test "a tapped animal's words give way to the mouse's, and go with the trees" {
+  set_time_limit(120s)
+  tab = ending_on_phone()
+  tab.tap(role(:img, prowler))
+  tab.hover(css(".indigo .member:nth-child(1 of .member)"))
+  wait(1s)
+  expect tab.texts(role(:tooltip)) == ["Brute (size 4, stride 1, scales): drowned"]
+  tab.tap(role(:img, prowler))
+  wait(1s)
+  expect tab.texts(role(:tooltip)) == [prowler]
+  tab.press_in("Back to the board", "enter")
+  tab.press_in("Family trees", "enter")
+  wait(3s)
+  expect tab.count(role(:tooltip)) == 0
+}
+
+test "a tapped animal's words stay and keep true while the match goes on and the trees regrow" {
+  set_time_limit(120s)
+  tab = load_on_phone(dwindling_line(1))
+  tab.set_frame_rate(10)
+  tab.tap("Family trees")
+  wait(2s)
+  tab.tap(role(:img, prowler))
+  wait(200ms)
+  tab.store(:local, "match", json.encode(dwindling_line(2)))
+  for _ in 0..15 {
+    wait(100ms)
+    expect tab.texts(role(:tooltip)) == [prowler]
+    expect is_inside(tab.bounding_box(role(:tooltip)), phone)
+  }
+
+  // The plains flood as the Cretaceous ends, and Rust has died out by then unless it moves.
+  choices = dwindling_line(2).choices + [none, move("d7", "d6")] + List.filled(24, none)
+  tab.store(:local, "match", json.encode(Record { opponent: none, choices }))
+  wait(2s)
+  expect tab.texts(role(:tooltip)) == ["Prowler (size 3, stride 1, scales): drowned"]
 }
 
 test "with motion reduced, an emblem shows a child that hatches while the trees are open" {

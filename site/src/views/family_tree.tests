@@ -1,4 +1,4 @@
-import test_tabs { BoundingBox, BrowserTab, css, open_tab, wait }
+import test_tabs { BoundingBox, BrowserTab, css, open_tab, role, wait }
 import ../helpers { is_inside, load_match }
 import ../opponent/search { decide }
 import ../record { Record }
@@ -103,6 +103,44 @@ test "trees of every shape open whole, and in any window nothing overlaps or is 
       expect tab.bounding_boxes(css(".{side} .member")).all(box => is_inside(box, tree))
     }
   }
+}
+
+fn member(side: Str, number: Int) -> Text { css(".{side} .member:nth-child({number} of .member)") }
+
+test "in trees that scroll, a tap on any animal shows its own words, whole on the screen" {
+  set_time_limit(120s)
+  (shape, width, height) = each((Shape.broad, 320, 568), (Shape.full, 390, 800))
+  window = BoundingBox { x: 0.0, y: 0.0, width: F64(width), height: F64(height) }
+  tab = ending(:pangaea, position => grow_into(shape, position))
+  tab.resize(width, height)
+  wait(1s)
+  for side in ["indigo", "rust"] {
+    for number in 1..=tab.count(css(".{side} .member")) {
+      tab.tap(member(side, number))
+      wait(1s)
+      expect tab.texts(role(:tooltip)) == [tab.name_of(member(side, number))]
+      expect is_inside(tab.bounding_box(role(:tooltip)), window)
+      expect not tab.overflows_horizontally(role(:tooltip))
+    }
+  }
+}
+
+test "a swipe from an animal scrolls the trees either way, and shows no words" {
+  set_time_limit(120s)
+  (across, down) = each((-60.0, 0.0), (0.0, -60.0))
+  tab = ending(:pangaea, position => grow_into(:broad, position))
+  tab.resize(320, 568)
+  wait(1s)
+  before = tab.bounding_box(member("indigo", 1))
+  dialog = tab.bounding_box(css("dialog"))
+  (x, y) = (before.x + before.width / 2.0 - dialog.x, before.y + before.height / 2.0 - dialog.y)
+  tab.finger_down(css("dialog"), x, y)
+  tab.finger_move(css("dialog"), x + across, y + down)
+  tab.finger_up()
+  wait(1s)
+  after = tab.bounding_box(member("indigo", 1))
+  expect (after.x < before.x, after.y < before.y) == (across < 0.0, down < 0.0)
+  expect tab.count(role(:tooltip)) == 0
 }
 
 test "on a phone, the board's own labels can be read" {
