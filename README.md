@@ -41,7 +41,9 @@ As an age ends, a title card gives its toll for four seconds, or until a person 
 motion reduced, the card is still. The animals are drawn over the board's marks, so no ring hides a size.
 
 At 1280 by 850, both family trees open whole. In a smaller window they scroll and don't shrink, so none
-of their labels' type is under 10 pixels.
+of their labels' type is under 10 pixels. The mouse, Tab or a tap shows an animal's traits and fate there,
+one animal at a time. A tap's words stay until the next touch or click, until the mouse or Tab comes to an
+animal, or until the trees close.
 
 The page searches in a worker, which it has to download. If that fails, or there's no answer in two
 seconds, the page makes the same search by itself, and drops any late answer. So a reply or a hint comes
@@ -240,7 +242,8 @@ It's all under site/src.
 | searcher | The worker that the search runs in |
 | views/ | The markup, with a style sheet beside each file |
 
-It uses Stet's look, icons, dialogs and tooltips. It leaves out these parts:
+It uses Stet's look, icons, dialogs and tooltips. The tooltips don't answer a finger, so a tap's words are
+in widgets/floating. It leaves out these parts:
 
 - extra/tree_view draws rows that fold, where the family trees are pictures. They fit their dialog or
   scroll in it, at a size that can be read, so they aren't in extra/zoomable either.

@@ -9,7 +9,7 @@ import ../rules/calendar { turns_per_age }
 import ../rules/extinction { Cause }
 import ../words { verdict }
 import ./causes { CauseIcon }
-import ./family_tree { FamilyTree }
+import ./family_tree { FamilyTree, TappedTip }
 import ./morph { Morph, prefers_stillness }
 import ./trial_bar { TrialMark }
 
@@ -18,6 +18,7 @@ const milliseconds_per_row = 380.0
 pub view Families(on.close, on.look_back, on.rematch) {
   var growth = 0.0
   var room = 0.0
+  var tapped: Size? = none
 
   live lives = game.story.lives
   live layers = strata(@lives, max(1, game.now.turn.ceil_div(turns_per_age)))
@@ -38,7 +39,12 @@ pub view Families(on.close, on.look_back, on.rematch) {
     }
   }
 
-  <dialog.Dialog aria-label="Family trees" class="families" on.close={on.close()}>
+  <dialog.Dialog
+    aria-label="Family trees"
+    class="families"
+    on.close={on.close()}
+    on.pointerdown={@tapped = none}
+  >
     <header>
       if game.record.original is not none { <TrialMark/> }
       <h2>
@@ -54,7 +60,13 @@ pub view Families(on.close, on.look_back, on.rematch) {
       for side in Side.all {
         <section class={side.name}>
           <Summary side={side}/>
-          <FamilyTree side={side} strata={@layers} room={@room} growth={@growth}/>
+          <FamilyTree
+            side={side}
+            strata={@layers}
+            room={@room}
+            growth={@growth}
+            tapped={edit @tapped}
+          />
         </section>
       }
     </div>
@@ -62,7 +74,8 @@ pub view Families(on.close, on.look_back, on.rematch) {
       <span><i></i>"alive"</span>
       for cause in Cause.all { <span><CauseIcon cause={cause}/>{cause.name}</span> }
     </p>
-    <tooltips.Tooltips/>
+    <tooltips.Tooltips popup_class="resting-tip"/>
+    if @lives.first_where(it => it.id == @tapped) is some(life) { <TappedTip life={life}/> }
   </dialog.Dialog>
 }
 

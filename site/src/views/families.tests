@@ -185,16 +185,11 @@ test "a founder's traits and fate can be read from the keyboard" {
 const phone = BoundingBox { x: 0.0, y: 0.0, width: 390.0, height: 800.0 }
 const prowler = "Prowler (size 3, stride 1, scales): alive"
 
-fn ending_on_phone() -> BrowserTab {
+test "a tap shows one animal's traits and fate, until a tap elsewhere" {
+  set_time_limit(120s)
   tab = load_on_phone(finished_match())
   tab.set_frame_rate(4)
   wait(6s)
-  tab
-}
-
-test "a tap shows one animal's traits and fate, until a tap elsewhere" {
-  set_time_limit(120s)
-  tab = ending_on_phone()
   tab.tap(role(:img, prowler))
   wait(3s)
   expect tab.texts(role(:tooltip)) == [prowler]
@@ -207,9 +202,11 @@ test "a tap shows one animal's traits and fate, until a tap elsewhere" {
   expect tab.count(role(:tooltip)) == 0
 }
 
-test "a tapped animal's words give way to the mouse's, and go with the trees" {
+test "with a mouse and a touch screen, the one that was used last has the words" {
   set_time_limit(120s)
-  tab = ending_on_phone()
+  tab = load_match(finished_match())
+  tab.set_frame_rate(4)
+  wait(6s)
   tab.tap(role(:img, prowler))
   tab.hover(css(".indigo .member:nth-child(1 of .member)"))
   wait(1s)
@@ -217,6 +214,9 @@ test "a tapped animal's words give way to the mouse's, and go with the trees" {
   tab.tap(role(:img, prowler))
   wait(1s)
   expect tab.texts(role(:tooltip)) == [prowler]
+
+  // They go with the trees.
+  tab.point_at(css("dialog h2"), 1.0, 1.0)
   tab.press_in("Back to the board", "enter")
   tab.press_in("Family trees", "enter")
   wait(3s)

@@ -18,3 +18,6 @@ ellipse { fill: #ffe89a; stroke: #dba81f; stroke-width: 1.5 }
   paint-order: stroke;
   font-size: 11px;
 }
+
+/* The next tap or swipe goes through to the tree. */
+:global(#tapped-tip) { pointer-events: none }
