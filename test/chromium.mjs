@@ -101,6 +101,6 @@ function decode(png) {
     if (bytes[row] !== 0 && bytes[row] !== 2) throw new Error(`can't read PNG filter ${bytes[row]}`);
     if (bytes[row] === 2 && row > 0) for (let at = row + 1; at < row + stride; at++) bytes[at] += bytes[at - stride];
   }
-  const at = (x, y) => bytes.subarray(y * stride + 1 + x * step, y * stride + 4 + x * step);
+  const at = (x, y, start = y * stride + 1 + x * step) => [bytes[start], bytes[start + 1], bytes[start + 2]];
   return { width, height: png.readUInt32BE(20), at };
 }

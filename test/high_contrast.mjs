@@ -1,50 +1,108 @@
 #!/usr/bin/env node
 // Whatever can be read or told apart in ordinary colors has to be as plain with high contrast on, in
 // both schemes. Stet's page tests can't turn that on, so this measures pictures of the built page.
+import { readFileSync, readdirSync } from "node:fs";
 import { withTab } from "./chromium.mjs";
 
 const square = (name) => ({ column: name.charCodeAt(0) - 97, row: name[1] - 1 });
 const play = (from, to, mutation) => ({ from: square(from), to: square(to), mutation });
 const standoff = [play("d1", "d2"), play("d7", "d6"), play("d2", "d3"), play("d6", "d5"), play("d3", "c3", "smaller"), null];
+const waits = (turns) => Array(turns).fill(null);
 
-// Each scene loads a match between friends, and clicks what its steps select.
+// Animals die in all four ways.
+const saga = [
+  play("d1", "d2"), play("d7", "d6"), play("d2", "d3"), play("d6", "d5", "smaller"), play("d3", "d4", "more_plumage"), null,
+  play("d4", "d5"), play("f7", "f6", "bigger"), ...waits(2), ...["c3", "c4", "e4"].flatMap((nest) => [play("d3", nest, "more_plumage"), null]),
+  null, play("d6", "e6", "more_plumage"), ...waits(12),
+];
+const gondwana = (turns, ...more) => ({ world: "gondwana", choices: [...saga.slice(0, turns), ...more] });
+const glut = gondwana(0, ...["c2", "d2", "e2"].flatMap((nest) => [play("d1", nest, "bigger"), null]), ...waits(3));
+const trial = (turns) => ({ ...gondwana(turns), original: { choices: saga, tried_from: 0 } });
+const labeled = (label) => `[aria-label='${label}']`;
+const on = (name) => `button[data-square=${name}]`;
+
+// Each scene loads a match between friends, and clicks what its steps select. All that it has is
+// measured, and `shows` names a few things that have to be among that.
 const scenes = {
   "a preview and red marks": {
     match: { choices: standoff },
-    steps: [".age.era-2", "button[data-square=c3]"],
-    shows: ["24 food for each herd", "Floods the", "plains", "a", "7", "button.plain.risky.target without .risky", "span.gauge", "i.shown"],
+    steps: [".age.era-2", on("c3")],
+    shows: ["24 food for each herd", "Floods the", "plains", "a", "7", "without .risky", "span.gauge", "i.shown"],
   },
   "New match": {
     match: { choices: standoff },
-    steps: ["[aria-label='New match']", "[aria-label=Tethys]", "[aria-label=Keen]", "[aria-label=Rust]"],
-    shows: ["Tethys unchecked", "Keen unchecked", "Rust unchecked"],
+    steps: ["New match", "Tethys", "Keen", "Rust"].map(labeled),
+    shows: ["Tethys unchecked", "Keen unchecked", "Rust unchecked", "This replaces the match in progress."],
   },
+  "the opening": { match: {}, steps: [], shows: ["Too heavy for what's coming"] },
+  "a hint": { match: trial(4), steps: [".prompt button:nth-last-child(2)"], until: ".hinted", shows: ["without .hinted", "Trial"] },
+  "nests": { match: { choices: standoff }, steps: [on("c3"), "[data-mutation=smaller]"], shows: ["Pick an egg on the board to hatch it."] },
+  "guarded prey": { match: gondwana(5, play("d6", "e6", "bigger")), steps: [on("d4")], shows: ["without .occupied"] },
+  "an enemy's reach": { match: gondwana(5), steps: [on("d4")], shows: ["without .in-reach"] },
+  "a frost": { match: gondwana(20), steps: [], shows: ["The Jurassic ends", "without .frost"] },
+  "looking back at a famine": { match: glut, steps: [labeled("Back"), on("d2")], shows: ["Last turn", "without .short"] },
+  "the trees": { match: trial(30), steps: [labeled("Family trees")], shows: ["Founder", "without .dead"] },
+  "How to play": { match: {}, steps: [labeled("How to play")], shows: ["Survive"] },
+  "Keep this line": { match: trial(4), steps: [".trial button:last-child"], until: "dialog", shows: ["Drop the original"] },
+  "a phone": { match: trial(7), width: 390, steps: [on("d6")], shows: ["As before"] },
 };
 
-// This runs in the page. It lists the words, and the changes whose effect should be seen.
-function findProbes(wanted) {
-  const root = document.querySelector("dialog") ?? document.body;
-  const probes = [];
-  for (const element of root.querySelectorAll("*")) {
-    const kind = [element.localName, ...[...element.classList].sort()].join(".");
-    const box = element.getBoundingClientRect().toJSON();
-    const add = (name, flip) => probes.push({ name, box, flip });
+// These are the classes that the views turn on and off.
+const states = readdirSync("site/src", { recursive: true })
+  .filter((name) => name.endsWith(".stet"))
+  .flatMap((name) => [...readFileSync(`site/src/${name}`, "utf8").matchAll(/ class\.([\w-]+)=/g)].map((found) => found[1]));
+
+// This runs in the page. It lists the words, and each new kind of change whose effect should be seen:
+// hiding a shape, taking away a state, and giving the keyboard's focus.
+function findProbes(states, known) {
+  // The page is held still, so that no title card goes and no ending comes.
+  for (let timer = setTimeout(() => {}); timer > 0; timer--) clearTimeout(timer);
+  document.activeElement.blur();
+  document.head.appendChild(document.createElement("style")).textContent = "[data-hide=self], [data-hide=before]::before { visibility: hidden }";
+
+  const kindOf = (element) => [element.localName, ...[...element.classList].filter((it) => !it.startsWith("era-")).sort()].join(".");
+  const isInSight = (element, box) =>
+    box.width + box.height > 0 && box.right <= innerWidth && box.bottom <= innerHeight && !element.closest("#notes p:nth-child(n + 3)");
+
+  const seen = new Set(known);
+  window.probes = [];
+  for (const element of (document.querySelector("dialog") ?? document.body).querySelectorAll("*")) {
     for (const node of element.childNodes) {
       if (node.nodeType !== Node.TEXT_NODE || !node.data.trim()) continue;
       const range = new Range();
       range.selectNode(node);
-      const line = range.getClientRects()[0];
-      if (line) probes.push({ name: node.data.trim(), box: line.toJSON() });
+      const box = range.getClientRects()[0];
+      if (box && isInSight(element, box)) probes.push({ name: node.data.trim(), box });
     }
 
+    const box = element.getBoundingClientRect();
+    if (!isInSight(element, box)) continue;
+    const add = (change, flip) => {
+      const name = `${kindOf(element.parentElement)} > ${kindOf(element)} ${change}`.trim();
+      if (!seen.has(name)) probes.push({ name, box, flip });
+      seen.add(name);
+    };
+    const setting = (attribute, value) => {
+      const was = element.getAttribute(attribute);
+      return (isOn) => {
+        const now = isOn ? value : was;
+        if (now === null) element.removeAttribute(attribute);
+        else element.setAttribute(attribute, now);
+      };
+    };
+
+    const isPicture = element.matches("svg"), isInPicture = element.matches("svg *");
+    if (isPicture || (isInPicture ? element.matches("polyline, .branch, .dot") : !element.textContent.trim())) add("", setting("data-hide", "self"));
+    if (getComputedStyle(element, "::before").content !== "none") add("::before", setting("data-hide", "before"));
+    for (const state of states.filter((it) => element.classList.contains(it))) add(`without .${state}`, (isOn) => element.classList.toggle(state, !isOn));
+    for (const attribute of ["aria-current", "aria-pressed", "disabled"]) {
+      if ((element.getAttribute(attribute) ?? "false") !== "false") add(`without [${attribute}]`, setting(attribute, null));
+    }
     if (element.checked) add(`${element.ariaLabel} unchecked`, (isOn) => (element.checked = !isOn));
-    if (element.textContent.trim()) continue;
-    add(kind, (isOn) => (element.style.visibility = isOn ? "hidden" : ""));
-    for (const name of element.classList) add(`${kind} without .${name}`, (isOn) => element.classList.toggle(name, !isOn));
+    if (element.tabIndex >= 0) add("focused", (isOn) => (isOn ? element.focus({ focusVisible: true, preventScroll: true }) : element.blur()));
   }
 
-  window.probes = probes.filter(({ name }) => wanted.includes(name));
-  return window.probes.map(({ name, box, flip }) => ({ name, box, isWords: !flip }));
+  return probes.map(({ name, box, flip }) => ({ name, box: box.toJSON(), isWords: !flip }));
 }
 
 function pixels(picture, { left, top, right, bottom }, margin) {
@@ -56,7 +114,7 @@ function pixels(picture, { left, top, right, bottom }, margin) {
 }
 
 function luminance(color) {
-  const [red, green, blue] = [...color].map((byte) => (byte <= 10 ? byte / 3294.6 : ((byte / 255 + 0.055) / 1.055) ** 2.4));
+  const [red, green, blue] = color.map((byte) => (byte <= 10 ? byte / 3294.6 : ((byte / 255 + 0.055) / 1.055) ** 2.4));
   return 0.2126 * red + 0.7152 * green + 0.0722 * blue;
 }
 
@@ -70,8 +128,9 @@ function legibility(picture, box) {
 // How far a change moves the color of the tenth most changed pixel, so that a speck doesn't count.
 function difference(before, after, box) {
   const changed = pixels(after, box, 6);
-  const distances = pixels(before, box, 6).map((color, at) => Math.hypot(...[0, 1, 2].map((part) => color[part] - changed[at][part])));
-  return distances.sort((a, b) => b - a)[9] ?? 0;
+  const distances = Float32Array.from(pixels(before, box, 6), ([red, green, blue], at) =>
+    Math.hypot(red - changed[at][0], green - changed[at][1], blue - changed[at][2]));
+  return distances.sort().at(-10);
 }
 
 async function click(tab, selector) {
@@ -83,18 +142,20 @@ async function measure(tab, forced, scheme) {
   const media = { "forced-colors": forced, "prefers-color-scheme": scheme, "prefers-reduced-motion": "reduce" };
   await tab.send("Emulation.setEmulatedMedia", { features: Object.entries(media).map(([name, value]) => ({ name, value })) });
   const results = new Map();
-  for (const [scene, { match, steps, shows }] of Object.entries(scenes)) {
-    await tab.send("Emulation.setDeviceMetricsOverride", { width: 1280, height: 850, deviceScaleFactor: 1, mobile: false });
+  for (const [scene, { match, width = 1280, steps, until = "main" }] of Object.entries(scenes)) {
+    await tab.send("Emulation.setDeviceMetricsOverride", { width, height: width < 1280 ? 1400 : 850, deviceScaleFactor: 1, mobile: false });
     await tab.open({ match: JSON.stringify(match) });
     for (const selector of steps) await click(tab, selector);
-    const probes = await tab.run(findProbes, shows);
+    await tab.waitFor(until);
+    const probes = await tab.run(findProbes, states, [...results.values()].map(({ name }) => name));
     const before = await tab.picture();
     for (const [index, { name, box, isWords }] of probes.entries()) {
       const flip = (isOn) => tab.run((index, isOn) => void window.probes[index].flip(isOn), index, isOn);
       if (!isWords) await flip(true);
       const strength = isWords ? legibility(before, box) : difference(before, await tab.picture(), box);
       if (!isWords) await flip(false);
-      results.set(`${scene} ${index} ${name}`, { scene, name, isWords, strength });
+      const repeats = probes.slice(0, index).filter((it) => it.name === name).length;
+      results.set(`${scene} ${name} ${repeats}`, { scene, name, isWords, strength });
     }
   }
   return results;
@@ -117,7 +178,12 @@ for (const [key, { scene, name, isWords, strength }] of plain) {
 
 for (const [scene, { shows }] of Object.entries(scenes)) {
   const names = plain.filter(([, it]) => it.scene === scene).map(([, it]) => it.name);
-  for (const name of shows.filter((it) => !names.includes(it))) faults.add(`${scene}: "${name}" doesn't show in ordinary colors`);
+  for (const name of shows.filter((it) => !names.some((name) => name === it || name.endsWith(` ${it}`)))) faults.add(`${scene}: "${name}" doesn't show in ordinary colors`);
+}
+
+// These only animate a dot, reorder a phone's panels, and fade out prey that's under its hunter.
+for (const state of states.filter((it) => !["thinking", "past", "eaten"].includes(it))) {
+  if (!plain.some(([, { name }]) => name.endsWith(` without .${state}`))) faults.add(`no scene shows .${state}`);
 }
 
 for (const fault of faults) console.log(fault);
