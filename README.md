@@ -8,7 +8,7 @@ It's a page of HTML and SVG, written in Stet. Stet's pages are experimental, and
 tried only in Chromium.
 
     stet run --watch    # serves it at http://127.0.0.1:8080, with Node 22.15 or later
-    stet test           # some of the tests need Chromium
+    stet test           # some of the tests need Chromium, and --scripts adds high contrast
     stet prove
     stet release        # writes the site to site/dist
 
@@ -44,6 +44,10 @@ At 1280 by 850, both family trees open whole. In a smaller window they scroll an
 of their labels' type is under 10 pixels. The mouse, Tab or a tap shows an animal's traits and fate there,
 one animal at a time. A tap's words stay until the next touch or click, until the mouse or Tab comes to an
 animal, or until the trees close.
+
+With high contrast on (forced colors), in either scheme, all that can be read or told apart in ordinary
+colors still can. Words and controls take your colors, and what's present or picked has a thick ring. The
+board, the chart, the gauges, the trees and the other pictures keep their own colors.
 
 The page searches in a worker, which it has to download. If that fails, or there's no answer in two
 seconds, the page makes the same search by itself, and drops any late answer. So a reply or a hint comes

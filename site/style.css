@@ -36,3 +36,19 @@ h2, h3 { font-family: var(--font-heading) }
 @media (prefers-reduced-motion: reduce) {
   * { animation-duration: 0s !important; transition-duration: 0s !important }
 }
+
+/* With high contrast, words and controls take the player's colors. A picture or a sign whose own colors
+   mean something keeps them, along with the ground that they were chosen for. Each view sees to its own. */
+@media (forced-colors: active) {
+  /* The look would let these keep their backgrounds, under words of another color. */
+  button:is([aria-current="step"], [aria-pressed="true"]) { forced-color-adjust: inherit; color: inherit }
+
+  /* Tints and shadows are gone, so what's present or picked has a ring. */
+  [aria-current="step"], .egg[aria-pressed="true"], label:has(:checked) {
+    position: relative;
+
+    &::after { content: ""; position: absolute; inset: -1px; border: 4px solid Highlight; border-radius: inherit; pointer-events: none }
+  }
+
+  button:disabled:not(.bygone) { opacity: 0.7 }
+}

@@ -21,7 +21,7 @@ export async function withTab(site, use) {
   await once(server.listen(0, "127.0.0.1"), "listening");
 
   const profile = mkdtempSync(join(tmpdir(), "chromium-"));
-  const flags = ["--headless", "--remote-debugging-pipe", "--disable-lcd-text", `--user-data-dir=${profile}`];
+  const flags = ["--headless", "--remote-debugging-pipe", "--disable-gpu", "--disable-lcd-text", `--user-data-dir=${profile}`];
   if (process.env.STET_NO_BROWSER_SANDBOX === "1") flags.push("--no-sandbox");
   const browser = spawn(process.env.CHROME_PATH ?? "chromium", flags, { stdio: ["ignore", "ignore", "ignore", "pipe", "pipe"] });
   const closed = once(browser, "close");

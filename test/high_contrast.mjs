@@ -41,6 +41,7 @@ const scenes = {
   "an enemy's reach": { match: gondwana(5), steps: [on("d4")], shows: ["without .in-reach"] },
   "a frost": { match: gondwana(20), steps: [], shows: ["The Jurassic ends", "without .frost"] },
   "looking back at a famine": { match: glut, steps: [labeled("Back"), on("d2")], shows: ["Last turn", "without .short"] },
+  "looking back at children": { match: gondwana(1), steps: [labeled("Back"), on("d1")], shows: ["without .bygone"] },
   "the trees": { match: trial(30), steps: [labeled("Family trees")], shows: ["Founder", "without .dead"] },
   "How to play": { match: {}, steps: [labeled("How to play")], shows: ["Survive"] },
   "Keep this line": { match: trial(4), steps: [".trial button:last-child"], until: "dialog", shows: ["Drop the original"] },

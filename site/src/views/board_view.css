@@ -18,3 +18,7 @@ text { fill: #e6f6f6; font-size: 13px; text-anchor: middle }
 @media (max-width: 46rem) {
   text { font-size: 23px }
 }
+
+@media (forced-colors: active) {
+  .board { forced-color-adjust: none }
+}

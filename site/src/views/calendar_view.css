@@ -42,3 +42,9 @@ b { padding: 0 0.25rem; border-radius: 0.25rem; background: var(--ground); font-
   .age { grid-template-columns: 3.4rem 1fr; grid-template-rows: auto 1fr; row-gap: 0; padding-block: 0.25rem }
   .terms { line-height: 1.25 }
 }
+
+@media (forced-colors: active) {
+  .countdown, b { forced-color-adjust: none }
+  b { color: var(--ink) }
+  .leaf { color: inherit }
+}

@@ -19,3 +19,8 @@ input { position: absolute; left: calc(var(--thumb) / -2); max-width: none; heig
 input::-webkit-slider-runnable-track { background: none }
 input::-webkit-slider-thumb { appearance: none; width: var(--thumb); border: 0; background: none; box-shadow: none }
 input::-moz-range-thumb { width: var(--thumb); border: 0; background: none }
+
+@media (forced-colors: active) {
+  .chart { forced-color-adjust: none; border-radius: 2px; background: var(--sheet); box-shadow: 0 0 0 2px var(--sheet) }
+  input:focus-visible { outline-color: var(--ink); outline-offset: -2px }
+}

@@ -17,3 +17,8 @@ small {
   line-height: 1.3;
   color: var(--faint-ink);
 }
+
+/* The focus has to show inside the shown turn's ring. */
+@media (forced-colors: active) {
+  button[aria-current="step"] { outline-offset: -6px }
+}

@@ -5,3 +5,7 @@
 .hide { fill: var(--side) }
 .plume { fill: var(--side-plume); stroke: var(--side); stroke-width: 1.4; stroke-linejoin: round; paint-order: stroke }
 .eye { fill: #fffaf0 }
+
+@media (forced-colors: active) {
+  .portrait { border-radius: 0.4rem; background: var(--sheet) }
+}

@@ -23,3 +23,8 @@ h3 { margin: 0; font-size: 1.3rem; color: var(--side) }
 
 /* A mouse may be resting on one animal while a finger taps another. */
 .families:has(:global(#tapped-tip)) :global(.resting-tip) { display: none }
+
+@media (forced-colors: active) {
+  .summary :global(svg) { border-radius: 0.4rem; background: var(--sheet) }
+  .key i { forced-color-adjust: none }
+}

@@ -20,3 +20,7 @@
 
 .signs { margin: 0.3rem 0 0; padding: 0; list-style: none }
 .signs li { display: grid; grid-template-columns: 1.6rem 1fr }
+
+@media (forced-colors: active) {
+  .stage { forced-color-adjust: none }
+}

@@ -15,3 +15,9 @@ i { width: 0.85rem; height: 1.1rem; border: 1.5px solid; border-radius: 50% / 62
 .gauge { display: block; height: 5px; margin: 0.15rem 0; overflow: hidden; border-radius: 3px; background: var(--rule) }
 .gauge span { display: block; height: 100%; background: #4d8a3c; transition: width 0.4s }
 .short .gauge span { background: var(--alarm) }
+
+@media (forced-colors: active) {
+  h2::before { content: ""; forced-color-adjust: none; display: inline-block; width: 0.7rem; height: 0.7rem; margin-right: 0.35rem; border: 1px solid CanvasText; border-radius: 50%; background: var(--side) }
+  i:not(.spent) { background: CanvasText }
+  .gauge { forced-color-adjust: none; outline: 1px solid CanvasText }
+}

@@ -17,3 +17,9 @@ p { margin: 0.4rem 0 0; font-size: 0.85rem; line-height: 1.35 }
   .inspector { order: -1; display: grid; padding: 0 0.5rem 0.5rem }
   .specimen, .habits { order: 1; margin-top: 0.5rem }
 }
+
+@media (forced-colors: active) {
+  .trait i { border: 1px solid }
+  .trait .filled { background: CanvasText }
+  .red-mark { forced-color-adjust: none }
+}

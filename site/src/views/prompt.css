@@ -18,3 +18,7 @@ button:hover:enabled { border-color: var(--side) }
 }
 
 @keyframes think { to { scale: 0.5 } }
+
+@media (forced-colors: active) {
+  .prompt::before { forced-color-adjust: none; border: 1px solid CanvasText }
+}

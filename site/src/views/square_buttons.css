@@ -9,7 +9,7 @@
   grid-template: repeat(7, minmax(0, 1fr)) / repeat(7, minmax(0, 1fr));
 }
 
-button { position: relative; min-width: 0; min-height: 0; border-radius: 14%; background: none }
+button { position: relative; min-width: 0; min-height: 0; border: 0; border-radius: 14%; background: none }
 button:hover { background: #ffffff26 }
 button:focus-visible { outline: 3px solid var(--ink); outline-offset: -1px }
 button[aria-pressed="true"] { box-shadow: inset 0 0 0 3px #fff, 0 0 0 2px var(--ink) }
