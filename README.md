@@ -219,6 +219,12 @@ saving and loading. The one exception is the last item below.
   brings up no title card or ending. Two tabs that play, look back and try lines follow a plain model.
 - That the timeline works by keys, pointer and touch, and is in sight with the board at 1280 by 850 and
   390 by 800. The same goes for As before and the original's note.
+- That no swipe, pinch or turn of the wheel changes what the page shows. Touch is emulated, and hasn't been
+  tried on a real phone. A touch that stops a coasting page was only tried by hand.
+- That New match warns in every trial, and that no other control begins a match while it warns.
+- That Tab and a tap show each animal's words in the trees, one at a time, and a tap's are whole on the screen.
+- That high contrast hides nothing. test/high_contrast.mjs measures the words, shapes, states and focus
+  rings of fourteen scenes in Chromium's two emulated schemes, against the same in ordinary colors.
 - That one press of As before takes one turn at most, that it's off while looking back, and the words
   after "Originally:".
 - That a prey's size is drawn over its ring. The test goes by the order of drawing, and not by pixels.
@@ -234,7 +240,7 @@ saving and loading. The one exception is the last item below.
 
 ## The code
 
-It's all under site/src.
+It's all under site/src, apart from the script in test/.
 
 | Where | What |
 |-|-|
