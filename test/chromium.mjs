@@ -63,9 +63,11 @@ function tabAt(origin, send) {
     await waitFor("main");
   }
 
-  async function picture() {
-    const { data } = await send("Page.captureScreenshot", { optimizeForSpeed: true });
-    return decode(Buffer.from(data, "base64"));
+  // A picture of this part of the window.
+  async function picture({ x, y, width, height }) {
+    const { data } = await send("Page.captureScreenshot", { clip: { x, y, width, height, scale: 1 }, optimizeForSpeed: true });
+    const colorAt = decode(Buffer.from(data, "base64"));
+    return (across, down) => colorAt(across - x, down - y);
   }
 
   return { send, run, waitFor, open, picture };
@@ -87,7 +89,7 @@ function connect(input, output) {
     });
 }
 
-// Reads a screenshot's PNG, whose `at` gives a point's red, green and blue.
+// Reads a screenshot's PNG, and gives a function from a point to its color, as 0xRRGGBB.
 function decode(png) {
   const width = png.readUInt32BE(16), step = png[25] === 6 ? 4 : 3, stride = 1 + width * step;
   const parts = [];
@@ -101,6 +103,5 @@ function decode(png) {
     if (bytes[row] !== 0 && bytes[row] !== 2) throw new Error(`can't read PNG filter ${bytes[row]}`);
     if (bytes[row] === 2 && row > 0) for (let at = row + 1; at < row + stride; at++) bytes[at] += bytes[at - stride];
   }
-  const at = (x, y, start = y * stride + 1 + x * step) => [bytes[start], bytes[start + 1], bytes[start + 2]];
-  return { width, height: png.readUInt32BE(20), at };
+  return (x, y) => bytes.readUIntBE(y * stride + 1 + x * step, 3);
 }

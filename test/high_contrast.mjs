@@ -55,8 +55,9 @@ const states = readdirSync("site/src", { recursive: true })
 
 // This runs in the page. It lists the words, and each new kind of change whose effect should be seen:
 // hiding a shape, taking away a state, and giving the keyboard's focus.
-function findProbes(states, known) {
-  // The page is held still, so that no title card goes and no ending comes.
+async function findProbes(states, known) {
+  // Once it's laid out, the page is held still, so that no title card goes and no ending comes.
+  for (let frame = 0; frame < 3; frame++) await new Promise(requestAnimationFrame);
   for (let timer = setTimeout(() => {}); timer > 0; timer--) clearTimeout(timer);
   document.activeElement.blur();
   document.head.appendChild(document.createElement("style")).textContent = "[data-hide=self], [data-hide=before]::before { visibility: hidden }";
@@ -103,35 +104,44 @@ function findProbes(states, known) {
     if (element.tabIndex >= 0) add("focused", (isOn) => (isOn ? element.focus({ focusVisible: true, preventScroll: true }) : element.blur()));
   }
 
-  return probes.map(({ name, box, flip }) => ({ name, box: box.toJSON(), isWords: !flip }));
+  // A change may show just outside its element, as an outline does.
+  return probes.map(({ name, box, flip }) => {
+    const margin = flip ? 6 : 0;
+    const x = Math.max(0, Math.ceil(box.left - margin)), right = Math.min(innerWidth, Math.floor(box.right + margin));
+    const y = Math.max(0, Math.ceil(box.top - margin)), bottom = Math.min(innerHeight, Math.floor(box.bottom + margin));
+    return { name, box: { x, y, width: right - x, height: bottom - y }, isWords: !flip };
+  });
 }
 
-function pixels(picture, { left, top, right, bottom }, margin) {
-  const found = [];
-  for (let y = Math.max(0, Math.ceil(top - margin)); y < Math.min(picture.height, Math.floor(bottom + margin)); y++) {
-    for (let x = Math.max(0, Math.ceil(left - margin)); x < Math.min(picture.width, Math.floor(right + margin)); x++) found.push(picture.at(x, y));
-  }
-  return found;
+function eachPoint({ x, y, width, height }, visit) {
+  for (let down = y; down < y + height; down++) for (let across = x; across < x + width; across++) visit(across, down);
 }
+
+const channels = (color) => [color >> 16, (color >> 8) & 255, color & 255];
 
 function luminance(color) {
-  const [red, green, blue] = color.map((byte) => (byte <= 10 ? byte / 3294.6 : ((byte / 255 + 0.055) / 1.055) ** 2.4));
+  const [red, green, blue] = channels(color).map((byte) => (byte <= 10 ? byte / 3294.6 : ((byte / 255 + 0.055) / 1.055) ** 2.4));
   return 0.2126 * red + 0.7152 * green + 0.0722 * blue;
 }
 
 // The contrast ratio between a line's ink and what's behind most of it.
 function legibility(picture, box) {
-  const levels = pixels(picture, box, 0).map((color) => luminance(color) + 0.05).sort((a, b) => a - b);
+  const found = [];
+  eachPoint(box, (x, y) => found.push(luminance(picture(x, y)) + 0.05));
+  const levels = new Float32Array(found).sort();
   const ground = levels[levels.length >> 1];
   return Math.max(levels.at(-1) / ground, ground / levels[0]);
 }
 
 // How far a change moves the color of the tenth most changed pixel, so that a speck doesn't count.
 function difference(before, after, box) {
-  const changed = pixels(after, box, 6);
-  const distances = Float32Array.from(pixels(before, box, 6), ([red, green, blue], at) =>
-    Math.hypot(red - changed[at][0], green - changed[at][1], blue - changed[at][2]));
-  return distances.sort().at(-10);
+  const distances = [];
+  eachPoint(box, (x, y) => {
+    if (before(x, y) === after(x, y)) return;
+    const [was, now] = [channels(before(x, y)), channels(after(x, y))];
+    distances.push(Math.sqrt(was.reduce((sum, level, part) => sum + (level - now[part]) ** 2, 0)));
+  });
+  return new Float32Array(distances).sort().at(-10) ?? 0;
 }
 
 async function click(tab, selector) {
@@ -144,16 +154,17 @@ async function measure(tab, forced, scheme) {
   await tab.send("Emulation.setEmulatedMedia", { features: Object.entries(media).map(([name, value]) => ({ name, value })) });
   const results = new Map();
   for (const [scene, { match, width = 1280, steps, until = "main" }] of Object.entries(scenes)) {
-    await tab.send("Emulation.setDeviceMetricsOverride", { width, height: width < 1280 ? 1400 : 850, deviceScaleFactor: 1, mobile: false });
+    const height = width < 1280 ? 1400 : 850;
+    await tab.send("Emulation.setDeviceMetricsOverride", { width, height, deviceScaleFactor: 1, mobile: false });
     await tab.open({ match: JSON.stringify(match) });
     for (const selector of steps) await click(tab, selector);
     await tab.waitFor(until);
     const probes = await tab.run(findProbes, states, [...results.values()].map(({ name }) => name));
-    const before = await tab.picture();
+    const before = await tab.picture({ x: 0, y: 0, width, height });
     for (const [index, { name, box, isWords }] of probes.entries()) {
       const flip = (isOn) => tab.run((index, isOn) => void window.probes[index].flip(isOn), index, isOn);
       if (!isWords) await flip(true);
-      const strength = isWords ? legibility(before, box) : difference(before, await tab.picture(), box);
+      const strength = isWords ? legibility(before, box) : difference(before, await tab.picture(box), box);
       if (!isWords) await flip(false);
       const repeats = probes.slice(0, index).filter((it) => it.name === name).length;
       results.set(`${scene} ${name} ${repeats}`, { scene, name, isWords, strength });
