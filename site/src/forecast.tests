@@ -1,7 +1,6 @@
-import json
 import random
 import test_tabs { BrowserTab, css, open_tab }
-import ./helpers { hatch_child, load_match, square, squares_with }
+import ./helpers { hatch_child, load_match, save_elsewhere, square, squares_with }
 import ./opponent/search { decide }
 import ./record { Record }
 import ./rules/board { Side }
@@ -147,6 +146,6 @@ test "a preview is dropped if another tab plays past its age" {
   tab = hungry_herd()
   tab.click(css(".age.era-1"))
   later = Record { opponent: none, choices: crowded_match(:pangaea, 4) }
-  tab.store(:local, "match", json.encode(later))
+  save_elsewhere(tab, later)
   expect tab.screen() == open_tab("/").screen()
 }

@@ -1,8 +1,8 @@
-import json
 import random
-import test_tabs { BrowserTab, css, open_tab, wait }
+import test_tabs { css, open_tab, wait }
 import ./helpers {
-  begin, egg, hatch_child, load_match, move_piece, saved_match, square, squares_with, two_players,
+  begin, egg, hatch_child, load_match, load_text, move_piece, save_elsewhere, saved_match, square,
+  squares_with, two_players,
 }
 import ./rules/helpers as rule_helpers { hatch, move }
 
@@ -58,16 +58,11 @@ test "two tabs share a match, and the page replies once though both are thinking
   expect second.is_disabled("Undo")
 }
 
-// A tab that's frozen doesn't hear what another tab saves.
-fn save_unheard(tab: BrowserTab, newer: Record) {
-  tab.store(:local, "match", json.encode(newer), is_heard: false)
-}
-
 test "a reply from a tab that fell behind doesn't erase the turns played since" {
   tab = load_match(Record { opponent: :gentle })
   tab.click("Wait")
   newer = Record { opponent: :gentle, choices: List.filled(12, none) }
-  save_unheard(tab, newer)
+  save_elsewhere(tab, newer, is_heard: false)
   wait(5s)
   expect saved_match(tab).choices.size == 12
   expect tab.count(css(".chronicle small")) == 0
@@ -90,7 +85,7 @@ test "whatever a tab that fell behind does, it keeps the newer match and catches
 
   tab = load_match(shown)
   tab.set_frame_rate(2)
-  save_unheard(tab, newer)
+  save_elsewhere(tab, newer, is_heard: false)
   match step {
     :move => move_piece(tab, "b1", "b2")
     :hatch => hatch_child(tab, "b1", "smaller", "b2")
@@ -105,10 +100,8 @@ test "whatever a tab that fell behind does, it keeps the newer match and catches
 }
 
 test "a saved match that breaks the rules is played on from its last legal turn" {
-  tab = open_tab("/")
   leap = `{"from":{"column":3,"row":0},"to":{"column":3,"row":4}}`
-  tab.store(:local, "match", each("\{\"choices\":[{leap}]}", "nonsense"))
-  tab.reload()
+  tab = load_text(each("\{\"choices\":[{leap}]}", "nonsense"))
   expect squares_with(tab, ".piece") == opening
   move_piece(tab, "d1", "d2")
   expect squares_with(tab, ".piece.indigo") == "b1 d2 f1"
@@ -190,20 +183,13 @@ test "each new match gets a seed of its own" {
 }
 
 test "a match that the first release saved still opens" {
-  tab = open_tab("/")
   child = `{"from":{"column":3,"row":0},"to":{"column":3,"row":1},"mutation":"smaller"}`
-  tab.store(
-    :local,
-    "match",
-    `{"world":"tethys","opponent":"keen","seed":7,"choices":[` + child + ",null]}",
-  )
-  tab.reload()
+  tab = load_text(`{"world":"tethys","opponent":"keen","seed":7,"choices":[` + child + ",null]}")
   expect tab.is_visible("d2, plains: Indigo Prowler, size 3, stride 1, scales")
   expect tab.is_visible("The calendar of Tethys") and tab.is_visible("the page, keen")
 }
 
 test "a match that was saved without a side opens on the same board, with the player as Indigo" {
-  tab = open_tab("/")
   turns = [
     `{"from":{"column":3,"row":0},"to":{"column":3,"row":1},"mutation":"smaller"}`,
     `{"from":{"column":3,"row":6},"to":{"column":3,"row":5},"mutation":"smaller"}`,
@@ -211,8 +197,7 @@ test "a match that was saved without a side opens on the same board, with the pl
     `{"from":{"column":3,"row":5},"to":{"column":4,"row":4},"mutation":"more_plumage"}`,
   ]
   heading = `{"world":"pangaea","opponent":"gentle","seed":274785,"choices":[`
-  tab.store(:local, "match", heading + turns.join(",") + "]}")
-  tab.reload()
+  tab = load_text(heading + turns.join(",") + "]}")
   wait(5s)
   expect squares_with(tab, ".piece.indigo") == "c2 d1 d2 f1"
   expect squares_with(tab, ".piece.rust") == "b7 d6 d7 e5 f7"

@@ -55,20 +55,38 @@ pub fn saved_match(tab: BrowserTab) -> Record {
   json.try_decode<Record>(text) else panic("the saved match can't be read")
 }
 
-pub fn load_match(record: Record) -> BrowserTab {
+// Saves a match as another tab would. A tab that's frozen doesn't hear of it, and falls behind.
+pub fn save_elsewhere(tab: BrowserTab, record: Record, is_heard: Bool = true) {
+  tab.store(:local, "match", json.encode(record), is_heard: is_heard)
+}
+
+// Opens the page on any saved text, such as an earlier version's or a damaged one.
+pub fn load_text(saved: Str) -> BrowserTab {
   tab = open_tab("/")
-  tab.store(:local, "match", json.encode(record))
+  tab.store(:local, "match", saved)
   tab.reload()
+  tab
+}
+
+pub fn load_match(record: Record) -> BrowserTab { load_text(json.encode(record)) }
+
+pub fn load_on_desktop(record: Record) -> BrowserTab {
+  tab = load_match(record)
+  tab.resize(1280, 850)
   tab
 }
 
 pub fn load_on_phone(record: Record) -> BrowserTab {
   tab = open_blank_tab()
   tab.add_touch_screen()
-  tab.store(:local, "match", json.encode(record))
+  save_elsewhere(tab, record)
   tab.visit("/")
   tab.resize(390, 800)
   tab
+}
+
+pub fn window_of(width: Int, height: Int) -> BoundingBox {
+  BoundingBox { x: 0.0, y: 0.0, width: F64(width), height: F64(height) }
 }
 
 pub fn is_inside(inner: BoundingBox, outer: BoundingBox) -> Bool {

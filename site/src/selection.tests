@@ -1,7 +1,7 @@
 import test_tabs { BrowserTab, css, wait }
 import ./helpers {
-  egg, go_to_turn, hatch_child, let_turns_pass, load_match, move_piece, saved_match, square,
-  squares_with, two_players,
+  egg, go_to_turn, let_turns_pass, load_match, move_piece, saved_match, square, squares_with,
+  two_players,
 }
 import ./opponent/search { decide }
 import ./record { Record }

@@ -1,7 +1,6 @@
-import json
 import test_tabs { css, wait }
 import ../record { Record }
-import ../helpers { let_turns_pass, load_match, saved_match, two_players }
+import ../helpers { let_turns_pass, load_match, save_elsewhere, saved_match, two_players }
 
 with test_tabs
 
@@ -21,11 +20,7 @@ test "each title card has its own four seconds, with motion or without" {
   tab.set_frame_rate(2)
   if each(false, true) { tab.set_reduced_motion(true) }
   for (turns, title) in [(10, "The Triassic ends"), (20, "The Jurassic ends")] {
-    tab.store(:local, "match", json.encode(Record {
-      opponent: none,
-      choices: List.filled(turns, none),
-    }))
-
+    save_elsewhere(tab, Record { opponent: none, choices: List.filled(turns, none) })
     wait(3500ms)
     expect tab.texts(css(".title-card strong")) == [title]
   }

@@ -1,8 +1,7 @@
-import json
-import test_tabs { BoundingBox, BrowserTab, css, open_blank_tab, open_tab, wait }
+import test_tabs { BrowserTab, css, open_tab, wait }
 import ../helpers {
-  begin, hatch_child, is_inside, load_match, move_piece, saved_match, square, squares_with,
-  try_from,
+  begin, hatch_child, is_inside, load_match, load_on_desktop, load_on_phone, move_piece,
+  save_elsewhere, saved_match, square, squares_with, try_from, window_of,
 }
 import ../record { Original, Record }
 import ../rules/helpers as rule_helpers { hatch, move }
@@ -177,7 +176,7 @@ test "in a tab that fell behind, it only catches up" {
   trial = hunt().tried_from(2)
   newer = each(trial.with_turn(2, none), trial.cut(1), trial.without_original(), hunt())
   tab = load_match(trial)
-  tab.store(:local, "match", json.encode(newer), is_heard: false)
+  save_elsewhere(tab, newer, is_heard: false)
   tab.click("As before")
   expect saved_match(tab) == newer and tab.value("Shown turn") == "{newer.choices.size}"
 }
@@ -196,16 +195,12 @@ fn wordy_match() -> Record {
 test "the board, the timeline, the button and the note are in sight together, and stay put" {
   set_time_limit(120s)
   (width, height) = each((1280, 850), (390, 800))
-  window = BoundingBox { x: 0.0, y: 0.0, width: F64(width), height: F64(height) }
+  window = window_of(width, height)
   original = each(hunt(), wordy_match())
 
   // A touch screen makes every button taller.
   is_phone = width == 390
-  tab = open_blank_tab()
-  if is_phone { tab.add_touch_screen() }
-  tab.visit("/")
-  tab.resize(width, height)
-  tab.store(:local, "match", json.encode(original))
+  tab = if is_phone { load_on_phone(original) } else { load_on_desktop(original) }
   try_from(tab, 0)
   parts = css(".board, .timeline, .prompt button")
   at_start = tab.bounding_boxes(parts)

@@ -1,8 +1,7 @@
-import json
-import test_tabs { BoundingBox, BrowserTab, css, open_blank_tab, wait }
+import test_tabs { BrowserTab, css, wait }
 import ../helpers {
-  finished_match, go_to_turn, is_inside, let_turns_pass, load_match, load_on_phone, square,
-  squares_with, two_players,
+  finished_match, go_to_turn, is_inside, let_turns_pass, load_match, load_on_desktop, load_on_phone,
+  square, squares_with, two_players, window_of,
 }
 import ../record { Record }
 
@@ -53,11 +52,8 @@ test "the keys move along the chart, and a step that reaches its end hands them 
 test "a click or a touch on the chart shows the turn there, and marks it" {
   set_time_limit(120s)
   is_phone = each(false, true)
-  tab = open_blank_tab()
-  if is_phone { tab.add_touch_screen() }
-  tab.visit("/")
-  if is_phone { tab.resize(390, 800) } else { tab.resize(1280, 850) }
-  tab.store(:local, "match", json.encode(finished_match().cut(16)))
+  record = finished_match().cut(16)
+  tab = if is_phone { load_on_phone(record) } else { load_on_desktop(record) }
   plot = tab.bounding_box(css(".plot"))
 
   // The chart runs to the end of the Jurassic, which the match hasn't reached.
@@ -210,7 +206,7 @@ test "no way of scrolling, from any part of the page, changes the shown turn or 
 test "the whole board and the timeline are in sight together, and a step moves neither" {
   set_time_limit(120s)
   (width, height) = each((1280, 850), (390, 800))
-  window = BoundingBox { x: 0.0, y: 0.0, width: F64(width), height: F64(height) }
+  window = window_of(width, height)
   tab = load_match(each(finished_match(), finished_match().tried_from(20)))
   tab.resize(width, height)
   parts = css(".board, .timeline")

@@ -1,9 +1,8 @@
-import json
-import test_tabs { BoundingBox, BrowserTab, becomes_true, css, role, wait }
+import test_tabs { BrowserTab, becomes_true, css, role, wait }
 import ../art/silhouette { Form }
 import ../helpers {
   finished_match, hatch_child, is_inside, let_turns_pass, load_match, load_on_phone, move_piece,
-  squares_with, two_players,
+  save_elsewhere, squares_with, two_players, window_of,
 }
 import ../record { Record }
 import ../rules/helpers as rule_helpers { hatch, move }
@@ -182,7 +181,7 @@ test "a founder's traits and fate can be read from the keyboard" {
   expect tab.texts(role(:tooltip)) == ["Brute (size 4, stride 1, scales): drowned"]
 }
 
-const phone = BoundingBox { x: 0.0, y: 0.0, width: 390.0, height: 800.0 }
+const phone = window_of(390, 800)
 const prowler = "Prowler (size 3, stride 1, scales): alive"
 
 test "a tap shows one animal's traits and fate, until a tap elsewhere" {
@@ -231,7 +230,7 @@ test "a tapped animal's words stay and keep true while the match goes on and the
   wait(2s)
   tab.tap(role(:img, prowler))
   wait(200ms)
-  tab.store(:local, "match", json.encode(dwindling_line(2)))
+  save_elsewhere(tab, dwindling_line(2))
   for _ in 0..15 {
     wait(100ms)
     expect tab.texts(role(:tooltip)) == [prowler]
@@ -240,7 +239,7 @@ test "a tapped animal's words stay and keep true while the match goes on and the
 
   // The plains flood as the Cretaceous ends, and Rust has died out by then unless it moves.
   choices = dwindling_line(2).choices + [none, move("d7", "d6")] + List.filled(24, none)
-  tab.store(:local, "match", json.encode(Record { opponent: none, choices }))
+  save_elsewhere(tab, Record { opponent: none, choices })
   wait(2s)
   expect tab.texts(role(:tooltip)) == ["Prowler (size 3, stride 1, scales): drowned"]
 }
@@ -262,7 +261,7 @@ test "with motion reduced, open trees and their emblem follow a line as it grows
   tab = load_match(dwindling_line(before))
   tab.set_reduced_motion(true)
   tab.click("Family trees")
-  tab.store(:local, "match", json.encode(dwindling_line(after)))
+  save_elsewhere(tab, dwindling_line(after))
   wait(100ms)
   youngest = Form { size: F64(4 - after), stride: 1.0, plumage: 0.0 }
   expect tab.count(css(".indigo .member")) == 3 + after

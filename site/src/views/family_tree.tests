@@ -1,5 +1,5 @@
-import test_tabs { BoundingBox, BrowserTab, css, open_tab, role, wait }
-import ../helpers { is_inside, load_match }
+import test_tabs { BrowserTab, css, open_tab, role, wait }
+import ../helpers { is_inside, load_on_desktop, window_of }
 import ../opponent/search { decide }
 import ../record { Record }
 import ../rules/position { Play, Position }
@@ -16,16 +16,15 @@ fn ending(world: World, choose: fn(Position) -> Play?) -> BrowserTab {
     choices.push(choice)
   }
 
-  tab = load_match(Record { world, opponent: none, choices })
+  tab = load_on_desktop(Record { world, opponent: none, choices })
   tab.set_frame_rate(1)
-  tab.resize(1280, 850)
   wait(12s)
   tab
 }
 
 fn expect_all_in_sight(tab: BrowserTab) {
   dialog = tab.bounding_box(css("dialog"))
-  expect is_inside(dialog, BoundingBox { x: 0.0, y: 0.0, width: 1280.0, height: 850.0 })
+  expect is_inside(dialog, window_of(1280, 850))
   for box in tab.bounding_boxes(css("dialog :is(header, .tree, .member, .key)")) {
     expect is_inside(box, dialog)
   }
@@ -110,7 +109,7 @@ fn member(side: Str, number: Int) -> Text { css(".{side} .member:nth-child({numb
 test "in trees that scroll, a tap on any animal shows its own words, whole on the screen" {
   set_time_limit(120s)
   (shape, width, height) = each((Shape.broad, 320, 568), (Shape.full, 390, 800))
-  window = BoundingBox { x: 0.0, y: 0.0, width: F64(width), height: F64(height) }
+  window = window_of(width, height)
   tab = ending(:pangaea, position => grow_into(shape, position))
   tab.resize(width, height)
   wait(1s)

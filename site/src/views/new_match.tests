@@ -1,6 +1,5 @@
-import json
 import test_tabs { BrowserTab, css, open_tab, role, wait }
-import ../helpers { begin, let_turns_pass, load_match, saved_match, two_players }
+import ../helpers { begin, let_turns_pass, load_match, save_elsewhere, saved_match, two_players }
 import ../record { Record }
 
 with test_tabs
@@ -90,7 +89,7 @@ fn warned_of(record: Record) -> BrowserTab {
   tab = load_match(Record { opponent: :gentle })
   tab.set_frame_rate(1)
   tab.click("New match")
-  tab.store(:local, "match", json.encode(record))
+  save_elsewhere(tab, record)
   tab
 }
 

@@ -1,8 +1,7 @@
-import json
 import test_tabs { BrowserTab, css, open_tab, wait }
 import ../helpers {
-  begin, finished_match, go_to_turn, let_turns_pass, load_match, move_piece, saved_match, square,
-  squares_with,
+  begin, finished_match, go_to_turn, let_turns_pass, load_match, move_piece, save_elsewhere,
+  saved_match, square, squares_with,
 }
 import ../opponent/search { decide }
 import ../record { Record }
@@ -79,12 +78,12 @@ test "another tab's change leaves the view, unless it reaches the shown turn or 
 
   tab = load_match(start)
   go_to_turn(tab, 5)
-  tab.store(:local, "match", json.encode(newer))
+  save_elsewhere(tab, newer)
   expect is_looking_back(tab) == stays
   expect tab.is_visible("Looking back: turn 5 of {newer.choices.size}.") == stays
 
   // A view that has been lost doesn't return with its turns.
-  tab.store(:local, "match", json.encode(start))
+  save_elsewhere(tab, start)
   expect is_looking_back(tab) == stays
 }
 

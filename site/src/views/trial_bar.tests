@@ -1,9 +1,8 @@
-import json
 import random
 import test_tabs { BrowserTab, css, open_tab, wait }
 import ../helpers {
-  finished_match, go_to_turn, let_turns_pass, load_match, move_piece, saved_match, square,
-  squares_with, try_from,
+  finished_match, go_to_turn, let_turns_pass, load_match, move_piece, save_elsewhere, saved_match,
+  square, squares_with, try_from,
 }
 import ../opponent/search { Skill, decide }
 import ../record { Original, Record }
@@ -102,7 +101,7 @@ test "New match has the one warning in any trial, even one that this tab hasn't 
   }
 
   tab = open_tab("/")
-  tab.store(:local, "match", json.encode(record), is_heard: each(true, false))
+  save_elsewhere(tab, record, is_heard: each(true, false))
   tab.click("New match")
   expect tab.texts(css("dialog footer p")) == [warning]
 }
@@ -183,7 +182,7 @@ test "the question is withdrawn if another tab changes what it's about" {
   tab.click("Keep this line")
   expect tab.is_visible("Drop the original")
   newer = changed_elsewhere()
-  tab.store(:local, "match", json.encode(newer))
+  save_elsewhere(tab, newer)
   expect tab.count(css("dialog")) == 0 and saved_match(tab) == newer
 }
 
@@ -194,7 +193,7 @@ test "in a tab that fell behind, each of a trial's buttons only catches up" {
   go_to_turn(tab, 1)
   if button == "Drop the original" { tab.click("Keep this line") }
   newer = changed_elsewhere()
-  tab.store(:local, "match", json.encode(newer), is_heard: false)
+  save_elsewhere(tab, newer, is_heard: false)
   tab.click(button)
   expect saved_match(tab) == newer and tab.count(css("dialog")) == 0
   expect tab.is_visible("Looking back: turn 1 of {newer.choices.size}.")
