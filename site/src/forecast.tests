@@ -1,10 +1,11 @@
 import random
 import test_tabs { BrowserTab, css, open_tab }
-import ./helpers { hatch_child, load_match, save_elsewhere, square, squares_with }
-import ./opponent/search { decide }
+import ./helpers {
+  gentles_choice, hatch_child, load_match, play_match, save_elsewhere, square, squares_with,
+}
 import ./record { Record }
 import ./rules/board { Side }
-import ./rules/helpers as rule_helpers { hatch }
+import ./rules/helpers as rule_helpers { hatch, waits }
 import ./rules/history { History, replay }
 import ./rules/position { Play }
 import ./rules/worlds { World }
@@ -38,26 +39,18 @@ test "a child that its herd can't feed isn't promised two more ages" {
 // Gentle plays up to the age, and then four plays are drawn at random. Most plays are hatchings, so
 // the herds often outgrow their food.
 fn crowded_match(world: World, age_index: Int) -> List<Play?> {
-  var position = world.opening(), choices = List<Play?>(), rng = random.new(age_index)
-  for _ in 0..10 * age_index + 4 {
+  var rng = random.new(age_index)
+  whole = play_match(world, position => {
+    if position.age_index() < age_index { return gentles_choice(position) }
     plays = position.plays()
-    choice = if position.age_index() < age_index {
-      decide(position, :gentle, 1).choice
-    } else {
-      plays.get(rng.below(plays.size + 1))
-    }
+    plays.get(rng.below(plays.size + 1))
+  })
 
-    position = position.after(choice)
-    choices.push(choice)
-  }
-
-  choices
+  whole.choices[..10 * age_index + 4]
 }
 
 // What really comes of these turns, if both sides then wait until the match is over.
-fn waited_out(world: World, choices: [Play?]) -> History {
-  replay(world, choices + List.filled(50, none))
-}
+fn waited_out(world: World, choices: [Play?]) -> History { replay(world, choices + waits(50)) }
 
 fn death_of(history: History, id: Size) -> (Int, Age, extinction.Cause)? {
   for report in history.reports {

@@ -2,7 +2,7 @@ import random
 import test_tabs { css, open_tab, wait }
 import ./helpers {
   begin, egg, hatch_child, load_match, load_text, move_piece, save_elsewhere, saved_match, square,
-  squares_with, two_players,
+  squares_with, two_players, waited,
 }
 import ./rules/helpers as rule_helpers { hatch, move }
 
@@ -61,7 +61,7 @@ test "two tabs share a match, and the page replies once though both are thinking
 test "a reply from a tab that fell behind doesn't erase the turns played since" {
   tab = load_match(Record { opponent: :gentle })
   tab.click("Wait")
-  newer = Record { opponent: :gentle, choices: List.filled(12, none) }
+  newer = waited(12, opponent: :gentle)
   save_elsewhere(tab, newer, is_heard: false)
   wait(5s)
   expect saved_match(tab).choices.size == 12
@@ -72,7 +72,7 @@ type Step = move | hatch | wait | undo | reply
 
 test "whatever a tab that fell behind does, it keeps the newer match and catches up" {
   step = each(Step.all)
-  shown = Record { opponent: :gentle, choices: List.filled(2 + Int(step == :reply), none) }
+  shown = waited(2 + Int(step == :reply), opponent: :gentle)
 
   // The other tab has played on, taken turns back, replaced them or begun another match.
   newer = each(

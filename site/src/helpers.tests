@@ -1,8 +1,10 @@
 import json
 import test_tabs { BoundingBox, BrowserTab, css, open_blank_tab, open_tab }
+import ./opponent/search { Skill, decide }
 import ./record { Record }
-import ./rules/helpers as rule_helpers { hatch }
-import ./rules/position { Play }
+import ./rules/helpers as rule_helpers { hatch, waits }
+import ./rules/position { Play, Position }
+import ./rules/worlds { World }
 
 pub fn square(name: Str) -> Text { css("button[data-square={name}]") }
 
@@ -94,10 +96,29 @@ pub fn is_inside(inner: BoundingBox, outer: BoundingBox) -> Bool {
     and outer.y <= inner.y <= outer.y + outer.height - inner.height
 }
 
+// A match on Pangaea of nothing but waits. Everyone has drowned after twenty.
+pub fn waited(turns: Int, opponent: Skill? = none) -> Record {
+  Record { opponent, choices: waits(turns) }
+}
+
+// A whole match between friends, with every turn chosen in this way.
+pub fn play_match(world: World, choose: fn(Position) -> Play?) -> Record {
+  var position = world.opening(), choices = List<Play?>()
+  while not position.is_over() {
+    choice = choose(position)
+    position = position.after(choice)
+    choices.push(choice)
+  }
+
+  Record { world, opponent: none, choices }
+}
+
+pub fn gentles_choice(position: Position) -> Play? { decide(position, :gentle, 1).choice }
+
 // Indigo hatches a child on g2, and then both sides wait. Only that child outlives the Jurassic.
 pub fn finished_match() -> Record {
   first: List<Play?> = [hatch("f1", :smaller, "g2")]
-  Record { world: :tethys, opponent: none, choices: first + List.filled(19, none) }
+  Record { world: :tethys, opponent: none, choices: first + waits(19) }
 }
 
 pub fn go_to_turn(tab: BrowserTab, turn: Int) { tab.type("Shown turn", "{turn}") }

@@ -1,7 +1,7 @@
 import test_tabs { BrowserTab, css, wait }
 import ./helpers {
   egg, go_to_turn, let_turns_pass, load_match, move_piece, saved_match, square, squares_with,
-  two_players,
+  two_players, waited,
 }
 import ./opponent/search { decide }
 import ./record { Record }
@@ -106,7 +106,7 @@ test "looking back, Hint gives what it gave then, just where a person was to pla
 }
 
 test "leaving a turn drops its hint, even one that's still coming" {
-  tab = load_match(Record { opponent: none, choices: List.filled(4, none) })
+  tab = load_match(waited(4))
   go_to_turn(tab, 2)
   tab.click("Hint")
   if each(false, true) {

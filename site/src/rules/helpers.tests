@@ -43,6 +43,8 @@ pub fn move(from: Str, to: Str) -> Play { Play { from: at(from), to: at(to) } }
 
 pub fn hatch(from: Str, mutation: Mutation, to: Str) -> Play { Play { ..move(from, to), mutation } }
 
+pub fn waits(turns: Int) -> List<Play?> { List.filled(turns, none) }
+
 // Each pick chooses one of the plays that are open, or a wait.
 pub fn random_history(world: World, picks: [u16]) -> History {
   var history = History(world)

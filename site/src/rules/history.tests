@@ -1,4 +1,4 @@
-import ./helpers { hatch, move, random_history }
+import ./helpers { hatch, move, random_history, waits }
 
 test "a child's life names its parent and its turn" {
   history = replay(:pangaea, [hatch("d1", :smaller, "d2"), none, hatch("d2", :more_plumage, "d3")])
@@ -11,7 +11,7 @@ test "a replay stops at an illegal play" {
 }
 
 test "a replay stops once a side has died out" {
-  history = replay(:pangaea, List.filled(60, none))
+  history = replay(:pangaea, waits(60))
   expect history.position.turn == 20
   expect history.reports[19].deaths().map(death => death.cause) == List.filled(6, Cause.drowned)
 }

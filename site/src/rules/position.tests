@@ -1,4 +1,4 @@
-import ./helpers { animal, at, board_of, hatch, mild, move, with_one_hard_age }
+import ./helpers { animal, at, board_of, hatch, mild, move, waits, with_one_hard_age }
 import ./land { squares }
 import ./worlds { World }
 
@@ -38,8 +38,8 @@ test "a side has three eggs an age" {
 }
 
 test "founders that never leave the marsh drown as the Jurassic ends" {
-  expect after_all(List.filled(19, none)).board.animals.size == 6
-  expect after_all(List.filled(20, none)).board.animals.is_empty()
+  expect after_all(waits(19)).board.animals.size == 6
+  expect after_all(waits(20)).board.animals.is_empty()
 }
 
 test "the plays that are listed are exactly those that are allowed" (

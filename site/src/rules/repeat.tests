@@ -1,6 +1,6 @@
 import ./body { Body }
 import ./board { Animal }
-import ./helpers { animal, at, hatch, long_before, mild, move, random_history }
+import ./helpers { animal, at, hatch, long_before, mild, move, random_history, waits }
 import ./history { History, replay }
 import ./worlds { World }
 
@@ -60,9 +60,8 @@ test "a hatching needs an egg" {
 }
 
 test "a wait is a wait, until the match is over" {
-  expect repeat(replay(:pangaea, List.filled(19, none)).position, :waited)
-    == Repeat { choice: none }
-  expect repeat(replay(:pangaea, List.filled(20, none)).position, :waited) is none
+  expect repeat(replay(:pangaea, waits(19)).position, :waited) == Repeat { choice: none }
+  expect repeat(replay(:pangaea, waits(20)).position, :waited) is none
 }
 
 test "repeating every deed of a match gives that match" (world: World, picks: [u16; 50]) {

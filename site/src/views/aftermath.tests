@@ -1,6 +1,7 @@
 import test_tabs { css, wait }
 import ../record { Record }
-import ../helpers { let_turns_pass, load_match, save_elsewhere, saved_match, two_players }
+import ../helpers { let_turns_pass, load_match, save_elsewhere, saved_match, two_players, waited }
+import ../rules/helpers as rule_helpers { waits }
 
 with test_tabs
 
@@ -20,7 +21,7 @@ test "each title card has its own four seconds, with motion or without" {
   tab.set_frame_rate(2)
   if each(false, true) { tab.set_reduced_motion(true) }
   for (turns, title) in [(10, "The Triassic ends"), (20, "The Jurassic ends")] {
-    save_elsewhere(tab, Record { opponent: none, choices: List.filled(turns, none) })
+    save_elsewhere(tab, waited(turns))
     wait(3500ms)
     expect tab.texts(css(".title-card strong")) == [title]
   }
@@ -30,12 +31,7 @@ test "each title card has its own four seconds, with motion or without" {
 }
 
 test "when the player's turn ends an age, its card and its ghosts outlast the page's reply" {
-  tab = load_match(Record {
-    world: :tethys,
-    opponent: :keen,
-    side: :rust,
-    choices: List.filled(9, none),
-  })
+  tab = load_match(Record { world: :tethys, opponent: :keen, side: :rust, choices: waits(9) })
 
   tab.click("Wait")
   wait(3500ms)

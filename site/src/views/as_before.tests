@@ -1,10 +1,10 @@
 import test_tabs { BrowserTab, css, open_tab, wait }
 import ../helpers {
   begin, hatch_child, is_inside, load_match, load_on_desktop, load_on_phone, move_piece,
-  save_elsewhere, saved_match, square, squares_with, try_from, window_of,
+  save_elsewhere, saved_match, square, squares_with, try_from, waited, window_of,
 }
 import ../record { Original, Record }
-import ../rules/helpers as rule_helpers { hatch, move }
+import ../rules/helpers as rule_helpers { hatch, move, waits }
 import ../rules/position { Play }
 
 with test_tabs
@@ -161,9 +161,9 @@ test "it's disabled where the rules forbid the animal that's there to do the sam
 
 test "the note leaves out an age's toll, and a repeated turn can end the age and the trial" {
   // Everyone drowns at the twentieth wait, which the original's move had avoided.
-  trial = Record { opponent: none, choices: List.filled(19, none) }
+  trial = waited(19)
   moves: List<Play?> = [move("d1", "d2"), move("d7", "d6")]
-  original = Original { choices: moves + List.filled(20, none), tried_from: 0 }
+  original = Original { choices: moves + waits(20), tried_from: 0 }
   tab = load_match(Record { ..trial, original })
   tab.set_frame_rate(2)
   expect originally(tab) == "Originally: Rust waited."
@@ -230,7 +230,7 @@ test "it works by keyboard, and a key that's held down takes one turn" {
 }
 
 test "it has the focus again after the page's reply, unless the player has gone elsewhere" {
-  tab = load_match(Record { opponent: :gentle, choices: List.filled(8, none) }.tried_from(0))
+  tab = load_match(waited(8, opponent: :gentle).tried_from(0))
   tab.focus("As before")
   for turns in [2, 4] {
     tab.press("enter")

@@ -1,10 +1,8 @@
 import test_tabs { BrowserTab, css }
 import ../helpers {
-  hatch_child, let_turns_pass, load_match, move_piece, square, squares_with, two_players,
+  gentles_choice, hatch_child, let_turns_pass, load_match, move_piece, play_match, square,
+  squares_with, two_players,
 }
-import ../opponent/search { decide }
-import ../record { Record }
-import ../rules/position { Play }
 import ../rules/worlds { World }
 
 with test_tabs
@@ -143,16 +141,9 @@ fn fates_by_the_book(animals: [Sighting], terms: [Text]) -> List<Text> {
 
 test "in every age of every world, the warnings and the deaths follow the posted words" {
   set_time_limit(120s)
-  world = each(World.all)
-  var position = world.opening(), choices = List<Play?>()
+  whole = play_match(each(World.all), gentles_choice)
   for index in 0..5 {
-    while position.turn < 10 * index + 9 {
-      choice = decide(position, :gentle, 1).choice
-      position = position.after(choice)
-      choices.push(choice)
-    }
-
-    tab = load_match(Record { world, opponent: none, choices })
+    tab = load_match(whole.cut(10 * index + 9))
     animals = sightings(tab)
     fates = fates_by_the_book(animals, posted_terms(tab)[..index + 1])
     var living = List<Text>()

@@ -1,9 +1,8 @@
 import test_tabs { BrowserTab, css, wait }
 import ../helpers {
   finished_match, go_to_turn, is_inside, let_turns_pass, load_match, load_on_desktop, load_on_phone,
-  square, squares_with, two_players, window_of,
+  square, squares_with, two_players, waited, window_of,
 }
-import ../record { Record }
 
 with test_tabs
 
@@ -81,8 +80,6 @@ test "a click or a touch on the chart shows the turn there, and marks it" {
   wait(500ms)
   expect tab.is_visible("Looking back: turn 4 of 16.")
 }
-
-fn waited(turns: Int) -> Record { Record { opponent: none, choices: List.filled(turns, none) } }
 
 // How far across the chart a turn is.
 fn place_of(tab: BrowserTab, turn: Int) -> F64 {

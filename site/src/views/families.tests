@@ -2,10 +2,10 @@ import test_tabs { BrowserTab, becomes_true, css, role, wait }
 import ../art/silhouette { Form }
 import ../helpers {
   finished_match, hatch_child, is_inside, let_turns_pass, load_match, load_on_phone, move_piece,
-  save_elsewhere, squares_with, two_players, window_of,
+  save_elsewhere, squares_with, two_players, waited, window_of,
 }
 import ../record { Record }
-import ../rules/helpers as rule_helpers { hatch, move }
+import ../rules/helpers as rule_helpers { hatch, move, waits }
 import ../rules/position { Play }
 
 with test_tabs
@@ -88,7 +88,7 @@ test "the ending waits for any dialog, and follows it unless a new match has beg
     each(("How to play", "Got it"), ("New match", "Cancel"), ("New match", "Begin"))
 
   // Indigo's founders drown after the reply that Rust is about to make.
-  tab = load_match(Record { opponent: :gentle, choices: List.filled(19, none) })
+  tab = load_match(waited(19, opponent: :gentle))
   tab.set_frame_rate(2)
   wait(each(0s, 2s))
   tab.click(opener)
@@ -238,7 +238,7 @@ test "a tapped animal's words stay and keep true while the match goes on and the
   }
 
   // The plains flood as the Cretaceous ends, and Rust has died out by then unless it moves.
-  choices = dwindling_line(2).choices + [none, move("d7", "d6")] + List.filled(24, none)
+  choices = dwindling_line(2).choices + [none, move("d7", "d6")] + waits(24)
   save_elsewhere(tab, Record { opponent: none, choices })
   wait(2s)
   expect tab.texts(role(:tooltip)) == ["Prowler (size 3, stride 1, scales): drowned"]

@@ -1,7 +1,5 @@
 import test_tabs { BrowserTab, css, open_tab, role, wait }
-import ../helpers { is_inside, load_on_desktop, window_of }
-import ../opponent/search { decide }
-import ../record { Record }
+import ../helpers { gentles_choice, is_inside, load_on_desktop, play_match, window_of }
 import ../rules/position { Play, Position }
 import ../rules/worlds { World }
 
@@ -9,14 +7,7 @@ with test_tabs
 
 // Plays a whole match, and waits for its trees to grow.
 fn ending(world: World, choose: fn(Position) -> Play?) -> BrowserTab {
-  var position = world.opening(), choices = List<Play?>()
-  while not position.is_over() {
-    choice = choose(position)
-    position = position.after(choice)
-    choices.push(choice)
-  }
-
-  tab = load_on_desktop(Record { world, opponent: none, choices })
+  tab = load_on_desktop(play_match(world, choose))
   tab.set_frame_rate(1)
   wait(12s)
   tab
@@ -51,7 +42,7 @@ test "five ages of both families open whole, and their labels can be read on a p
 
   // Indigo leaves three eggs unhatched.
   tab = ending(:pangaea, position => {
-    choice = decide(position, :gentle, 1).choice
+    choice = gentles_choice(position)
     spare_eggs = if position.mover() == :indigo { position.age_index() - 2 } else { 0 }
     if choice?.mutation is not none and position.eggs(position.mover()) <= spare_eggs {
       none
@@ -84,7 +75,7 @@ fn grow_into(shape: Shape, position: Position) -> Play? {
     :full => none
   }
 
-  hatching else decide(position, :gentle, 1).choice
+  hatching else gentles_choice(position)
 }
 
 test "trees of every shape open whole, and in any window nothing overlaps or is too small to read" {

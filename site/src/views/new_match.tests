@@ -1,5 +1,7 @@
 import test_tabs { BrowserTab, css, open_tab, role, wait }
-import ../helpers { begin, let_turns_pass, load_match, save_elsewhere, saved_match, two_players }
+import ../helpers {
+  begin, let_turns_pass, load_match, save_elsewhere, saved_match, two_players, waited,
+}
 import ../record { Record }
 
 with test_tabs
@@ -32,7 +34,7 @@ test "it warns just when a person has taken a turn and the match isn't over" {
   // Everyone has drowned after twenty waits.
   (turns, warns) = each((0, false), (1, true), (19, true), (20, false))
   opponent: Skill? = if each(false, true) { :gentle } else { none }
-  tab = load_match(Record { opponent, choices: List.filled(turns, none) })
+  tab = load_match(waited(turns, opponent: opponent))
   tab.click("New match")
   expect tab.has_text(css("dialog footer"), warning) == warns
 }
@@ -94,10 +96,7 @@ fn warned_of(record: Record) -> BrowserTab {
 }
 
 // A match in progress, and a trial with no turns whose original is over.
-const at_stake = [
-  Record { opponent: :gentle, choices: [none, none] },
-  Record { opponent: :gentle, choices: List.filled(20, none) }.tried_from(0),
-]
+const at_stake = [waited(2, opponent: :gentle), waited(20, opponent: :gentle).tried_from(0)]
 
 test "while it warns, no press on any other control replaces the match" {
   set_time_limit(120s)

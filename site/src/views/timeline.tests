@@ -1,12 +1,11 @@
 import test_tabs { BrowserTab, css, open_tab, wait }
 import ../helpers {
-  begin, finished_match, go_to_turn, let_turns_pass, load_match, move_piece, save_elsewhere,
-  saved_match, square, squares_with,
+  begin, finished_match, gentles_choice, go_to_turn, let_turns_pass, load_match, move_piece,
+  play_match, save_elsewhere, saved_match, square, squares_with, waited,
 }
-import ../opponent/search { decide }
 import ../record { Record }
-import ../rules/helpers as rule_helpers { move }
-import ../rules/worlds { World }
+import ../rules/helpers as rule_helpers { move, waits }
+import ../rules/history { replay }
 
 with test_tabs
 
@@ -65,9 +64,9 @@ test "the page takes the turn that it owes, and the view stays put" {
 }
 
 test "another tab's change leaves the view, unless it reaches the shown turn or is a new match" {
-  start = Record { opponent: none, choices: List.filled(8, none) }
+  start = waited(8)
   (newer, stays) = each(
-    (Record { ..start, choices: List.filled(9, none) }, true),
+    (waited(9), true),
     (start.cut(6), true),
     (start.with_turn(5, move("d7", "d6")), true),
     (start.cut(5), false),
@@ -133,7 +132,7 @@ test "no step brings up a title card or the ending, even if one was about to sho
 }
 
 test "an age and a match that end behind the player's back aren't announced" {
-  tab = load_match(Record { opponent: :gentle, choices: List.filled(18, none) })
+  tab = load_match(waited(18, opponent: :gentle))
   tab.set_frame_rate(2)
   for button in ["Wait", "Back"] { tab.click(button) }
   wait(5s)
@@ -147,7 +146,7 @@ test "an age and a match that end behind the player's back aren't announced" {
 }
 
 test "a title card that the player has stepped away from doesn't return with the page's reply" {
-  tab = load_match(Record { opponent: :gentle, side: :rust, choices: List.filled(9, none) })
+  tab = load_match(Record { opponent: :gentle, side: :rust, choices: waits(9) })
   tab.click("Wait")
   expect tab.is_visible("The Triassic ends")
   for step in ["Back", "Latest"] { tab.click(step) }
@@ -170,23 +169,17 @@ fn shown_things(tab: BrowserTab, picked: Str) -> List<Text> {
 
 test "each turn of a whole match looks as it does in a match that has only come that far" {
   set_time_limit(120s)
-  var position = World.gondwana.opening(), whole = Record { world: :gondwana, opponent: none }
-  var picked = List<Text>()
-  while not position.is_over() {
-    choice = decide(position, :gentle, 1).choice
-    picked.push(position.board.herd(position.mover())[0].square.name())
-    whole.choices.push(choice)
-    position = position.after(choice)
-  }
-
+  whole = play_match(:gondwana, gentles_choice)
   turn = each(0, 9, 20, 33, 49)
+  position = replay(:gondwana, whole.choices[..turn]).position
+  picked = position.board.herd(position.mover())[0].square.name()
   var seen = List<List<Text>>()
   for record in [whole.cut(turn), whole] {
     tab = load_match(record)
     tab.set_reduced_motion(true)
     go_to_turn(tab, turn)
     expect tab.is_visible("Looking back: turn {turn} of 50.") == (record == whole)
-    seen.push(shown_things(tab, picked[turn]))
+    seen.push(shown_things(tab, picked))
     expect saved_match(tab) == record
     tab.close()
   }

@@ -2,12 +2,12 @@ import random
 import test_tabs { BrowserTab, css, open_tab, wait }
 import ../helpers {
   finished_match, go_to_turn, let_turns_pass, load_match, move_piece, save_elsewhere, saved_match,
-  square, squares_with, try_from,
+  square, squares_with, try_from, waited,
 }
 import ../opponent/search { Skill, decide }
 import ../record { Original, Record }
 import ../rules/board { Side }
-import ../rules/helpers as rule_helpers { move }
+import ../rules/helpers as rule_helpers { move, waits }
 import ../rules/history { replay }
 import ../rules/position { Play }
 import ../rules/worlds { World }
@@ -96,8 +96,8 @@ test "New match has the one warning in any trial, even one that this tab hasn't 
   (trial, original) = (each(0, 5, 20), each(1, 5, 20))
   record = Record {
     opponent: each(none, Skill.gentle),
-    choices: List.filled(trial, none),
-    original: Original { choices: List.filled(original, none), tried_from: 0 },
+    choices: waits(trial),
+    original: Original { choices: waits(original), tried_from: 0 },
   }
 
   tab = open_tab("/")
@@ -151,7 +151,7 @@ test "Keep this line asks, and then makes the trial the match" {
 }
 
 test "the page's reply and the trial's ending don't disturb the question" {
-  tab = load_match(Record { opponent: :gentle, choices: List.filled(20, none) })
+  tab = load_match(waited(20, opponent: :gentle))
   tab.set_frame_rate(2)
   try_from(tab, 19)
   tab.click("Keep this line")
@@ -164,8 +164,8 @@ test "the page's reply and the trial's ending don't disturb the question" {
 
 const short_trial = Record {
   opponent: none,
-  choices: List.filled(4, none),
-  original: Original { choices: List.filled(8, none), tried_from: 2 },
+  choices: waits(4),
+  original: Original { choices: waits(8), tried_from: 2 },
 }
 
 // Another tab has taken a turn back, gone back to the original, or kept the trial and tried again.
@@ -200,7 +200,7 @@ test "in a tab that fell behind, each of a trial's buttons only catches up" {
 }
 
 test "a hint for an earlier turn can be followed in a trial from it" {
-  tab = load_match(Record { opponent: none, seed: 7, choices: List.filled(3, none) })
+  tab = load_match(Record { ..waited(3), seed: 7 })
   for button in ["First", "Hint"] { tab.click(button) }
   wait(1s)
   for button in ["Try from here", css(".hinted")] { tab.click(button) }
