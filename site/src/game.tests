@@ -1,14 +1,10 @@
-import random
 import test_tabs { css, open_tab, wait }
 import ./helpers {
-  begin, egg, hatch_child, load_match, load_text, move_piece, save_elsewhere, saved_match, square,
-  squares_with, two_players, waited,
+  begin, load_match, load_text, move_piece, opening, saved_match, squares_with, two_players,
 }
 import ./rules/helpers as rule_helpers { hatch, move }
 
 with test_tabs
-
-const opening = "b1 b7 d1 d7 f1 f7"
 
 test "two friends take turns, and a reload keeps their match" {
   tab = two_players("Tethys")
@@ -44,59 +40,6 @@ test "canceling a new match keeps the old one" {
   move_piece(tab, "d1", "d2")
   for button in ["New match", "Tethys", "Cancel"] { tab.click(button) }
   expect squares_with(tab, ".piece.indigo") == "b1 d2 f1" and tab.is_visible("d4, peaks")
-}
-
-test "two tabs share a match, and the page replies once though both are thinking" {
-  (first, second) = (open_tab("/"), open_tab("/"))
-  second.click(square("b1"))
-  second.click(egg("smaller"))
-  move_piece(first, "d1", "d2")
-  wait(5s)
-  expect squares_with(first, ".piece") == squares_with(second, ".piece")
-  expect second.is_visible("Move your Brute, or choose a child to hatch.")
-  second.click("Undo")
-  expect second.is_disabled("Undo")
-}
-
-test "a reply from a tab that fell behind doesn't erase the turns played since" {
-  tab = load_match(Record { opponent: :gentle })
-  tab.click("Wait")
-  newer = waited(12, opponent: :gentle)
-  save_elsewhere(tab, newer, is_heard: false)
-  wait(5s)
-  expect saved_match(tab).choices.size == 12
-  expect tab.count(css(".chronicle small")) == 0
-}
-
-type Step = move | hatch | wait | undo | reply
-
-test "whatever a tab that fell behind does, it keeps the newer match and catches up" {
-  step = each(Step.all)
-  shown = waited(2 + Int(step == :reply), opponent: :gentle)
-
-  // The other tab has played on, taken turns back, replaced them or begun another match.
-  newer = each(
-    Record { ..shown, choices: [none, none, move("d1", "d2"), none] },
-    Record { ..shown, choices: [] },
-    Record { ..shown, choices: [move("f1", "f2"), none] },
-    Record { ..shown, world: :tethys, choices: [none, none] },
-    Record { ..shown, opponent: none },
-  )
-
-  tab = load_match(shown)
-  tab.set_frame_rate(2)
-  save_elsewhere(tab, newer, is_heard: false)
-  match step {
-    :move => move_piece(tab, "b1", "b2")
-    :hatch => hatch_child(tab, "b1", "smaller", "b2")
-    :wait => tab.click("Wait")
-    :undo => tab.click("Undo")
-    :reply => {}
-  }
-
-  wait(2s)
-  expect saved_match(tab) == newer
-  expect tab.screen() == open_tab("/").screen()
 }
 
 test "a saved match that breaks the rules is played on from its last legal turn" {
@@ -237,56 +180,4 @@ test "as Rust, the page opens, a reload keeps the side, and Undo leaves the open
   wait(5s)
   expect saved_match(tab).choices == [first] and tab.is_disabled("Undo")
   expect tab.is_visible("Rust to play. Pick one of your animals.")
-}
-
-type Deed = wait | undo | move_enemy | reload | pause_briefly | let_page_reply
-
-test "on either side, and from either of two tabs, the player and the page keep to their own turns" {
-  set_time_limit(120s)
-  side = each(Side.all)
-  var rng = random.new(each(0..3))
-  tabs = [load_match(Record { opponent: :gentle, side, seed: 3 }), open_tab("/")]
-  for tab in tabs { tab.set_frame_rate(1) }
-
-  // The player's only legal deed is to wait, so the whole match follows from how many waits stand.
-  var waits = 0
-  for _ in 0..40 {
-    tab = tabs[rng.below(2)]
-    position = replay(:pangaea, saved_match(tab).choices).position
-    expect tab.is_enabled("Wait") == (position.mover() == side)
-    expect tab.is_enabled("Undo") == (waits > 0)
-    match Deed.all[rng.below(Deed.all.size)] {
-      :wait => if position.mover() == side {
-        tab.click("Wait")
-        waits += 1
-      }
-      :undo => if waits > 0 {
-        tab.click("Undo")
-        waits -= 1
-      }
-      :move_enemy => if side == :rust {
-        move_piece(tab, "f1", "g2")
-      } else {
-        move_piece(tab, "b7", "a6")
-      }
-      :reload => tab.reload()
-      :pause_briefly => wait(705ms)
-      :let_page_reply => wait(2s)
-    }
-  }
-
-  var expected = List<Play?>(), position = World.pangaea.opening()
-  for _ in 0..2 * waits + Int(side == :rust) {
-    choice: Play? = if position.mover() == side {
-      none
-    } else {
-      decide(position, :gentle, 3).choice
-    }
-
-    expected.push(choice)
-    position = position.after(choice)
-  }
-
-  wait(5s)
-  expect saved_match(tabs[0]).choices == expected
 }

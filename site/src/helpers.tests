@@ -25,6 +25,9 @@ pub fn squares_with(tab: BrowserTab, selector: Str) -> Text {
   found.join(" ")
 }
 
+// Where the founders begin, as squares_with gives it.
+pub const opening = "b1 b7 d1 d7 f1 f7"
+
 pub fn egg(mutation: Str) -> Text { css("button[data-mutation={mutation}]") }
 
 pub fn hatch_child(tab: BrowserTab, from: Str, mutation: Str, to: Str) {
@@ -90,6 +93,9 @@ pub fn load_on_phone(record: Record) -> BrowserTab {
 pub fn window_of(width: Int, height: Int) -> BoundingBox {
   BoundingBox { x: 0.0, y: 0.0, width: F64(width), height: F64(height) }
 }
+
+// This is the height of a line of 10-pixel type.
+pub const least_line_height = 11.5
 
 pub fn is_inside(inner: BoundingBox, outer: BoundingBox) -> Bool {
   outer.x <= inner.x <= outer.x + outer.width - inner.width

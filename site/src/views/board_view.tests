@@ -1,6 +1,7 @@
-import test_tabs { css, wait }
+import test_tabs { css, open_tab, wait }
 import ../helpers {
-  hatch_child, is_inside, let_turns_pass, move_piece, square, squares_with, two_players,
+  hatch_child, is_inside, least_line_height, let_turns_pass, move_piece, square, squares_with,
+  two_players,
 }
 
 with test_tabs
@@ -24,4 +25,10 @@ test "a possible prey's size is drawn over its ring, and whole inside its square
   expect is_inside(tab.bounding_box(size), tab.bounding_box(square("d5")))
   tab.click(square("d5"))
   expect squares_with(tab, ".piece.rust") == "b7 d7 f7"
+}
+
+test "on a phone, the board's own labels can be read" {
+  tab = open_tab("/")
+  tab.resize(390, 800)
+  for box in tab.bounding_boxes(css(".board text")) { expect box.height >= least_line_height }
 }

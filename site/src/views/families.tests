@@ -2,7 +2,7 @@ import test_tabs { BrowserTab, becomes_true, css, role, wait }
 import ../art/silhouette { Form }
 import ../helpers {
   finished_match, hatch_child, is_inside, let_turns_pass, load_match, load_on_phone, move_piece,
-  save_elsewhere, squares_with, two_players, waited, window_of,
+  opening, save_elsewhere, squares_with, two_players, waited, window_of,
 }
 import ../record { Record }
 import ../rules/helpers as rule_helpers { hatch, move, waits }
@@ -62,7 +62,7 @@ test "Play again leads to a new match" {
   tab = short_match()
   wait(4s)
   for button in ["Play again", "Begin"] { tab.click(button) }
-  expect squares_with(tab, ".piece") == "b1 b7 d1 d7 f1 f7" and tab.count(css("dialog")) == 0
+  expect squares_with(tab, ".piece") == opening and tab.count(css("dialog")) == 0
 }
 
 test "the trees stay away if the last turn is taken back" {

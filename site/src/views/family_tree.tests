@@ -1,5 +1,7 @@
-import test_tabs { BrowserTab, css, open_tab, role, wait }
-import ../helpers { gentles_choice, is_inside, load_on_desktop, play_match, window_of }
+import test_tabs { BrowserTab, css, role, wait }
+import ../helpers {
+  gentles_choice, is_inside, least_line_height, load_on_desktop, play_match, window_of,
+}
 import ../rules/position { Play, Position }
 import ../rules/worlds { World }
 
@@ -27,9 +29,6 @@ fn expect_no_overlap(tab: BrowserTab) {
   boxes = tab.bounding_boxes(css(".member, .band text"))
   for index, box in boxes { expect not boxes[..index].any(other => other.overlaps(box)) }
 }
-
-// This is the height of a line of 10-pixel type.
-const least_line_height = 11.5
 
 // The ages' names are on their sides.
 fn expect_legible(tab: BrowserTab) {
@@ -131,10 +130,4 @@ test "a swipe from an animal scrolls the trees either way, and shows no words" {
   after = tab.bounding_box(member("indigo", 1))
   expect (after.x < before.x, after.y < before.y) == (across < 0.0, down < 0.0)
   expect tab.count(role(:tooltip)) == 0
-}
-
-test "on a phone, the board's own labels can be read" {
-  tab = open_tab("/")
-  tab.resize(390, 800)
-  for box in tab.bounding_boxes(css(".board text")) { expect box.height >= least_line_height }
 }

@@ -1,8 +1,11 @@
 import test_tabs { BrowserTab, css, open_tab, role, wait }
 import ../helpers {
-  begin, let_turns_pass, load_match, save_elsewhere, saved_match, two_players, waited,
+  begin, finished_match, let_turns_pass, load_match, save_elsewhere, saved_match, try_from,
+  two_players, waited,
 }
-import ../record { Record }
+import ../opponent/search { decide }
+import ../record { Original, Record }
+import ../rules/helpers as rule_helpers { waits }
 
 with test_tabs
 
@@ -28,7 +31,7 @@ test "two friends play both sides, whichever was played before" {
   }
 }
 
-const warning = "This replaces the match in progress."
+const match_warning = "This replaces the match in progress."
 
 test "it warns just when a person has taken a turn and the match isn't over" {
   // Everyone has drowned after twenty waits.
@@ -36,7 +39,7 @@ test "it warns just when a person has taken a turn and the match isn't over" {
   opponent: Skill? = if each(false, true) { :gentle } else { none }
   tab = load_match(waited(turns, opponent: opponent))
   tab.click("New match")
-  expect tab.has_text(css("dialog footer"), warning) == warns
+  expect tab.has_text(css("dialog footer"), match_warning) == warns
 }
 
 test "the page's opening turn brings no warning, and the player's answer does" {
@@ -44,12 +47,63 @@ test "the page's opening turn brings no warning, and the player's answer does" {
   begin(tab, "Pangaea", "Keen", side: "Rust")
   wait(1s)
   tab.click("New match")
-  expect saved_match(tab).choices.size == 1 and not tab.is_visible(warning)
+  expect saved_match(tab).choices.size == 1 and not tab.is_visible(match_warning)
   for button in ["Cancel", "Wait"] { tab.click(button) }
   wait(1s)
   tab.reload()
   tab.click("New match")
-  expect tab.is_visible(warning)
+  expect tab.is_visible(match_warning)
+}
+
+const trial_warning = "This drops the trial and its original."
+
+test "the page opens a trial with one turn, and New match warns for the original's sake" {
+  tab = load_match(Record { opponent: :keen, side: :rust, seed: 7 })
+  wait(1s)
+  tab.click("Wait")
+  wait(1s)
+  try_from(tab, 0)
+  wait(5s)
+  expect saved_match(tab).choices == [decide(World.pangaea.opening(), :keen, 7).choice]
+  expect tab.is_disabled("Undo") and tab.texts(css(".herd small")) == ["the page, keen", "you"]
+  tab.click("New match")
+  expect tab.is_visible(trial_warning)
+  tab.click("Begin")
+  expect saved_match(tab).original is none and not tab.is_visible("Trial")
+}
+
+test "New match has the one warning in any trial, even one that this tab hasn't heard of" {
+  set_time_limit(120s)
+
+  // Everyone has drowned after twenty waits.
+  (trial, original) = (each(0, 5, 20), each(1, 5, 20))
+  record = Record {
+    opponent: each(none, Skill.gentle),
+    choices: waits(trial),
+    original: Original { choices: waits(original), tried_from: 0 },
+  }
+
+  tab = open_tab("/")
+  save_elsewhere(tab, record, is_heard: each(true, false))
+  tab.click("New match")
+  expect tab.texts(css("dialog footer p")) == [trial_warning]
+}
+
+test "Play again warns of a finished trial's original, and Cancel keeps it" {
+  set_time_limit(120s)
+  tab = load_match(finished_match())
+  tab.set_frame_rate(1)
+  try_from(tab, 0)
+  tab.click("New match")
+  expect tab.texts(css("dialog footer p")) == [trial_warning]
+  tab.click("Cancel")
+  for _ in 0..20 { tab.click("As before") }
+  wait(4s)
+  tab.click("Play again")
+  expect tab.texts(css("dialog footer p")) == [trial_warning]
+  tab.press_in("Pangaea", "enter")
+  for button in ["Cancel", "Back to the original"] { tab.click(button) }
+  expect tab.is_visible("Looking back: turn 0 of 20.") and saved_match(tab) == finished_match()
 }
 
 test "Enter on New match doesn't get past a warning, and begins at once if there's none" {
@@ -57,7 +111,7 @@ test "Enter on New match doesn't get past a warning, and begins at once if there
   let_turns_pass(tab, 6)
   tab.focus("New match")
   for _ in 0..3 { tab.press("enter") }
-  expect tab.is_visible(role(:dialog, "New match")) and tab.is_visible(warning)
+  expect tab.is_visible(role(:dialog, "New match")) and tab.is_visible(match_warning)
   tab.press("escape")
   tab.reload()
   expect saved_match(tab).choices.size == 6 and tab.value("Shown turn") == "6"
@@ -70,7 +124,7 @@ test "Enter on New match doesn't get past a warning, and begins at once if there
 
   tab.press_in("New match", "enter")
   tab.press("right")
-  expect not tab.is_visible(warning)
+  expect not tab.is_visible(match_warning)
   tab.press("enter")
   expect saved_match(tab).world == :tethys and tab.count(css("dialog")) == 0
 }

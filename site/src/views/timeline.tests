@@ -1,15 +1,13 @@
 import test_tabs { BrowserTab, css, open_tab, wait }
 import ../helpers {
   begin, finished_match, gentles_choice, go_to_turn, let_turns_pass, load_match, move_piece,
-  play_match, save_elsewhere, saved_match, square, squares_with, waited,
+  opening, play_match, save_elsewhere, saved_match, square, squares_with, waited,
 }
 import ../record { Record }
 import ../rules/helpers as rule_helpers { move, waits }
 import ../rules/history { replay }
 
 with test_tabs
-
-const opening = "b1 b7 d1 d7 f1 f7"
 
 fn enabled_steps(tab: BrowserTab) -> Text {
   ["First", "Back", "Forward", "Latest"].filter(step => tab.is_enabled(step)).join(" ")
