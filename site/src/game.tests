@@ -1,6 +1,6 @@
 import test_tabs { css, open_tab, wait }
 import ./helpers {
-  begin, load_match, load_text, move_piece, opening, saved_match, squares_with, two_players,
+  begin, load_match, load_text, move_piece, opening, saved_match, squares_with, two_players, waited,
 }
 import ./rules/helpers as rule_helpers { hatch, move }
 
@@ -69,6 +69,16 @@ test "turns that couldn't be saved are kept, and are saved with the next one tha
   tab.set_storage_full(false)
   tab.click("Wait")
   expect saved_match(tab).choices.size == 3
+}
+
+test "Keep this line saves a turn that couldn't be saved before it asks, and New match doesn't" {
+  (button, saved_turns) = each(("Keep this line", 3), ("New match", 2))
+  tab = load_match(waited(4).tried_from(2))
+  tab.set_storage_full(true)
+  tab.click("Wait")
+  tab.set_storage_full(false)
+  for pressed in [button, "Cancel"] { tab.click(pressed) }
+  expect saved_match(tab).choices.size == saved_turns and tab.value("Shown turn") == "3"
 }
 
 test "the opponent that was picked is the one that replies, before and after a reload" {

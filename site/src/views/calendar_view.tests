@@ -1,6 +1,6 @@
 import test_tabs { BrowserTab, css }
 import ../helpers {
-  gentles_choice, hatch_child, let_turns_pass, load_match, move_piece, play_match, square,
+  gentles_choice, hatch_child, let_turns_pass, load_match, move_piece, opening, play_match, square,
   squares_with, two_players,
 }
 import ../rules/worlds { World }
@@ -83,6 +83,18 @@ test "a later age can be previewed, until the next turn" {
   expect squares_with(tab, ".piece:has(.starved)") == "d3"
   let_turns_pass(tab, 1)
   expect tab.count(css(".piece .cause")) == 0
+}
+
+test "a preview ends when its age or the present one is picked" {
+  tab = two_players()
+  tab.click(css(".age.era-1"))
+  expect tab.texts(css(".prompt p")) == ["Looking ahead to the end of the Jurassic."]
+  expect squares_with(tab, ".piece:has(.drowned)") == opening
+  expect tab.texts(css(".food")) == ["Eats 0 of 22 food", "Eats 0 of 22 food"]
+  tab.click(css(".age.era-{each(1, 0)}"))
+  expect tab.texts(css(".prompt p")) == ["Indigo to play. Pick one of your animals."]
+  expect tab.count(css(".piece .cause")) == 0
+  expect tab.texts(css(".food")) == ["Eats 12 of 24 food", "Eats 12 of 24 food"]
 }
 
 // An animal as its square's label describes it.

@@ -173,6 +173,26 @@ test "the trees and the notes tell the four ways to die apart" {
   expect tab.is_visible(role(:img, "Prowler (size 3, stride 1, scales): taken"))
 }
 
+test "the trees and the notes name a trait that's gained and then lost" {
+  tab = two_players()
+  tab.set_frame_rate(4)
+  hatch_child(tab, "d1", "more_plumage", "d2")
+  hatch_child(tab, "d7", "longer_stride", "d6")
+  hatch_child(tab, "d2", "less_plumage", "d3")
+  hatch_child(tab, "d6", "shorter_stride", "d5")
+  expect tab.texts(css("#notes p"))[..3] == [
+    "Rust Brute hatched on d5: shorter stride.",
+    "Indigo Brute hatched on d3: no feathers.",
+    "Rust Brute hatched on d6: longer stride.",
+  ]
+
+  tab.click("Family trees")
+  wait(3s)
+  expect tab.texts(css(".indigo .member"))[3..] == ["Feathers", "No feathers"]
+  expect tab.texts(css(".rust .member"))[3..] == ["Longer stride", "Shorter stride"]
+  expect tab.texts(css(".summary p")) == List.filled(2, "5 alive of 5 born, in 3 generations")
+}
+
 test "a founder's traits and fate can be read from the keyboard" {
   tab = short_match()
   wait(6s)

@@ -1,4 +1,4 @@
-import test_tabs { BrowserTab, css }
+import test_tabs { BrowserTab, css, wait }
 import ../helpers { hatch_child, let_turns_pass, squares_with, two_players }
 
 with test_tabs
@@ -49,4 +49,23 @@ test "a later age's gauge leaves out those whom an earlier age kills" {
   tab.click(css(".age.era-1"))
   expect tab.texts(css(".indigo .food")) == ["Eats 10 of 22 food"]
   expect tab.count(css(".short")) == 0
+}
+
+fn eggs_left(tab: BrowserTab) -> List<Text> {
+  ["indigo", "rust"].map(side => tab.name_of(css(".{side} .eggs")))
+}
+
+test "a finished match has no gauges, eggs, hint or previews, and Undo brings them back" {
+  tab = two_players("Tethys")
+  tab.set_frame_rate(2)
+  hatch_child(tab, "f1", "smaller", "g2")
+  let_turns_pass(tab, 19)
+  wait(4s)
+  tab.click("Back to the board")
+  expect tab.count(css(".gauge")) == 0 and eggs_left(tab) == ["0 eggs left", "0 eggs left"]
+  expect tab.is_disabled("Hint") and tab.count(css(".age:disabled")) == 5
+  tab.click("Undo")
+  expect tab.texts(css(".prompt p")) == ["Rust to play. Pick one of your animals."]
+  expect eggs_left(tab) == ["3 eggs left", "3 eggs left"]
+  expect tab.texts(css(".food")) == ["Eats 3 of 22 food", "Eats 0 of 22 food"]
 }

@@ -55,6 +55,16 @@ test "the page's opening turn brings no warning, and the player's answer does" {
   expect tab.is_visible(match_warning)
 }
 
+test "a tab that fell behind catches up as it opens, and warns of the turns that it missed" {
+  tab = two_players()
+  save_elsewhere(tab, Record { ..saved_match(tab), choices: waits(2) }, is_heard: false)
+  expect tab.value("Shown turn") == "0"
+  tab.click("New match")
+  expect tab.texts(css("dialog footer p")) == [match_warning]
+  tab.click("Cancel")
+  expect tab.value("Shown turn") == "2" and tab.attribute("Shown turn", "max") == "2"
+}
+
 const trial_warning = "This drops the trial and its original."
 
 test "the page opens a trial with one turn, and New match warns for the original's sake" {
