@@ -1,7 +1,8 @@
 import widgets/dialog
-import ./game
 import ./searcher { InWorker, Searcher }
-import ./selection
+import ./state/game
+import ./state/latest
+import ./state/selection
 import ./views/inspector { Inspector }
 import ./views/toolbar { Toolbar }
 import ./views/calendar_view { CalendarView }
@@ -22,7 +23,7 @@ view Page() {
   <div class="page light" on.keydown.escape={selection.clear()}>
     <header>
       <h1>"From Claws " <em>"to"</em> " Feathers"</h1>
-      if game.record.original is not none { <TrialBar/> }
+      if latest.record.original is not none { <TrialBar/> }
       <Toolbar/>
     </header>
     <main class="table">
@@ -36,10 +37,10 @@ view Page() {
         <Herds/>
         if selection.animal is some(animal) {
           <Inspector animal={animal}/>
-        } else if game.latest.age_index() == 0 {
+        } else if latest.position.age_index() == 0 {
           <Welcome/>
         }
-        if game.latest.turn > 0 { <Chronicle/> }
+        if latest.position.turn > 0 { <Chronicle/> }
       </aside>
     </main>
     <dialog.ConfirmDialog/>

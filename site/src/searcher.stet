@@ -20,3 +20,9 @@ pub InWorker is Searcher {
     :ok(await worker.run(() => decide(position, skill, seed)))
   }
 }
+
+// Chooses the turn that follows these. If the worker gives no answer, the search is made here.
+pub fn think(so_far: Record, skill: Skill) -> Decision {
+  if await Searcher.search(so_far, skill) is :ok(some(found)) { return found }
+  decide(replay(so_far.world, so_far.choices).position, skill, so_far.seed)
+}

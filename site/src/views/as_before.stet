@@ -1,7 +1,8 @@
 // What the original did with this turn of a trial, and the button that does it again.
 import page
-import ../game
-import ../selection
+import ../state/game
+import ../state/reply
+import ../state/selection
 import ./chronicle { tell }
 
 pub view AsBefore() {
@@ -27,7 +28,7 @@ action repeat(is_by_key: Bool) {
 
   // The page's turn disables the button, which loses the focus. It gets that back for the next
   // press, unless the player has gone elsewhere.
-  if not (is_by_key and game.is_opponents_turn) { return }
-  await until not game.is_opponents_turn
+  if not (is_by_key and reply.is_due) { return }
+  await until not reply.is_due
   if game.can_repeat and page.rect(":focus") is none { Window.focus("as-before") }
 }

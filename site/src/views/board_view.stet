@@ -1,10 +1,10 @@
 // The board is a picture, with a grid of clear buttons laid over it. The animals stand on top of
 // those, so that no mark on a square can hide a size.
 import ../art/coast { left_of, top_of }
-import ../forecast
 import ../rules/board { Board }
 import ../rules/land { squares }
 import ../rules/history { Report }
+import ../state/forecast
 import ./aftermath { Ghosts, TitleCard, Tracks }
 import ./pieces { Piece }
 import ./square_buttons { SquareButtons }

@@ -1,8 +1,9 @@
 import icons
-import ../forecast
-import ../game
 import ../rules/calendar { Age, rounds_per_age }
 import ../rules/land { Ground }
+import ../state/forecast
+import ../state/game
+import ../state/latest
 import ./causes { CauseIcon }
 import ./terrain { Minimap }
 
@@ -11,7 +12,7 @@ pub view CalendarView() {
 
   <section class="calendar" aria-label="Calendar">
     <hgroup>
-      <h2>"The calendar of {game.record.world.title}"</h2>
+      <h2>"The calendar of {latest.record.world.title}"</h2>
       <p>"Each age strikes as it ends. Pick one to see who would survive it."</p>
     </hgroup>
     <ol>

@@ -1,17 +1,18 @@
 // How many each side had alive at every turn. A slider lies over it, for the pointer and the keys.
 import browser
-import ../game
 import ../rules/board { Side }
 import ../rules/calendar { turns_per_age }
-import ../selection
+import ../state/game
+import ../state/latest
+import ../state/selection
 
 pub const slider_id = "shown-turn"
 
 pub view Chart() {
-  live ages = max(1, game.latest.turn.ceil_div(turns_per_age))
+  live ages = max(1, latest.position.turn.ceil_div(turns_per_age))
   live span = @ages * turns_per_age
   live most =
-    Side.all.flat_map(side => game.whole_story.head_counts(side)).max() else panic("no turns")
+    Side.all.flat_map(side => latest.history.head_counts(side)).max() else panic("no turns")
 
   <div class="chart">
     <p class="scale" aria-hidden="true"><span>"{@most}"</span><span>"0"</span></p>
@@ -19,10 +20,10 @@ pub view Chart() {
     <div
       class="plot"
       role="presentation"
-      on.click={if event.target_is_self { selection.go_to(game.latest.turn) }}
+      on.click={if event.target_is_self { selection.go_to(latest.position.turn) }}
     >
       for index in 0..@ages {
-        <span class="stretch era-{index}">{game.latest.calendar[index].name}</span>
+        <span class="stretch era-{index}">{latest.position.calendar[index].name}</span>
       }
       <svg viewBox="0 -{@most} {@span} {@most}" preserveAspectRatio="none" aria-hidden="true">
         for side in Side.all { <polyline class={side.name} points={points(side)}/> }
@@ -88,9 +89,9 @@ view Slider(span: Int) {
     id={slider_id}
     aria-label="Shown turn"
     aria-valuetext="Turn {game.now.turn}: {@herds}"
-    style.width="calc({percent(game.latest.turn, span)}% + var(--thumb))"
+    style.width="calc({percent(latest.position.turn, span)}% + var(--thumb))"
     min="0"
-    max={game.latest.turn}
+    max={latest.position.turn}
     value={game.now.turn}
     on.input={slide(value)}
     on.touchstart={land(browser.event_of(event.handle)?.as<TouchEvent>())}
@@ -108,7 +109,7 @@ fn only_touch(event: TouchEvent?) -> Touch? {
 }
 
 fn points(side: Side) -> Text {
-  counts = game.whole_story.head_counts(side)
+  counts = latest.history.head_counts(side)
   List.filled_by(counts.size, turn => "{turn},{-counts[turn]}").join(" ")
 }
 

@@ -1,10 +1,12 @@
 // What has happened so far, with the latest turn first.
 import page
-import ../game
 import ../rules/board { Side }
 import ../rules/extinction { Cause }
 import ../rules/history { Extinction, Report }
-import ../selection
+import ../state/game
+import ../state/latest
+import ../state/reply
+import ../state/selection
 import ../words { full_name, mutation_name, species }
 
 pub view Chronicle() {
@@ -30,7 +32,7 @@ pub view Chronicle() {
   <section class="panel chronicle">
     <h2>"Field notes"</h2>
     <div id="notes" role="log" aria-label="Field notes">
-      for report in game.whole_story.reports.reversed() {
+      for report in latest.history.reports.reversed() {
         if report.extinction is some(extinction) {
           <Note turn={report.turn} class="toll">
             "The {extinction.age.name} ended. {toll(extinction)}"
@@ -40,8 +42,8 @@ pub view Chronicle() {
       }
       <Note turn={0}>"The match began."</Note>
     </div>
-    if game.last_search is some(search) {
-      side = game.record.side.other()
+    if reply.last_search is some(search) {
+      side = latest.record.side.other()
       moves = search.moves.with_noun("move", "moves")
       hatchings = search.hatchings.with_noun("hatching", "hatchings")
       futures = search.positions_judged.with_noun("future", "futures")

@@ -3,10 +3,11 @@ import page
 import widgets/dialog
 import widgets/tooltips
 import ../art/family { longest_line, strata }
-import ../game
 import ../rules/board { Side }
 import ../rules/calendar { turns_per_age }
 import ../rules/extinction { Cause }
+import ../state/game
+import ../state/latest
 import ../words { verdict }
 import ./causes { CauseIcon }
 import ./family_tree { FamilyTree, TappedTip }
@@ -46,7 +47,7 @@ pub view Families(on.close, on.look_back, on.rematch) {
     on.pointerdown={@tapped = none}
   >
     <header>
-      if game.record.original is not none { <TrialMark/> }
+      if latest.record.original is not none { <TrialMark/> }
       <h2>
         if game.now.is_over() { {verdict(game.now)} } else { "The families so far" }
       </h2>

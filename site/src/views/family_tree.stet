@@ -2,10 +2,10 @@ import widgets/floating
 import ../art/family { Stratum, Twig, breadth, lay_out }
 import ../art/shapes { Point }
 import ../art/silhouette { Form }
-import ../game
 import ../rules/board { Side }
 import ../rules/body { Mutation }
 import ../rules/history { Life }
+import ../state/game
 import ../words { mutation_name, species, traits }
 import ./causes { CauseBadge }
 import ./creature { Creature }

@@ -1,8 +1,9 @@
 // The score, with what each herd eats and the eggs that it has left.
-import ../forecast
-import ../game
 import ../rules/board { Side }
 import ../rules/calendar { eggs_per_age }
+import ../state/forecast
+import ../state/game
+import ../state/latest
 
 pub view Herds() {
   <section class="panel herds" aria-label="Herds">
@@ -30,6 +31,6 @@ view Herd(side: Side) {
 }
 
 fn player(side: Side) -> Text {
-  skill = game.record.opponent else return ""
-  if side == game.record.side { "you" } else { "the page, {skill.name}" }
+  skill = latest.record.opponent else return ""
+  if side == latest.record.side { "you" } else { "the page, {skill.name}" }
 }

@@ -1,9 +1,9 @@
 // The card for the chosen animal.
 import ../rules/board { Animal }
 import ../rules/body { Body }
-import ../selection
+import ../state/forecast
+import ../state/selection
 import ../words { dies, full_name, species }
-import ../forecast
 import ./causes { CauseIcon }
 import ./creature { Portrait }
 import ./nursery { Nursery }

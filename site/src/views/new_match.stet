@@ -1,24 +1,24 @@
 import widgets/dialog
-import ../game
 import ../opponent/search { Skill }
 import ../record { Record }
 import ../rules/board { Side }
 import ../rules/worlds { World }
-import ../selection
+import ../state/latest
+import ../state/selection
 import ./terrain { Minimap }
 
 const opponents: List<Skill?> = [:gentle, :keen, :fierce, none]
 
 pub view NewMatch(on.close) {
-  var world = game.record.world
-  var opponent = game.record.opponent
-  var side = game.record.side
+  var world = latest.record.world
+  var opponent = latest.record.opponent
+  var side = latest.record.side
 
-  live warning = warning_for(game.record)
+  live warning = warning_for(latest.record)
   live warns = @warning is not none
 
   fn begin() {
-    game.start(@world, @opponent, @side)
+    latest.start(@world, @opponent, @side)
     selection.clear()
     on.close()
   }

@@ -1,9 +1,9 @@
 // The children that the chosen animal could hatch.
-import ../forecast
-import ../game
 import ../rules/board { Animal }
 import ../rules/body { Body, Mutation }
-import ../selection
+import ../state/forecast
+import ../state/game
+import ../state/selection
 import ../words { dies, mutation_name }
 import ./creature { Portrait }
 

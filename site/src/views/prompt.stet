@@ -1,22 +1,24 @@
 // The line above the board, which says what to do next.
-import ../forecast
-import ../game
-import ../selection
+import ../state/forecast
+import ../state/game
+import ../state/latest
+import ../state/reply
+import ../state/selection
 import ../words { species, verdict }
 import ./as_before { AsBefore }
 
 pub view Prompt() {
   live side = if game.now.is_over() { game.now.leader() else :indigo } else { game.now.mover() }
-  live is_trial = game.record.original is not none
+  live is_trial = latest.record.original is not none
 
   <div
     class="prompt {@side.name}"
     class.in-trial={@is_trial}
-    class.thinking={game.is_opponents_turn and not game.is_looking_back}
+    class.thinking={reply.is_due and not game.is_looking_back}
   >
     <p role="status">
       if game.is_looking_back {
-        <span>"Looking back: turn {game.now.turn} of {game.latest.turn}."</span>
+        <span>"Looking back: turn {game.now.turn} of {latest.position.turn}."</span>
         <small>{advice() else "{@side.title} was to play."}</small>
       } else {
         {instruction()}
@@ -54,7 +56,7 @@ fn advice() -> Text? {
 
 fn instruction() -> Text {
   if game.now.is_over() { return verdict(game.now) }
-  if game.is_opponents_turn { return "{game.now.mover().title} is thinking…" }
+  if reply.is_due { return "{game.now.mover().title} is thinking…" }
   if advice() is some(text) { return text }
   if selection.animal is some(animal) and selection.can_act {
     if selection.mutation is not none { return "Pick an egg on the board to hatch it." }

@@ -1,9 +1,9 @@
 // The clear buttons over the board. Tab stops at one of them, and the arrow keys reach the rest.
-import ../forecast
-import ../game
 import ../rules/board { Board }
 import ../rules/land { Square, squares }
-import ../selection
+import ../state/forecast
+import ../state/game
+import ../state/selection
 import ../words { full_name, traits }
 
 pub view SquareButtons() {

@@ -1,13 +1,14 @@
 // The controls that move through the match.
 import icons { Icon }
-import ../game
-import ../selection
+import ../state/game
+import ../state/latest
+import ../state/selection
 import ./chart { Chart, slider_id }
 import ./square_buttons { square_id }
 
 pub view Timeline() {
   live turn = game.now.turn
-  live last = game.latest.turn
+  live last = latest.position.turn
 
   <section class="panel timeline" class.past={game.is_looking_back} aria-label="Timeline">
     <div class="controls">
@@ -32,7 +33,7 @@ fn try_from_here() {
 view Step(icon: icons.Drawing, label: Str, to: Size) {
   // A button that disables itself hands the focus on, so that the keys still work.
   fn step() {
-    if to == 0 or to == game.latest.turn { Window.focus(slider_id) }
+    if to == 0 or to == latest.position.turn { Window.focus(slider_id) }
     selection.go_to(to)
   }
 

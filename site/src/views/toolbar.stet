@@ -1,7 +1,8 @@
 // The buttons in the header, and the dialogs that they open.
 import icons { Icon }
-import ../game
-import ../selection
+import ../state/game
+import ../state/latest
+import ../state/selection
 import ./families { Families }
 import ./guide { Rules }
 import ./new_match { NewMatch }
@@ -13,7 +14,7 @@ var popup: Popup? = none
 
 // The trees wait for the last extinction to play out, and for any other dialog to close.
 task finale {
-  run while game.latest.is_over() and game.latest.turn > game.old_turns
+  run while latest.position.is_over() and latest.position.turn > game.old_turns
 
   await sleep(3s)
   await until (@popup is none or @popup == :families) and not trial_bar.ask_to_keep.running
@@ -50,7 +51,7 @@ fn undo() {
 
 // The dialog has to warn of what's saved, which a tab that has fallen behind doesn't know yet.
 fn set_up_match() {
-  game.catch_up()
+  latest.catch_up()
   @popup = :setup
 }
 

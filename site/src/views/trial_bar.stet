@@ -1,8 +1,9 @@
 // The mark of a trial, and the two ways out of it.
 import widgets/dialog
-import ../game
 import ../record { Record }
-import ../selection
+import ../state/game
+import ../state/latest
+import ../state/selection
 import ./chart { slider_id }
 
 // The trial as it stood when the player was asked whether to keep it.
@@ -11,8 +12,9 @@ var in_question: Record? = none
 pub action ask_to_keep() {
   skip if running
 
-  if not game.was_up_to_date() { return }
-  @in_question = game.record
+  // The trial is saved as it stands, so a tab that has fallen behind catches up and asks nothing.
+  if not latest.save_or_catch_up(latest.record) { return }
+  @in_question = latest.record
   is_sure = await dialog.confirm(
     "Keep this line?",
     detail: "The trial becomes the match, and the original is gone for good.",
@@ -26,10 +28,10 @@ pub action ask_to_keep() {
 
 // The trial may go on while the player decides, but a yes mustn't count for a different one.
 task withdraw_question {
-  restart on game.record
+  restart on latest.record
 
   trial = @in_question else return
-  if game.record.original != trial.original or not game.record.begins_with(trial) {
+  if latest.record.original != trial.original or not latest.record.begins_with(trial) {
     ask_to_keep.stop()
   }
 }

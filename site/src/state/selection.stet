@@ -1,8 +1,9 @@
 // The turn that the player is putting together.
+import ../searcher { think }
 import ./game
-import ./rules/body { Mutation }
-import ./rules/land { Square }
-import ./rules/position { Play }
+import ../rules/body { Mutation }
+import ../rules/land { Square }
+import ../rules/position { Play }
 
 var chosen_id: Size? = none
 
@@ -36,7 +37,7 @@ pub action hint() {
   skip if running
 
   if not game.is_person_to_play { return }
-  decision = await game.think(game.shown_record, :fierce)
+  decision = await think(game.shown_record, :fierce)
   @is_told_to_wait = decision.choice is none
   play = decision.choice else return
   @chosen_id = game.now.board.animal_at(play.from)?.id

@@ -1,11 +1,11 @@
 // The age that the page is warning about. That's the present one, unless the player is looking
 // ahead.
 import ./game
-import ./rules/board { Animal, Board, Side }
-import ./rules/body { Body }
-import ./rules/calendar { Age }
-import ./rules/extinction { Doom, demand, doom }
-import ./rules/land { squares }
+import ../rules/board { Animal, Board, Side }
+import ../rules/body { Body }
+import ../rules/calendar { Age }
+import ../rules/extinction { Doom, demand, doom }
+import ../rules/land { squares }
 
 pub var previewed: Int? = none
 

@@ -1,11 +1,11 @@
 import test_tabs { BrowserTab, css, wait }
-import ./helpers {
+import ../helpers {
   egg, go_to_turn, let_turns_pass, load_match, move_piece, saved_match, square, squares_with,
   two_players, waited,
 }
-import ./opponent/search { decide }
-import ./record { Record }
-import ./rules/worlds { World }
+import ../opponent/search { decide }
+import ../record { Record }
+import ../rules/worlds { World }
 
 with test_tabs
 

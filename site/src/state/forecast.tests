@@ -1,15 +1,15 @@
 import random
 import test_tabs { BrowserTab, css, open_tab }
-import ./helpers {
+import ../helpers {
   gentles_choice, hatch_child, load_match, play_match, save_elsewhere, square, squares_with,
 }
-import ./record { Record }
-import ./rules/board { Side }
-import ./rules/helpers as rule_helpers { hatch, waits }
-import ./rules/history { History, replay }
-import ./rules/position { Play }
-import ./rules/worlds { World }
-import ./words { dies }
+import ../record { Record }
+import ../rules/board { Side }
+import ../rules/helpers as rule_helpers { hatch, waits }
+import ../rules/history { History, replay }
+import ../rules/position { Play }
+import ../rules/worlds { World }
+import ../words { dies }
 
 with test_tabs
 

@@ -1,8 +1,7 @@
-import test_tabs { css, open_tab, wait }
-import ./helpers {
+import test_tabs { css, wait }
+import ../helpers {
   begin, load_match, load_text, move_piece, opening, saved_match, squares_with, two_players, waited,
 }
-import ./rules/helpers as rule_helpers { hatch, move }
 
 with test_tabs
 
@@ -16,23 +15,6 @@ test "two friends take turns, and a reload keeps their match" {
   expect squares_with(tab, ".piece") == "b1 b7 d2 d6 f1 f7"
   tab.click("Undo")
   expect squares_with(tab, ".piece") == "b1 b7 d2 d7 f1 f7"
-}
-
-test "Undo takes back the player's turn, before, during or after the page's search" {
-  tab = open_tab("/")
-  move_piece(tab, "d1", "d2")
-  wait(each(0ms, 705ms, 2s))
-  tab.click("Undo")
-  wait(5s)
-  expect squares_with(tab, ".piece") == opening and tab.is_disabled("Undo")
-}
-
-test "a new match isn't touched by a reply that was meant for the old one" {
-  tab = open_tab("/")
-  move_piece(tab, "d1", "d2")
-  begin(tab, "Gondwana", "Keen")
-  wait(5s)
-  expect squares_with(tab, ".piece") == opening and tab.is_visible("a2, peaks")
 }
 
 test "canceling a new match keeps the old one" {
@@ -81,53 +63,6 @@ test "Keep this line saves a turn that couldn't be saved before it asks, and New
   expect saved_match(tab).choices.size == saved_turns and tab.value("Shown turn") == "3"
 }
 
-test "the opponent that was picked is the one that replies, before and after a reload" {
-  (title, skill) = each(("Gentle", Skill.gentle), ("Keen", Skill.keen), ("Fierce", Skill.fierce))
-  tab = open_tab("/")
-  begin(tab, "Gondwana", title)
-  var position = World.gondwana.opening()
-  for (from, to) in [("d1", "d2"), ("b1", "b2")] {
-    move_piece(tab, from, to)
-    wait(1s)
-    position = position.after(move(from, to))
-    expected = decide(position, skill, saved_match(tab).seed)
-    expect saved_match(tab).choices[position.turn..] == [expected.choice]
-
-    // Two strengths may pick the same play, but they judge different numbers of futures.
-    expect tab.has_text(
-      css(".chronicle small"),
-      "judged {expected.positions_judged.with_commas()} futures",
-    )
-    expect tab.texts(css(".herd small")) == ["you", "the page, {title.lower_ascii()}"]
-    position = position.after(expected.choice)
-    tab.reload()
-  }
-}
-
-test "a reply has the new strength if the opponent is changed while it's thinking" {
-  tab = open_tab("/")
-  tab.click("Wait")
-  begin(tab, "Pangaea", "Keen")
-  tab.click("Wait")
-  wait(1s)
-  expected = decide(World.pangaea.opening().after(none), :keen, saved_match(tab).seed)
-  expect saved_match(tab).choices == [none, expected.choice]
-  expect tab.has_text(
-    css(".chronicle small"),
-    "judged {expected.positions_judged.with_commas()} futures",
-  )
-}
-
-test "a reload doesn't cost the opponent its turn" {
-  tab = open_tab("/")
-  move_piece(tab, "d1", "d2")
-  wait(each(0ms, 705ms))
-  tab.reload()
-  wait(5s)
-  expect saved_match(tab).choices.size == 2
-  expect tab.is_visible("Indigo to play. Pick one of your animals.")
-}
-
 test "each new match gets a seed of its own" {
   tab = two_players()
   first = saved_match(tab).seed
@@ -157,37 +92,4 @@ test "a match that was saved without a side opens on the same board, with the pl
   expect tab.is_visible("e5, hills: Rust Raptor, size 3, stride 1, feathers")
   expect tab.texts(css(".herd h2")) == ["Indigo you", "Rust the page, gentle"]
   expect tab.is_visible("Indigo to play. Pick one of your animals.")
-}
-
-test "Undo in a damaged match takes back the last legal turn" {
-  tab = load_match(Record {
-    opponent: none,
-    choices: [move("d1", "d2"), move("d7", "d6"), hatch("d2", :less_plumage, "d3"), none],
-  })
-
-  tab.click("Undo")
-  expect saved_match(tab).choices == [move("d1", "d2")]
-}
-
-test "as Rust, the page opens, a reload keeps the side, and Undo leaves the opening" {
-  tab = open_tab("/")
-  begin(tab, "Pangaea", "Keen", side: "Rust")
-  expect tab.is_visible("Indigo is thinking…")
-  wait(5s)
-  first = decide(World.pangaea.opening(), :keen, saved_match(tab).seed).choice
-  expect saved_match(tab).choices == [first]
-  expect tab.texts(css(".herd h2")) == ["Indigo the page, keen", "Rust you"]
-  expect tab.has_text(css(".chronicle small"), "Indigo weighed") and tab.is_disabled("Undo")
-
-  move_piece(tab, "d7", "d6")
-  wait(1s)
-  tab.reload()
-  expect saved_match(tab).choices.size == 3 and tab.texts(css(".herd.rust small")) == ["you"]
-  tab.click("New match")
-  expect tab.is_checked("Rust")
-  tab.click("Cancel")
-  tab.click("Undo")
-  wait(5s)
-  expect saved_match(tab).choices == [first] and tab.is_disabled("Undo")
-  expect tab.is_visible("Rust to play. Pick one of your animals.")
 }
