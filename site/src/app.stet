@@ -3,6 +3,7 @@ import ./searcher { InWorker, Searcher }
 import ./state/game
 import ./state/latest
 import ./state/selection
+import ./state/shown
 import ./views/inspector { Inspector }
 import ./views/toolbar { Toolbar }
 import ./views/calendar_view { CalendarView }
@@ -30,7 +31,11 @@ view Page() {
       <CalendarView/>
       <div class="middle">
         <Prompt/>
-        <BoardView board={game.now.board} recent={game.recent_reports} old_turns={game.old_turns}/>
+        <BoardView
+          board={shown.position.board}
+          recent={shown.recent_reports}
+          old_turns={shown.old_turns}
+        />
       </div>
       <Timeline/>
       <aside class="margin">
@@ -40,7 +45,7 @@ view Page() {
         } else if latest.position.age_index() == 0 {
           <Welcome/>
         }
-        if latest.position.turn > 0 { <Chronicle/> }
+        if latest.turn > 0 { <Chronicle/> }
       </aside>
     </main>
     <dialog.ConfirmDialog/>

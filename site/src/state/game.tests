@@ -1,5 +1,6 @@
 import test_tabs { open_tab, wait }
 import ../helpers { load_match, move_piece, opening, saved_match, squares_with }
+import ../record { Record }
 import ../rules/helpers as rule_helpers { hatch, move }
 
 with test_tabs

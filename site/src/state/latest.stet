@@ -13,6 +13,7 @@ live saved = storage.slot("match", Record { opponent: :gentle, seed: @first_seed
 pub live record = @saved.value
 pub live history = replay(@record.world, @record.choices)
 pub live position = @history.position
+pub live turn = @position.turn
 
 fn new_seed() -> Int { Random.below(1_000_000) }
 
@@ -37,4 +38,4 @@ pub fn save_or_catch_up(changed: Record) -> Bool {
 pub fn catch_up() { @saved.read_again() }
 
 // The match with one more turn. None is a wait.
-pub fn with_turn(choice: Play?) -> Record { @record.with_turn(@position.turn, choice) }
+pub fn with_turn(choice: Play?) -> Record { @record.with_turn(@turn, choice) }

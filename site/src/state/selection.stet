@@ -4,6 +4,7 @@ import ./game
 import ../rules/body { Mutation }
 import ../rules/land { Square }
 import ../rules/position { Play }
+import ./shown
 
 var chosen_id: Size? = none
 
@@ -11,13 +12,15 @@ var chosen_id: Size? = none
 pub var mutation: Mutation? = none
 
 // Either side's animal can be chosen, to see what it can do.
-pub live animal = game.now.board.animals.first_where(it => it.id == @chosen_id)
-pub live is_to_play = game.is_person_to_play and @animal?.side == game.now.mover()
-pub live can_act = @is_to_play and not game.is_looking_back
+pub live animal = shown.position.board.animals.first_where(it => it.id == @chosen_id)
+
+// It belongs to the person who is to move at the shown turn. Only at the latest can it be played.
+pub live is_own_animal = shown.mover_is_person and @animal?.side == shown.position.mover()
+pub live can_play_animal = @is_own_animal and not shown.is_looking_back
 
 pub live targets: List<Square> = match @animal {
-  some(chosen) if @mutation is not none => game.now.board.nests(chosen.square)
-  some(chosen) => game.now.board.destinations(chosen)
+  some(chosen) if @mutation is not none => shown.position.board.nests(chosen.square)
+  some(chosen) => shown.position.board.destinations(chosen)
   none => []
 }
 
@@ -27,20 +30,20 @@ pub var is_told_to_wait = false
 
 pub fn is_risky(target: Square) -> Bool {
   chosen = @animal else return false
-  @is_to_play
+  @is_own_animal
     and @targets.has(target)
-    and game.now.is_risky(Play { from: chosen.square, to: target, mutation: @mutation })
+    and shown.position.is_risky(Play { from: chosen.square, to: target, mutation: @mutation })
 }
 
 // Sets up the play that the page would make, and leaves the last press to the player.
 pub action hint() {
   skip if running
 
-  if not game.is_person_to_play { return }
-  decision = await think(game.shown_record, :fierce)
+  if not shown.mover_is_person { return }
+  decision = await think(shown.record, :fierce)
   @is_told_to_wait = decision.choice is none
   play = decision.choice else return
-  @chosen_id = game.now.board.animal_at(play.from)?.id
+  @chosen_id = shown.position.board.animal_at(play.from)?.id
   @mutation = play.mutation
   @hinted = play.to
 }
@@ -59,9 +62,9 @@ pub fn clear() {
 
 // Moves along the timeline.
 pub fn go_to(turn: Size) {
-  if turn == game.now.turn { return }
+  if turn == shown.turn { return }
   clear()
-  game.show(turn)
+  shown.move_to(turn)
 }
 
 pub fn toggle(wanted: Mutation) {
@@ -70,13 +73,13 @@ pub fn toggle(wanted: Mutation) {
 }
 
 pub fn press(square: Square) {
-  if @animal is some(chosen) and @can_act and @targets.has(square) {
+  if @animal is some(chosen) and @can_play_animal and @targets.has(square) {
     game.take_turn(Play { from: chosen.square, to: square, mutation: @mutation })
     clear()
     return
   }
 
-  pressed = game.now.board.animal_at(square)?.id
+  pressed = shown.position.board.animal_at(square)?.id
   was_chosen = pressed == @chosen_id
   clear()
   if not was_chosen { @chosen_id = pressed }
@@ -84,7 +87,7 @@ pub fn press(square: Square) {
 
 // Another tab can move the match on while a child is waiting for its nest.
 task forget_plan {
-  restart on game.shown_record
+  restart on shown.record
 
   drop_hint()
   @mutation = none

@@ -2,13 +2,13 @@ import icons
 import ../rules/calendar { Age, rounds_per_age }
 import ../rules/land { Ground }
 import ../state/forecast
-import ../state/game
 import ../state/latest
+import ../state/shown
 import ./causes { CauseIcon }
 import ./terrain { Minimap }
 
 pub view CalendarView() {
-  live ages = game.now.calendar
+  live ages = shown.position.calendar
 
   <section class="calendar" aria-label="Calendar">
     <hgroup>
@@ -30,20 +30,20 @@ pub view CalendarView() {
 }
 
 view AgeCard(index: Int, age: Age, earlier_flood: Ground) {
-  live is_present = index == game.now.age_index() and not game.now.is_over()
+  live is_present = index == shown.position.age_index() and not shown.position.is_over()
 
   <button
     class="plain age era-{index}"
     aria-current={if @is_present { "step" } else { "false" }}
     aria-pressed={forecast.previewed == index}
-    disabled={index < game.now.age_index() or game.now.is_over()}
+    disabled={index < shown.position.age_index() or shown.position.is_over()}
     on.click={forecast.toggle_preview(index)}
   >
     <span class="title">
       <strong>{age.name}</strong>
       if @is_present { <Countdown/> }
     </span>
-    <Minimap land={game.now.board.land} waterline={age.flood}/>
+    <Minimap land={shown.position.board.land} waterline={age.flood}/>
     <span class="terms">
       if age.flood != earlier_flood {
         <span>
@@ -60,7 +60,7 @@ view AgeCard(index: Int, age: Age, earlier_flood: Ground) {
 }
 
 view Countdown() {
-  live rounds_left = rounds_per_age - game.now.turn / 2 % rounds_per_age
+  live rounds_left = rounds_per_age - shown.turn / 2 % rounds_per_age
 
   <span class="countdown" class.urgent={@rounds_left == 1}>
     if @rounds_left == 1 { "Last turn" } else { "{@rounds_left} turns left" }

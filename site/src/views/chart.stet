@@ -2,14 +2,14 @@
 import browser
 import ../rules/board { Side }
 import ../rules/calendar { turns_per_age }
-import ../state/game
 import ../state/latest
 import ../state/selection
+import ../state/shown
 
 pub const slider_id = "shown-turn"
 
 pub view Chart() {
-  live ages = max(1, latest.position.turn.ceil_div(turns_per_age))
+  live ages = max(1, latest.turn.ceil_div(turns_per_age))
   live span = @ages * turns_per_age
   live most =
     Side.all.flat_map(side => latest.history.head_counts(side)).max() else panic("no turns")
@@ -20,7 +20,7 @@ pub view Chart() {
     <div
       class="plot"
       role="presentation"
-      on.click={if event.target_is_self { selection.go_to(latest.position.turn) }}
+      on.click={if event.target_is_self { selection.go_to(latest.turn) }}
     >
       for index in 0..@ages {
         <span class="stretch era-{index}">{latest.position.calendar[index].name}</span>
@@ -28,10 +28,13 @@ pub view Chart() {
       <svg viewBox="0 -{@most} {@span} {@most}" preserveAspectRatio="none" aria-hidden="true">
         for side in Side.all { <polyline class={side.name} points={points(side)}/> }
         for side in Side.all {
-          <path class="dot {side.name}" d="M{game.now.turn} -{game.now.board.head_count(side)}h0"/>
+          <path
+            class="dot {side.name}"
+            d="M{shown.turn} -{shown.position.board.head_count(side)}h0"
+          />
         }
       </svg>
-      <i class="shown" style.left="{percent(game.now.turn, @span)}%"></i>
+      <i class="shown" style.left="{percent(shown.turn, @span)}%"></i>
       <Slider span={@span}/>
     </div>
   </div>
@@ -48,7 +51,8 @@ type Finger = away | undecided(x: F64, y: F64, turn: Size?) | dragging | scrolli
 view Slider(span: Int) {
   var finger = Finger.away
 
-  live herds = Side.all.map(side => "{side.title} {game.now.board.head_count(side)}").join(", ")
+  live herds =
+    Side.all.map(side => "{side.title} {shown.position.board.head_count(side)}").join(", ")
 
   fn land(event: TouchEvent?) {
     // A touch can't be canceled if it lands on a page that's still coasting, to stop it.
@@ -88,11 +92,11 @@ view Slider(span: Int) {
     type="range"
     id={slider_id}
     aria-label="Shown turn"
-    aria-valuetext="Turn {game.now.turn}: {@herds}"
-    style.width="calc({percent(latest.position.turn, span)}% + var(--thumb))"
+    aria-valuetext="Turn {shown.turn}: {@herds}"
+    style.width="calc({percent(latest.turn, span)}% + var(--thumb))"
     min="0"
-    max={latest.position.turn}
-    value={game.now.turn}
+    max={latest.turn}
+    value={shown.turn}
     on.input={slide(value)}
     on.touchstart={land(browser.event_of(event.handle)?.as<TouchEvent>())}
     on.touchmove={follow(browser.event_of(event.handle)?.as<TouchEvent>())}

@@ -3,14 +3,14 @@ import page
 import ../rules/board { Side }
 import ../rules/extinction { Cause }
 import ../rules/history { Extinction, Report }
-import ../state/game
 import ../state/latest
 import ../state/reply
 import ../state/selection
+import ../state/shown
 import ../words { full_name, mutation_name, species }
 
 pub view Chronicle() {
-  live earlier_turn: Int? = if game.is_looking_back { game.now.turn } else { none }
+  live earlier_turn: Int? = if shown.is_looking_back { shown.turn } else { none }
 
   // This scrolls the notes alone. Scrolling the page too would take a phone's board out of sight.
   task reveal_shown_turn {
@@ -58,7 +58,7 @@ view Note(turn: Int, children: view(), ...p) {
   <p data-turn="{turn}" ...>
     <button
       class="plain"
-      aria-current={if turn == game.now.turn { "step" } else { "false" }}
+      aria-current={if turn == shown.turn { "step" } else { "false" }}
       on.click={selection.go_to(turn)}
     >
       children()

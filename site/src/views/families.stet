@@ -6,8 +6,8 @@ import ../art/family { longest_line, strata }
 import ../rules/board { Side }
 import ../rules/calendar { turns_per_age }
 import ../rules/extinction { Cause }
-import ../state/game
 import ../state/latest
+import ../state/shown
 import ../words { verdict }
 import ./causes { CauseIcon }
 import ./family_tree { FamilyTree, TappedTip }
@@ -21,8 +21,8 @@ pub view Families(on.close, on.look_back, on.rematch) {
   var room = 0.0
   var tapped: Size? = none
 
-  live lives = game.story.lives
-  live layers = strata(@lives, max(1, game.now.turn.ceil_div(turns_per_age)))
+  live lives = shown.history.lives
+  live layers = strata(@lives, max(1, shown.turn.ceil_div(turns_per_age)))
   live rows = F64(@layers.sum(layer => layer.rows))
 
   task measure {
@@ -49,10 +49,10 @@ pub view Families(on.close, on.look_back, on.rematch) {
     <header>
       if latest.record.original is not none { <TrialMark/> }
       <h2>
-        if game.now.is_over() { {verdict(game.now)} } else { "The families so far" }
+        if shown.position.is_over() { {verdict(shown.position)} } else { "The families so far" }
       </h2>
       <button autofocus on.click={on.close()}>"Back to the board"</button>
-      if game.now.is_over() {
+      if shown.position.is_over() {
         <button on.click={on.look_back()}>"Look back"</button>
         <button class="primary" on.click={on.rematch()}>"Play again"</button>
       }
@@ -81,9 +81,9 @@ pub view Families(on.close, on.look_back, on.rematch) {
 }
 
 view Summary(side: Side) {
-  live line = longest_line(game.story.lives, side)
-  live born = game.story.lives.count(life => life.side == side)
-  live alive = game.now.board.head_count(side)
+  live line = longest_line(shown.history.lives, side)
+  live born = shown.history.lives.count(life => life.side == side)
+  live alive = shown.position.board.head_count(side)
 
   <div class="summary">
     <Morph line={@line}/>

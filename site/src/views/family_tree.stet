@@ -5,7 +5,7 @@ import ../art/silhouette { Form }
 import ../rules/board { Side }
 import ../rules/body { Mutation }
 import ../rules/history { Life }
-import ../state/game
+import ../state/shown
 import ../words { mutation_name, species, traits }
 import ./causes { CauseBadge }
 import ./creature { Creature }
@@ -23,7 +23,7 @@ const comfortable_width = 360.0
 // that have hatched so far, and may have a fraction. `tapped` is the id of the animal that a finger
 // has asked about.
 pub view FamilyTree(side: Side, strata: [Stratum], room: F64, growth: F64, edit tapped: Size?) {
-  live twigs = lay_out(game.story.lives, side)
+  live twigs = lay_out(shown.history.lives, side)
   live height = (1 + strata.sum(stratum => stratum.rows)) * row_height + top_margin
   live width = width_for(room, @height)
 
@@ -59,7 +59,7 @@ pub view FamilyTree(side: Side, strata: [Stratum], room: F64, growth: F64, edit 
 // A short tree is enlarged to fill its room, but only until it's square. Both sides get the same
 // width, so that their ages line up.
 fn width_for(room: F64, height: Int) -> F64 {
-  columns = max(breadth(game.story.lives, :indigo), breadth(game.story.lives, :rust))
+  columns = max(breadth(shown.history.lives, :indigo), breadth(shown.history.lives, :rust))
   least = left_margin + F64(columns) * column_width + right_margin
   max(least, min(room, max(comfortable_width, F64(height))))
 }
@@ -70,7 +70,7 @@ view Band(stratum: Stratum, width: F64) {
   <g class="band era-{stratum.age_index}">
     <rect y={top} width={width} height={height - 2} rx="8"/>
     <text transform="translate(17 {top + height / 2}) rotate(-90)">
-      {game.now.calendar[stratum.age_index].name}
+      {shown.position.calendar[stratum.age_index].name}
     </text>
   </g>
 }
@@ -78,7 +78,7 @@ view Band(stratum: Stratum, width: F64) {
 // A child begins in its parent's place and shape, and changes into its own as `amount` nears 1.
 view Member(twig: Twig, parent: Twig, width: F64, amount: F64, edit tapped: Size?) {
   live body = twig.life.body
-  live cause = game.story.cause_of_death(twig.life.id)
+  live cause = shown.history.cause_of_death(twig.life.id)
   live label = describe(twig.life)
   live place = center(parent, width).toward(center(twig, width), amount)
 
@@ -130,7 +130,7 @@ pub view TappedTip(life: Life) {
 fn member_id(life: Life) -> HtmlName { "member-{life.id}" }
 
 fn describe(life: Life) -> Text {
-  fate = game.story.cause_of_death(life.id)?.name else "alive"
+  fate = shown.history.cause_of_death(life.id)?.name else "alive"
   "{species(life.body)} ({traits(life.body)}): {fate}"
 }
 

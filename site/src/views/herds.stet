@@ -2,8 +2,8 @@
 import ../rules/board { Side }
 import ../rules/calendar { eggs_per_age }
 import ../state/forecast
-import ../state/game
 import ../state/latest
+import ../state/shown
 
 pub view Herds() {
   <section class="panel herds" aria-label="Herds">
@@ -12,11 +12,11 @@ pub view Herds() {
 }
 
 view Herd(side: Side) {
-  live eggs = if game.now.is_over() { 0 } else { game.now.eggs(side) }
+  live eggs = if shown.position.is_over() { 0 } else { shown.position.eggs(side) }
 
   <div class="herd {side.name}">
     <h2>"{side.title} " <small>{player(side)}</small></h2>
-    <p class="alive"><b>"{game.now.board.head_count(side)}"</b>" alive"</p>
+    <p class="alive"><b>"{shown.position.board.head_count(side)}"</b>" alive"</p>
     <span class="eggs" role="img" aria-label="{@eggs.with_noun("egg", "eggs")} left">
       for index in 0..eggs_per_age { <i class.spent={index >= @eggs}></i> }
     </span>

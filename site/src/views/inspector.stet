@@ -31,7 +31,7 @@ pub view Inspector(animal: Animal) {
     if selection.targets.any(square => selection.is_risky(square)) {
       <p class="doom"><i class="red-mark"></i>"A red mark is in reach of a bigger enemy."</p>
     }
-    if selection.is_to_play { <Nursery parent={animal}/> }
+    if selection.is_own_animal { <Nursery parent={animal}/> }
   </section>
 }
 

@@ -2,21 +2,21 @@
 import ../rules/board { Animal }
 import ../rules/body { Body, Mutation }
 import ../state/forecast
-import ../state/game
 import ../state/selection
+import ../state/shown
 import ../words { dies, mutation_name }
 import ./creature { Portrait }
 
 pub view Nursery(parent: Animal) {
-  live eggs = game.now.eggs(parent.side)
-  live has_room = not game.now.board.nests(parent.square).is_empty()
+  live eggs = shown.position.eggs(parent.side)
+  live has_room = not shown.position.board.nests(parent.square).is_empty()
 
   <h3>
     if @eggs == 0 {
       "No eggs left in this age"
     } else if not @has_room {
       "No dry, empty square to nest on"
-    } else if game.is_looking_back {
+    } else if shown.is_looking_back {
       "Its possible children ({@eggs.with_noun("egg", "eggs")} left)"
     } else {
       "Or hatch a child ({@eggs.with_noun("egg", "eggs")} left)"
@@ -37,8 +37,8 @@ view Egg(mutation: Mutation, child: Body, can_hatch: Bool) {
   <button
     class="plain egg"
     data-mutation={mutation.name}
-    class.bygone={can_hatch and game.is_looking_back}
-    disabled={not can_hatch or game.is_looking_back}
+    class.bygone={can_hatch and shown.is_looking_back}
+    disabled={not can_hatch or shown.is_looking_back}
     aria-pressed={selection.mutation == mutation}
     on.click={selection.toggle(mutation)}
   >

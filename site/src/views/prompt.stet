@@ -4,21 +4,27 @@ import ../state/game
 import ../state/latest
 import ../state/reply
 import ../state/selection
+import ../state/shown
 import ../words { species, verdict }
 import ./as_before { AsBefore }
 
 pub view Prompt() {
-  live side = if game.now.is_over() { game.now.leader() else :indigo } else { game.now.mover() }
+  live side = if shown.position.is_over() {
+    shown.position.leader() else :indigo
+  } else {
+    shown.position.mover()
+  }
+
   live is_trial = latest.record.original is not none
 
   <div
     class="prompt {@side.name}"
     class.in-trial={@is_trial}
-    class.thinking={reply.is_due and not game.is_looking_back}
+    class.thinking={reply.is_due and not shown.is_looking_back}
   >
     <p role="status">
-      if game.is_looking_back {
-        <span>"Looking back: turn {game.now.turn} of {latest.position.turn}."</span>
+      if shown.is_looking_back {
+        <span>"Looking back: turn {shown.turn} of {latest.turn}."</span>
         <small>{advice() else "{@side.title} was to play."}</small>
       } else {
         {instruction()}
@@ -27,13 +33,13 @@ pub view Prompt() {
     if @is_trial { <AsBefore/> }
     <button
       class="small"
-      disabled={not game.is_person_to_play}
+      disabled={not shown.mover_is_person}
       aria-busy={selection.hint.running}
       on.click={selection.hint()}
     >
       "Hint"
     </button>
-    <button class="small" disabled={not game.is_players_turn} on.click={wait()}>"Wait"</button>
+    <button class="small" disabled={not shown.can_take_turn} on.click={wait()}>"Wait"</button>
   </div>
 }
 
@@ -51,18 +57,18 @@ fn advice() -> Text? {
   }
 
   index = try forecast.previewed
-  "Looking ahead to the end of the {game.now.calendar[index].name}."
+  "Looking ahead to the end of the {shown.position.calendar[index].name}."
 }
 
 fn instruction() -> Text {
-  if game.now.is_over() { return verdict(game.now) }
-  if reply.is_due { return "{game.now.mover().title} is thinking…" }
+  if shown.position.is_over() { return verdict(shown.position) }
+  if reply.is_due { return "{shown.position.mover().title} is thinking…" }
   if advice() is some(text) { return text }
-  if selection.animal is some(animal) and selection.can_act {
+  if selection.animal is some(animal) and selection.can_play_animal {
     if selection.mutation is not none { return "Pick an egg on the board to hatch it." }
-    if game.now.eggs(animal.side) == 0 { return "Move your {species(animal.body)}." }
+    if shown.position.eggs(animal.side) == 0 { return "Move your {species(animal.body)}." }
     return "Move your {species(animal.body)}, or choose a child to hatch."
   }
 
-  "{game.now.mover().title} to play. Pick one of your animals."
+  "{shown.position.mover().title} to play. Pick one of your animals."
 }

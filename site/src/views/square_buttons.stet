@@ -2,8 +2,8 @@
 import ../rules/board { Board }
 import ../rules/land { Square, squares }
 import ../state/forecast
-import ../state/game
 import ../state/selection
+import ../state/shown
 import ../words { full_name, traits }
 
 pub view SquareButtons() {
@@ -29,14 +29,14 @@ pub view SquareButtons() {
       <button
         id={square_id(square)}
         class="plain"
-        class.target={is_target and selection.can_act}
-        class.in-reach={is_target and not selection.can_act}
+        class.target={is_target and selection.can_play_animal}
+        class.in-reach={is_target and not selection.can_play_animal}
         class.risky={selection.is_risky(square)}
         class.hinted={selection.hinted == square}
-        class.occupied={game.now.board.animal_at(square) is not none}
+        class.occupied={shown.position.board.animal_at(square) is not none}
         data-square={square.name()}
         tabindex={if square == @cursor { 0 } else { -1 }}
-        aria-label="{offer(square)}{describe(game.now.board, square)}{warning(square)}"
+        aria-label="{offer(square)}{describe(shown.position.board, square)}{warning(square)}"
         aria-pressed={selection.animal?.square == square}
         on.focus={@cursor = square}
         on.click={selection.press(square)}
@@ -48,13 +48,13 @@ pub view SquareButtons() {
 pub fn square_id(square: Square) -> HtmlName { "square-{square.index()}" }
 
 fn offer(square: Square) -> Str {
-  if not (selection.can_act and selection.targets.has(square)) { return "" }
+  if not (selection.can_play_animal and selection.targets.has(square)) { return "" }
   if selection.mutation is none { "Move to " } else { "Hatch on " }
 }
 
 fn warning(square: Square) -> Text {
   if selection.is_risky(square) { return ", in reach of an enemy" }
-  animal = game.now.board.animal_at(square) else return ""
+  animal = shown.position.board.animal_at(square) else return ""
   doom = forecast.doom_of(animal) else return ""
   ", would be {doom.cause.name}"
 }

@@ -3,20 +3,21 @@ import icons { Icon }
 import ../state/game
 import ../state/latest
 import ../state/selection
+import ../state/shown
 import ./chart { Chart, slider_id }
 import ./square_buttons { square_id }
 
 pub view Timeline() {
-  live turn = game.now.turn
-  live last = latest.position.turn
+  live turn = shown.turn
+  live last = latest.turn
 
-  <section class="panel timeline" class.past={game.is_looking_back} aria-label="Timeline">
+  <section class="panel timeline" class.past={shown.is_looking_back} aria-label="Timeline">
     <div class="controls">
       <Step icon={icons.chevron_first} label="First" to={0}/>
       <Step icon={icons.chevron_left} label="Back" to={max(0, @turn - 1)}/>
       <Step icon={icons.chevron_right} label="Forward" to={min(@last, @turn + 1)}/>
       <Step icon={icons.chevron_last} label="Latest" to={@last}/>
-      <button class="small primary" disabled={not game.is_looking_back} on.click={try_from_here()}>
+      <button class="small primary" disabled={not shown.is_looking_back} on.click={try_from_here()}>
         "Try from here"
       </button>
     </div>
@@ -33,11 +34,11 @@ fn try_from_here() {
 view Step(icon: icons.Drawing, label: Str, to: Size) {
   // A button that disables itself hands the focus on, so that the keys still work.
   fn step() {
-    if to == 0 or to == latest.position.turn { Window.focus(slider_id) }
+    if to == 0 or to == latest.turn { Window.focus(slider_id) }
     selection.go_to(to)
   }
 
-  <button class="small ghost" aria-label={label} disabled={to == game.now.turn} on.click={step()}>
+  <button class="small ghost" aria-label={label} disabled={to == shown.turn} on.click={step()}>
     <Icon name={icon}/><span class="wide-only">{label}</span>
   </button>
 }

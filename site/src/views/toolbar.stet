@@ -3,6 +3,7 @@ import icons { Icon }
 import ../state/game
 import ../state/latest
 import ../state/selection
+import ../state/shown
 import ./families { Families }
 import ./guide { Rules }
 import ./new_match { NewMatch }
@@ -14,7 +15,7 @@ var popup: Popup? = none
 
 // The trees wait for the last extinction to play out, and for any other dialog to close.
 task finale {
-  run while latest.position.is_over() and latest.position.turn > game.old_turns
+  run while latest.position.is_over() and latest.turn > shown.old_turns
 
   await sleep(3s)
   await until (@popup is none or @popup == :families) and not trial_bar.ask_to_keep.running
