@@ -1,9 +1,9 @@
 import widgets/dialog
 import ./searcher { InWorker, Searcher }
-import ./state/game
 import ./state/latest
 import ./state/selection
 import ./state/shown
+import ./state/trial
 import ./views/inspector { Inspector }
 import ./views/toolbar { Toolbar }
 import ./views/calendar_view { CalendarView }
@@ -18,13 +18,13 @@ import ./views/trial_bar { TrialBar }
 with Searcher = InWorker {}
 
 // The original is dropped only once the player has agreed to it.
-claim before game.keep_trial() { dialog.confirm returned true }
+claim before trial.drop_original() { dialog.confirm returned true }
 
 view Page() {
   <div class="page light" on.keydown.escape={selection.clear()}>
     <header>
       <h1>"From Claws " <em>"to"</em> " Feathers"</h1>
-      if latest.record.original is not none { <TrialBar/> }
+      if trial.is_on { <TrialBar/> }
       <Toolbar/>
     </header>
     <main class="table">

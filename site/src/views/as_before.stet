@@ -1,19 +1,19 @@
 // What the original did with this turn of a trial, and the button that does it again.
 import page
-import ../state/game
 import ../state/reply
 import ../state/selection
+import ../state/trial
 import ./chronicle { tell }
 
 pub view AsBefore() {
-  if game.original_report is some(report) {
+  if trial.original_report is some(report) {
     <small id="originally">"Originally: {tell(report)}"</small>
   }
   <button
     id="as-before"
     class="small"
-    disabled={not game.can_repeat}
-    aria-describedby={if game.can_repeat { "originally" } else { none }}
+    disabled={not trial.can_repeat}
+    aria-describedby={if trial.can_repeat { "originally" } else { none }}
     on.click={repeat(is_by_key: event.click_count == 0)}
   >
     "As before"
@@ -23,12 +23,12 @@ pub view AsBefore() {
 action repeat(is_by_key: Bool) {
   restart if running
 
-  game.repeat_original()
+  trial.repeat_original()
   selection.clear()
 
   // The page's turn disables the button, which loses the focus. It gets that back for the next
   // press, unless the player has gone elsewhere.
   if not (is_by_key and reply.is_due) { return }
   await until not reply.is_due
-  if game.can_repeat and page.rect(":focus") is none { Window.focus("as-before") }
+  if trial.can_repeat and page.rect(":focus") is none { Window.focus("as-before") }
 }

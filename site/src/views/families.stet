@@ -6,8 +6,8 @@ import ../art/family { longest_line, strata }
 import ../rules/board { Side }
 import ../rules/calendar { turns_per_age }
 import ../rules/extinction { Cause }
-import ../state/latest
 import ../state/shown
+import ../state/trial
 import ../words { verdict }
 import ./causes { CauseIcon }
 import ./family_tree { FamilyTree, TappedTip }
@@ -47,7 +47,7 @@ pub view Families(on.close, on.look_back, on.rematch) {
     on.pointerdown={@tapped = none}
   >
     <header>
-      if latest.record.original is not none { <TrialMark/> }
+      if trial.is_on { <TrialMark/> }
       <h2>
         if shown.position.is_over() { {verdict(shown.position)} } else { "The families so far" }
       </h2>

@@ -1,10 +1,10 @@
 import widgets/dialog
 import ../opponent/search { Skill }
-import ../record { Record }
 import ../rules/board { Side }
 import ../rules/worlds { World }
 import ../state/latest
 import ../state/selection
+import ../state/trial
 import ./terrain { Minimap }
 
 const opponents: List<Skill?> = [:gentle, :keen, :fierce, none]
@@ -14,7 +14,7 @@ pub view NewMatch(on.close) {
   var opponent = latest.record.opponent
   var side = latest.record.side
 
-  live warning = warning_for(latest.record)
+  live warning = warning_of_loss()
   live warns = @warning is not none
 
   fn begin() {
@@ -96,9 +96,9 @@ pub view NewMatch(on.close) {
   </dialog.Dialog>
 }
 
-fn warning_for(record: Record) -> Text? {
-  if record.original is not none { return "This drops the trial and its original." }
-  if record.is_in_progress() { "This replaces the match in progress." } else { none }
+fn warning_of_loss() -> Text? {
+  if trial.is_on { return "This drops the trial and its original." }
+  if latest.record.is_in_progress() { "This replaces the match in progress." } else { none }
 }
 
 fn introduce(opponent: Skill?) -> (Str, Str) {

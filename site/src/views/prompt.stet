@@ -5,6 +5,7 @@ import ../state/latest
 import ../state/reply
 import ../state/selection
 import ../state/shown
+import ../state/trial
 import ../words { species, verdict }
 import ./as_before { AsBefore }
 
@@ -15,11 +16,9 @@ pub view Prompt() {
     shown.position.mover()
   }
 
-  live is_trial = latest.record.original is not none
-
   <div
     class="prompt {@side.name}"
-    class.in-trial={@is_trial}
+    class.in-trial={trial.is_on}
     class.thinking={reply.is_due and not shown.is_looking_back}
   >
     <p role="status">
@@ -30,7 +29,7 @@ pub view Prompt() {
         {instruction()}
       }
     </p>
-    if @is_trial { <AsBefore/> }
+    if trial.is_on { <AsBefore/> }
     <button
       class="small"
       disabled={not shown.mover_is_person}

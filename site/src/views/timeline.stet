@@ -1,9 +1,9 @@
 // The controls that move through the match.
 import icons { Icon }
-import ../state/game
 import ../state/latest
 import ../state/selection
 import ../state/shown
+import ../state/trial
 import ./chart { Chart, slider_id }
 import ./square_buttons { square_id }
 
@@ -27,7 +27,7 @@ pub view Timeline() {
 
 // On a phone, a picked animal's card pushes the timeline down, so the focus then goes to the board.
 fn try_from_here() {
-  game.try_from_here()
+  trial.begin_from_shown_turn()
   Window.focus(if selection.animal is some(animal) { square_id(animal.square) } else { slider_id })
 }
 
