@@ -1,5 +1,6 @@
 import widgets/dialog
 import ./searcher { InWorker, Searcher }
+import ./state/controls
 import ./state/latest
 import ./state/selection
 import ./state/shown
@@ -21,7 +22,7 @@ with Searcher = InWorker {}
 claim before trial.drop_original() { dialog.confirm returned true }
 
 view Page() {
-  <div class="page light" on.keydown.escape={selection.clear()}>
+  <div class="page light" on.keydown.escape={controls.press_escape()}>
     <header>
       <h1>"From Claws " <em>"to"</em> " Feathers"</h1>
       if trial.is_on { <TrialBar/> }

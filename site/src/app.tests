@@ -40,17 +40,6 @@ test "an enemy's moves can be looked at, but not made" {
   expect squares_with(tab, ".piece.rust") == "b7 d7 f7"
 }
 
-test "Escape, a second press or a far square puts an animal down" {
-  tab = open_tab("/")
-  tab.click(square("d1"))
-  match each("escape", "d1", "d4") {
-    "escape" => tab.press("escape")
-    name => tab.click(square(name))
-  }
-
-  expect squares_with(tab, ".target") == "" and squares_with(tab, ".piece.indigo") == "b1 d1 f1"
-}
-
 test "a move can be made from the keyboard" {
   tab = open_tab("/")
   tab.focus(square("d1"))

@@ -1,9 +1,8 @@
 // The turn that the player is putting together.
-import ../searcher { think }
-import ./game
 import ../rules/body { Mutation }
 import ../rules/land { Square }
 import ../rules/position { Play }
+import ../searcher { think }
 import ./shown
 
 var chosen_id: Size? = none
@@ -28,6 +27,13 @@ pub live targets: List<Square> = match @animal {
 pub var hinted: Square? = none
 pub var is_told_to_wait = false
 
+// The play that pressing this square would make now, if there is one.
+pub fn play_to(target: Square) -> Play? {
+  chosen = try @animal
+  if not (@can_play_animal and @targets.has(target)) { return none }
+  Play { from: chosen.square, to: target, mutation: @mutation }
+}
+
 pub fn is_risky(target: Square) -> Bool {
   chosen = @animal else return false
   @is_own_animal
@@ -43,7 +49,7 @@ pub action hint() {
   decision = await think(shown.record, :fierce)
   @is_told_to_wait = decision.choice is none
   play = decision.choice else return
-  @chosen_id = shown.position.board.animal_at(play.from)?.id
+  pick(play.from)
   @mutation = play.mutation
   @hinted = play.to
 }
@@ -54,35 +60,18 @@ fn drop_hint() {
   @is_told_to_wait = false
 }
 
-pub fn clear() {
+pub fn pick(square: Square) { @chosen_id = shown.position.board.animal_at(square)?.id }
+
+// controls.stet says when.
+pub fn put_down() {
   drop_hint()
   @chosen_id = none
   @mutation = none
 }
 
-// Moves along the timeline.
-pub fn go_to(turn: Size) {
-  if turn == shown.turn { return }
-  clear()
-  shown.move_to(turn)
-}
-
 pub fn toggle(wanted: Mutation) {
   drop_hint()
   @mutation = if @mutation == wanted { none } else { wanted }
-}
-
-pub fn press(square: Square) {
-  if @animal is some(chosen) and @can_play_animal and @targets.has(square) {
-    game.take_turn(Play { from: chosen.square, to: square, mutation: @mutation })
-    clear()
-    return
-  }
-
-  pressed = shown.position.board.animal_at(square)?.id
-  was_chosen = pressed == @chosen_id
-  clear()
-  if not was_chosen { @chosen_id = pressed }
 }
 
 // Another tab can move the match on while a child is waiting for its nest.

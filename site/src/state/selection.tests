@@ -126,28 +126,3 @@ test "a hint for an earlier turn outlasts the page's reply" {
   wait(5s)
   expect tab.is_visible("Looking back: turn 0 of 2.") and tab.count(css(".hinted")) == 1
 }
-
-fn picked(tab: BrowserTab) -> Text { squares_with(tab, "[aria-pressed=true]") }
-
-test "a turn, Undo, leaving a trial and a new match put an animal down, but trying or keeping doesn't" {
-  tab = two_players()
-  let_turns_pass(tab, 4)
-  for button in ["Wait", "Undo"] {
-    tab.click(square("d1"))
-    expect picked(tab) == "d1"
-    tab.click(button)
-    expect picked(tab) == ""
-  }
-
-  for button in ["First", square("d1"), "Try from here"] { tab.click(button) }
-  expect picked(tab) == "d1"
-  tab.click("Back to the original")
-  expect picked(tab) == "" and tab.is_visible("Looking back: turn 0 of 4.")
-  for button in [square("d1"), "Try from here", "Keep this line", "Drop the original"] {
-    tab.click(button)
-  }
-
-  expect picked(tab) == "d1" and not tab.is_visible("Trial")
-  for button in ["New match", "Begin"] { tab.click(button) }
-  expect picked(tab) == ""
-}

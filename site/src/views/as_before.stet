@@ -1,7 +1,7 @@
 // What the original did with this turn of a trial, and the button that does it again.
 import page
+import ../state/controls
 import ../state/reply
-import ../state/selection
 import ../state/trial
 import ./chronicle { tell }
 
@@ -23,8 +23,7 @@ pub view AsBefore() {
 action repeat(is_by_key: Bool) {
   restart if running
 
-  trial.repeat_original()
-  selection.clear()
+  controls.repeat_original()
 
   // The page's turn disables the button, which loses the focus. It gets that back for the next
   // press, unless the player has gone elsewhere.

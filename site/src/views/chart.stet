@@ -2,8 +2,8 @@
 import browser
 import ../rules/board { Side }
 import ../rules/calendar { turns_per_age }
+import ../state/controls
 import ../state/latest
-import ../state/selection
 import ../state/shown
 
 pub const slider_id = "shown-turn"
@@ -20,7 +20,7 @@ pub view Chart() {
     <div
       class="plot"
       role="presentation"
-      on.click={if event.target_is_self { selection.go_to(latest.turn) }}
+      on.click={if event.target_is_self { controls.go_to(latest.turn) }}
     >
       for index in 0..@ages {
         <span class="stretch era-{index}">{latest.position.calendar[index].name}</span>
@@ -77,14 +77,14 @@ view Slider(span: Int) {
 
   fn slide(turn: Size) {
     match @finger {
-      :away | :dragging => selection.go_to(turn)
+      :away | :dragging => controls.go_to(turn)
       :undecided(x, y, _) => @finger = :undecided(x, y, turn)
       :scrolling => {}
     }
   }
 
   fn lift() {
-    if @finger is :undecided(_, _, some(turn)) { selection.go_to(turn) }
+    if @finger is :undecided(_, _, some(turn)) { controls.go_to(turn) }
     @finger = :away
   }
 

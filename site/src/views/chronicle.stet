@@ -3,9 +3,9 @@ import page
 import ../rules/board { Side }
 import ../rules/extinction { Cause }
 import ../rules/history { Extinction, Report }
+import ../state/controls
 import ../state/latest
 import ../state/reply
-import ../state/selection
 import ../state/shown
 import ../words { full_name, mutation_name, species }
 
@@ -59,7 +59,7 @@ view Note(turn: Int, children: view(), ...p) {
     <button
       class="plain"
       aria-current={if turn == shown.turn { "step" } else { "false" }}
-      on.click={selection.go_to(turn)}
+      on.click={controls.go_to(turn)}
     >
       children()
     </button>

@@ -2,8 +2,8 @@ import widgets/dialog
 import ../opponent/search { Skill }
 import ../rules/board { Side }
 import ../rules/worlds { World }
+import ../state/controls
 import ../state/latest
-import ../state/selection
 import ../state/trial
 import ./terrain { Minimap }
 
@@ -18,8 +18,7 @@ pub view NewMatch(on.close) {
   live warns = @warning is not none
 
   fn begin() {
-    latest.start(@world, @opponent, @side)
-    selection.clear()
+    controls.begin_match(@world, @opponent, @side)
     on.close()
   }
 

@@ -1,6 +1,6 @@
 // The line above the board, which says what to do next.
+import ../state/controls
 import ../state/forecast
-import ../state/game
 import ../state/latest
 import ../state/reply
 import ../state/selection
@@ -38,13 +38,10 @@ pub view Prompt() {
     >
       "Hint"
     </button>
-    <button class="small" disabled={not shown.can_take_turn} on.click={wait()}>"Wait"</button>
+    <button class="small" disabled={not shown.can_take_turn} on.click={controls.take_turn(none)}>
+      "Wait"
+    </button>
   </div>
-}
-
-fn wait() {
-  game.take_turn(none)
-  selection.clear()
 }
 
 // The hint or the preview that the player has asked for.

@@ -1,6 +1,7 @@
 // The clear buttons over the board. Tab stops at one of them, and the arrow keys reach the rest.
 import ../rules/board { Board }
 import ../rules/land { Square, squares }
+import ../state/controls
 import ../state/forecast
 import ../state/selection
 import ../state/shown
@@ -39,7 +40,7 @@ pub view SquareButtons() {
         aria-label="{offer(square)}{describe(shown.position.board, square)}{warning(square)}"
         aria-pressed={selection.animal?.square == square}
         on.focus={@cursor = square}
-        on.click={selection.press(square)}
+        on.click={controls.press_square(square)}
       ></button>
     }
   </div>

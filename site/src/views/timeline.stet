@@ -1,5 +1,6 @@
 // The controls that move through the match.
 import icons { Icon }
+import ../state/controls
 import ../state/latest
 import ../state/selection
 import ../state/shown
@@ -35,7 +36,7 @@ view Step(icon: icons.Drawing, label: Str, to: Size) {
   // A button that disables itself hands the focus on, so that the keys still work.
   fn step() {
     if to == 0 or to == latest.turn { Window.focus(slider_id) }
-    selection.go_to(to)
+    controls.go_to(to)
   }
 
   <button class="small ghost" aria-label={label} disabled={to == shown.turn} on.click={step()}>

@@ -1,14 +1,18 @@
 // The buttons in the header, and the dialogs that they open.
 import icons { Icon }
-import ../state/game
+import ../state/controls
 import ../state/popup
-import ../state/selection
 import ./families { Families }
 import ./guide { Rules }
 import ./new_match { NewMatch }
 
 pub view Toolbar() {
-  <Tool icon={icons.undo_2} label="Undo" disabled={not game.can_undo} on.click={undo()}/>
+  <Tool
+    icon={icons.undo_2}
+    label="Undo"
+    disabled={not controls.can_undo}
+    on.click={controls.undo()}
+  />
   <Tool icon={icons.network} label="Family trees" on.click={popup.open(:families)}/>
   <Tool icon={icons.book_open} label="How to play" on.click={popup.open(:rules)}/>
   <Tool icon={icons.egg} label="New match" on.click={popup.open(:new_match)}/>
@@ -30,12 +34,7 @@ view Tool(icon: icons.Drawing, label: Str, ...button) {
   </button>
 }
 
-fn undo() {
-  game.undo()
-  selection.clear()
-}
-
 fn look_back() {
   popup.close()
-  selection.go_to(0)
+  controls.go_to(0)
 }

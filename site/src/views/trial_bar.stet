@@ -1,5 +1,5 @@
 // The mark of a trial, and the two ways out of it.
-import ../state/selection
+import ../state/controls
 import ../state/trial
 import ./chart { slider_id }
 
@@ -18,7 +18,6 @@ pub view TrialMark() {
 }
 
 fn go_back() {
-  trial.back_to_original()
-  selection.clear()
+  controls.back_to_original()
   Window.focus(slider_id)
 }
