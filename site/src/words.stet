@@ -1,7 +1,8 @@
-// What the page calls things.
-import ./rules/board { Animal }
+// What the page calls things, and how it tells of what has happened.
+import ./rules/board { Animal, Side }
 import ./rules/body { Body, Mutation, Plumage, Weight }
 import ./rules/extinction { Cause }
+import ./rules/history { Extinction, Report }
 import ./rules/position { Position }
 
 pub fn species(body: Body) -> Str { species_of(body.plumage, body.size) }
@@ -54,4 +55,32 @@ pub fn verdict(position: Position) -> Text {
   most = position.board.head_count(winner).with_noun("survivor", "survivors")
   if position.leader() is none { return "A draw, with {most} each." }
   "{winner.title} wins, with {most} to {position.board.head_count(winner.other())}."
+}
+
+// A turn's field note, without any age's toll.
+pub fn tell(report: Report) -> Text {
+  match report.deed {
+    :waited => "{report.side.title} waited."
+    :moved(animal, to) => "{full_name(animal)} went from {animal.square.name()} to {to.name()}."
+    :took(hunter, prey) =>
+      "{full_name(hunter)} took a {species(prey.body)} on {prey.square.name()}."
+    :hatched(_, mutation, child) => {
+      change = mutation_name(mutation, child.body.plumage).lower_ascii()
+      "{full_name(child)} hatched on {child.square.name()}: {change}."
+    }
+  }
+}
+
+pub fn toll(extinction: Extinction) -> Text {
+  if extinction.deaths.is_empty() { return "Every animal survived." }
+  Side.all.map(side => losses(extinction, side)).join(" ")
+}
+
+fn losses(extinction: Extinction, side: Side) -> Text {
+  counts = Cause.all.filter_map(cause => {
+    count = extinction.deaths.count(death => death.animal.side == side and death.cause == cause)
+    if count == 0 { none } else { "{count} {cause.name}" }
+  })
+
+  if counts.is_empty() { "{side.title}: no losses." } else { "{side.title}: {counts.join(", ")}." }
 }

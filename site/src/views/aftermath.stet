@@ -2,7 +2,7 @@
 import ../art/coast { left_of, top_of }
 import ../rules/history { Deed, Extinction, Report }
 import ../rules/land { Square }
-import ./chronicle { toll }
+import ../words { toll }
 import ./pieces { Piece }
 
 // This and Ghosts go inside the board's <svg>.

@@ -3,7 +3,7 @@ import page
 import ../state/controls
 import ../state/reply
 import ../state/trial
-import ./chronicle { tell }
+import ../words { tell }
 
 pub view AsBefore() {
   if trial.original_report is some(report) {

@@ -1,13 +1,11 @@
 // What has happened so far, with the latest turn first.
 import page
-import ../rules/board { Side }
-import ../rules/extinction { Cause }
-import ../rules/history { Extinction, Report }
+import ../rules/extinction
 import ../state/controls
 import ../state/latest
 import ../state/reply
 import ../state/shown
-import ../words { full_name, mutation_name, species }
+import ../words { tell, toll }
 
 pub view Chronicle() {
   live earlier_turn: Int? = if shown.is_looking_back { shown.turn } else { none }
@@ -64,31 +62,4 @@ view Note(turn: Int, children: view(), ...p) {
       children()
     </button>
   </p>
-}
-
-pub fn tell(report: Report) -> Text {
-  match report.deed {
-    :waited => "{report.side.title} waited."
-    :moved(animal, to) => "{full_name(animal)} went from {animal.square.name()} to {to.name()}."
-    :took(hunter, prey) =>
-      "{full_name(hunter)} took a {species(prey.body)} on {prey.square.name()}."
-    :hatched(_, mutation, child) => {
-      change = mutation_name(mutation, child.body.plumage).lower_ascii()
-      "{full_name(child)} hatched on {child.square.name()}: {change}."
-    }
-  }
-}
-
-pub fn toll(extinction: Extinction) -> Text {
-  if extinction.deaths.is_empty() { return "Every animal survived." }
-  Side.all.map(side => losses(extinction, side)).join(" ")
-}
-
-fn losses(extinction: Extinction, side: Side) -> Text {
-  counts = Cause.all.filter_map(cause => {
-    count = extinction.deaths.count(death => death.animal.side == side and death.cause == cause)
-    if count == 0 { none } else { "{count} {cause.name}" }
-  })
-
-  if counts.is_empty() { "{side.title}: no losses." } else { "{side.title}: {counts.join(", ")}." }
 }
