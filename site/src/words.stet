@@ -2,7 +2,7 @@
 import ./rules/board { Animal, Side }
 import ./rules/body { Body, Mutation, Plumage, Weight }
 import ./rules/extinction { Cause }
-import ./rules/history { Extinction, Report }
+import ./rules/history { Extinction, Life, Report }
 import ./rules/position { Position }
 
 pub fn species(body: Body) -> Str { species_of(body.plumage, body.size) }
@@ -29,6 +29,11 @@ pub fn traits(body: Body) -> Text {
 }
 
 pub fn full_name(animal: Animal) -> Text { "{animal.side.title} {species(animal.body)}" }
+
+// The cause is none for an animal that's alive.
+pub fn life_and_fate(life: Life, cause: Cause?) -> Text {
+  "{species(life.body)} ({traits(life.body)}): {cause?.name else "alive"}"
+}
 
 pub table mutation_name(mutation: Mutation, childs_plumage: Plumage) -> Str {
   :smaller        | _         => "Smaller"

@@ -21,9 +21,6 @@ h3 { margin: 0; font-size: 1.3rem; color: var(--side) }
 .key span { display: flex; align-items: center; gap: 0.3rem }
 .key i { width: 1.2rem; height: 0.9rem; border: 1.5px solid #dba81f; border-radius: 50%; background: #ffe89a }
 
-/* A mouse may be resting on one animal while a finger taps another. */
-.families:has(:global(#tapped-tip)) :global(.resting-tip) { display: none }
-
 @media (forced-colors: active) {
   .summary :global(svg) { border-radius: 0.4rem; background: var(--sheet) }
   .key i { forced-color-adjust: none }

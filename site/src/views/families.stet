@@ -1,7 +1,5 @@
 // The dialog with both family trees, which is also how a match ends.
 import page
-import widgets/dialog
-import widgets/tooltips
 import ../art/family { longest_line, strata }
 import ../rules/board { Side }
 import ../rules/calendar { turns_per_age }
@@ -10,8 +8,9 @@ import ../state/shown
 import ../state/trial
 import ../words { verdict }
 import ./causes { CauseIcon }
-import ./family_tree { FamilyTree, TappedTip }
+import ./family_tree { FamilyTree }
 import ./morph { Morph, prefers_stillness }
+import ./tree_tips { DialogWithTips }
 import ./trial_bar { TrialMark }
 
 const milliseconds_per_row = 380.0
@@ -19,7 +18,6 @@ const milliseconds_per_row = 380.0
 pub view Families(on.close, on.look_back, on.rematch) {
   var growth = 0.0
   var room = 0.0
-  var tapped: Size? = none
 
   live lives = shown.history.lives
   live layers = strata(@lives, max(1, shown.turn.ceil_div(turns_per_age)))
@@ -40,12 +38,7 @@ pub view Families(on.close, on.look_back, on.rematch) {
     }
   }
 
-  <dialog.Dialog
-    aria-label="Family trees"
-    class="families"
-    on.close={on.close()}
-    on.pointerdown={@tapped = none}
-  >
+  <DialogWithTips aria-label="Family trees" class="families" on.close={on.close()}>
     <header>
       if trial.is_on { <TrialMark/> }
       <h2>
@@ -61,13 +54,7 @@ pub view Families(on.close, on.look_back, on.rematch) {
       for side in Side.all {
         <section class={side.name}>
           <Summary side={side}/>
-          <FamilyTree
-            side={side}
-            strata={@layers}
-            room={@room}
-            growth={@growth}
-            tapped={edit @tapped}
-          />
+          <FamilyTree side={side} strata={@layers} room={@room} growth={@growth}/>
         </section>
       }
     </div>
@@ -75,9 +62,7 @@ pub view Families(on.close, on.look_back, on.rematch) {
       <span><i></i>"alive"</span>
       for cause in Cause.all { <span><CauseIcon cause={cause}/>{cause.name}</span> }
     </p>
-    <tooltips.Tooltips popup_class="resting-tip"/>
-    if @lives.first_where(it => it.id == @tapped) is some(life) { <TappedTip life={life}/> }
-  </dialog.Dialog>
+  </DialogWithTips>
 }
 
 view Summary(side: Side) {

@@ -1,17 +1,17 @@
 import test_tabs { BrowserTab, becomes_true, css, role, wait }
 import ../art/silhouette { Form }
 import ../helpers {
-  finished_match, hatch_child, is_inside, let_turns_pass, load_match, load_on_phone, move_piece,
-  opening, save_elsewhere, squares_with, two_players, waited, window_of,
+  hatch_child, let_turns_pass, load_match, move_piece, opening, save_elsewhere, squares_with,
+  two_players, waited,
 }
 import ../record { Record }
-import ../rules/helpers as rule_helpers { hatch, move, waits }
+import ../rules/helpers as rule_helpers { hatch }
 import ../rules/position { Play }
 
 with test_tabs
 
 // Indigo breeds two generations on dry ground, and everyone else drowns as the Jurassic ends.
-fn short_match() -> BrowserTab {
+pub fn short_match() -> BrowserTab {
   tab = two_players()
   tab.set_frame_rate(4)
   hatch_child(tab, "d1", "smaller", "d2")
@@ -193,77 +193,6 @@ test "the trees and the notes name a trait that's gained and then lost" {
   expect tab.texts(css(".summary p")) == List.filled(2, "5 alive of 5 born, in 3 generations")
 }
 
-test "a founder's traits and fate can be read from the keyboard" {
-  tab = short_match()
-  wait(6s)
-  tab.press_in("Play again", "tab")
-  wait(1s)
-  expect tab.texts(role(:tooltip)) == ["Brute (size 4, stride 1, scales): drowned"]
-}
-
-const phone = window_of(390, 800)
-const prowler = "Prowler (size 3, stride 1, scales): alive"
-
-test "a tap shows one animal's traits and fate, until a tap elsewhere" {
-  set_time_limit(120s)
-  tab = load_on_phone(finished_match())
-  tab.set_frame_rate(4)
-  wait(6s)
-  tab.tap(role(:img, prowler))
-  wait(3s)
-  expect tab.texts(role(:tooltip)) == [prowler]
-  expect is_inside(tab.bounding_box(role(:tooltip)), phone)
-  tab.tap(css(".rust .member:nth-child(1 of .member)"))
-  wait(1s)
-  expect tab.texts(role(:tooltip)) == ["Brute (size 4, stride 1, scales): drowned"]
-  tab.tap(css("dialog h2"))
-  wait(1s)
-  expect tab.count(role(:tooltip)) == 0
-}
-
-test "with a mouse and a touch screen, the one that was used last has the words" {
-  set_time_limit(120s)
-  tab = load_match(finished_match())
-  tab.set_frame_rate(4)
-  wait(6s)
-  tab.tap(role(:img, prowler))
-  tab.hover(css(".indigo .member:nth-child(1 of .member)"))
-  wait(1s)
-  expect tab.texts(role(:tooltip)) == ["Brute (size 4, stride 1, scales): drowned"]
-  tab.tap(role(:img, prowler))
-  wait(1s)
-  expect tab.texts(role(:tooltip)) == [prowler]
-
-  // They go with the trees.
-  tab.point_at(css("dialog h2"), 1.0, 1.0)
-  tab.press_in("Back to the board", "enter")
-  tab.press_in("Family trees", "enter")
-  wait(3s)
-  expect tab.count(role(:tooltip)) == 0
-}
-
-test "a tapped animal's words stay and keep true while the match goes on and the trees regrow" {
-  set_time_limit(120s)
-  tab = load_on_phone(dwindling_line(1))
-  tab.set_frame_rate(10)
-  tab.tap("Family trees")
-  wait(2s)
-  tab.tap(role(:img, prowler))
-  wait(200ms)
-  save_elsewhere(tab, dwindling_line(2))
-  for _ in 0..15 {
-    wait(100ms)
-    expect tab.texts(role(:tooltip)) == [prowler]
-    expect is_inside(tab.bounding_box(role(:tooltip)), phone)
-  }
-
-  // The plains flood as the Cretaceous ends, and Rust has died out by then unless it moves.
-  choices = dwindling_line(2).choices + [none, move("d7", "d6")] + waits(24)
-  save_elsewhere(tab, Record { opponent: none, choices })
-  wait(2s)
-  expect tab.texts(role(:tooltip)) == ["Prowler (size 3, stride 1, scales): drowned"]
-}
-
 test "with motion reduced, an emblem shows a child that hatches while the trees are open" {
   tab = load_match(Record { opponent: :keen })
   tab.set_reduced_motion(true)
@@ -289,7 +218,7 @@ test "with motion reduced, open trees and their emblem follow a line as it grows
 }
 
 // Each of Indigo's children is a size smaller than the one before.
-fn dwindling_line(children: Int) -> Record {
+pub fn dwindling_line(children: Int) -> Record {
   choices: List<Play?> = [hatch("d1", :smaller, "d2"), none, hatch("d2", :smaller, "d3"), none]
   Record { opponent: none, choices: choices[..2 * children] }
 }

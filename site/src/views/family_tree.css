@@ -19,9 +19,6 @@ ellipse { fill: #ffe89a; stroke: #dba81f; stroke-width: 1.5 }
   font-size: 11px;
 }
 
-/* The next tap or swipe goes through to the tree. */
-:global(#tapped-tip) { pointer-events: none }
-
 @media (forced-colors: active) {
   .tree { forced-color-adjust: none; border-radius: 8px; background: var(--sheet) }
 }

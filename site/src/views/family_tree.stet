@@ -1,14 +1,13 @@
-import widgets/floating
 import ../art/family { Stratum, Twig, breadth, lay_out }
 import ../art/shapes { Point }
 import ../art/silhouette { Form }
 import ../rules/board { Side }
 import ../rules/body { Mutation }
-import ../rules/history { Life }
 import ../state/shown
-import ../words { mutation_name, species, traits }
+import ../words { life_and_fate, mutation_name }
 import ./causes { CauseBadge }
 import ./creature { Creature }
+import ./tree_tips { WithTip }
 
 // A tree is never drawn at less than a pixel to each of these units, so its labels can be read. The
 // tallest has 16 rows, which have to fit in a window that's 850 high.
@@ -20,9 +19,8 @@ const right_margin = 14.0
 const comfortable_width = 360.0
 
 // `room` is the width in pixels that it can have without scrolling. `growth` is the number of rows
-// that have hatched so far, and may have a fraction. `tapped` is the id of the animal that a finger
-// has asked about.
-pub view FamilyTree(side: Side, strata: [Stratum], room: F64, growth: F64, edit tapped: Size?) {
+// that have hatched so far, and may have a fraction.
+pub view FamilyTree(side: Side, strata: [Stratum], room: F64, growth: F64) {
   live twigs = lay_out(shown.history.lives, side)
   live height = (1 + strata.sum(stratum => stratum.rows)) * row_height + top_margin
   live width = width_for(room, @height)
@@ -50,7 +48,6 @@ pub view FamilyTree(side: Side, strata: [Stratum], room: F64, growth: F64, edit 
         parent={parent_of(@twigs, twig) else twig}
         width={@width}
         amount={grown(twig, growth)}
-        tapped={edit @tapped}
       />
     }
   </svg>
@@ -76,27 +73,19 @@ view Band(stratum: Stratum, width: F64) {
 }
 
 // A child begins in its parent's place and shape, and changes into its own as `amount` nears 1.
-view Member(twig: Twig, parent: Twig, width: F64, amount: F64, edit tapped: Size?) {
+view Member(twig: Twig, parent: Twig, width: F64, amount: F64) {
   live body = twig.life.body
   live cause = shown.history.cause_of_death(twig.life.id)
-  live label = describe(twig.life)
+  live label = life_and_fate(twig.life, @cause)
   live place = center(parent, width).toward(center(twig, width), amount)
 
   if amount == 0.0 { return }
-  <g
-    id={member_id(twig.life)}
+  <WithTip
+    life={twig.life}
+    words={@label}
     class="member"
     class.dead={@cause is not none}
     transform="translate({@place.text()})"
-    role="img"
-    tabindex="0"
-    aria-label={@label}
-    data-tip={@label}
-    // A swipe is canceled, and so never ends in a pointerup.
-    on.pointerup={if event.touch or event.pen { @tapped = twig.life.id }}
-    // The mouse and Tab bring up a tooltip of their own, which takes the place of a tap's.
-    on.pointerenter={if not (event.touch or event.pen) { @tapped = none }}
-    on.keyup={if event.key == "Tab" { @tapped = none }}
   >
     <ellipse rx="21" ry="17"/>
     <g class="figure" transform="translate(-20 -20.5) scale(0.4)">
@@ -113,25 +102,7 @@ view Member(twig: Twig, parent: Twig, width: F64, amount: F64, edit tapped: Size
     if @cause is some(cause) {
       <g transform="scale(0.5)"><CauseBadge cause={cause} x={29} y={19}/></g>
     }
-  </g>
-}
-
-// The tooltips widget doesn't answer a finger, so this shows the same words for a tap.
-pub view TappedTip(life: Life) {
-  <floating.Panel
-    id="tapped-tip"
-    anchor={:element("#{member_id(life)}")}
-    placement={floating.Placement { align: :center }}
-  >
-    <div role="tooltip">{describe(life)}</div>
-  </floating.Panel>
-}
-
-fn member_id(life: Life) -> HtmlName { "member-{life.id}" }
-
-fn describe(life: Life) -> Text {
-  fate = shown.history.cause_of_death(life.id)?.name else "alive"
-  "{species(life.body)} ({traits(life.body)}): {fate}"
+  </WithTip>
 }
 
 fn parent_of(twigs: [Twig], child: Twig) -> Twig? {

@@ -1,4 +1,4 @@
-import test_tabs { BrowserTab, css, role, wait }
+import test_tabs { BrowserTab, css, wait }
 import ../helpers {
   gentles_choice, is_inside, least_line_height, load_on_desktop, play_match, window_of,
 }
@@ -8,7 +8,7 @@ import ../rules/worlds { World }
 with test_tabs
 
 // Plays a whole match, and waits for its trees to grow.
-fn ending(world: World, choose: fn(Position) -> Play?) -> BrowserTab {
+pub fn ending(world: World, choose: fn(Position) -> Play?) -> BrowserTab {
   tab = load_on_desktop(play_match(world, choose))
   tab.set_frame_rate(1)
   wait(12s)
@@ -59,10 +59,10 @@ test "five ages of both families open whole, and their labels can be read on a p
   expect_legible(tab)
 }
 
-type Shape = bare | broad | deep | full
+pub type Shape = bare | broad | deep | full
 
 // A broad family hatches from its oldest animal, and a deep one from its youngest.
-fn grow_into(shape: Shape, position: Position) -> Play? {
+pub fn grow_into(shape: Shape, position: Position) -> Play? {
   board = position.board
   hatchings = position.plays()
     .filter(play => play.mutation is not none)
@@ -92,42 +92,4 @@ test "trees of every shape open whole, and in any window nothing overlaps or is 
       expect tab.bounding_boxes(css(".{side} .member")).all(box => is_inside(box, tree))
     }
   }
-}
-
-fn member(side: Str, number: Int) -> Text { css(".{side} .member:nth-child({number} of .member)") }
-
-test "in trees that scroll, a tap on any animal shows its own words, whole on the screen" {
-  set_time_limit(120s)
-  (shape, width, height) = each((Shape.broad, 320, 568), (Shape.full, 390, 800))
-  window = window_of(width, height)
-  tab = ending(:pangaea, position => grow_into(shape, position))
-  tab.resize(width, height)
-  wait(1s)
-  for side in ["indigo", "rust"] {
-    for number in 1..=tab.count(css(".{side} .member")) {
-      tab.tap(member(side, number))
-      wait(1s)
-      expect tab.texts(role(:tooltip)) == [tab.name_of(member(side, number))]
-      expect is_inside(tab.bounding_box(role(:tooltip)), window)
-      expect not tab.overflows_horizontally(role(:tooltip))
-    }
-  }
-}
-
-test "a swipe from an animal scrolls the trees either way, and shows no words" {
-  set_time_limit(120s)
-  (across, down) = each((-60.0, 0.0), (0.0, -60.0))
-  tab = ending(:pangaea, position => grow_into(:broad, position))
-  tab.resize(320, 568)
-  wait(1s)
-  before = tab.bounding_box(member("indigo", 1))
-  dialog = tab.bounding_box(css("dialog"))
-  (x, y) = (before.x + before.width / 2.0 - dialog.x, before.y + before.height / 2.0 - dialog.y)
-  tab.finger_down(css("dialog"), x, y)
-  tab.finger_move(css("dialog"), x + across, y + down)
-  tab.finger_up()
-  wait(1s)
-  after = tab.bounding_box(member("indigo", 1))
-  expect (after.x < before.x, after.y < before.y) == (across < 0.0, down < 0.0)
-  expect tab.count(role(:tooltip)) == 0
 }
