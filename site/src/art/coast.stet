@@ -1,13 +1,8 @@
 // Traces the contours of a map, so that a grid of squares looks like an island.
 import random
-import ../rules/land { Ground, Land, Square, board_width, squares }
+import ../rules/land { Ground, Land, squares }
+import ./measures { left_of, square_width, top_of }
 import ./shapes { Point, smooth_loop }
-
-pub const square_width = 100
-
-pub fn left_of(square: Square) -> Int { square.column * square_width }
-
-pub fn top_of(square: Square) -> Int { (board_width - 1 - square.row) * square_width }
 
 // One side of a square, with the high ground on its right.
 type Edge { from: Point, to: Point, heading: F64 }

@@ -1,16 +1,27 @@
 // What the latest turns leave on the board.
-import ../art/coast { left_of, top_of }
+import ../art/measures { center_of, left_of, square_width, top_of }
 import ../rules/history { Deed, Extinction, Report }
 import ../rules/land { Square }
 import ../words { toll }
 import ./pieces { Piece }
 
+// The tracks end on a patch that's a little smaller than its square.
+const patch_inset = 4
+const patch_width = square_width - 2 * patch_inset
+
 // This and Ghosts go inside the board's <svg>.
 pub view Tracks(report: Report) {
   if route(report.deed) is some((from, to)) {
+    (start, end) = (center_of(from), center_of(to))
     <g class="tracks {report.side.name}">
-      <rect x={left_of(to) + 4} y={top_of(to) + 4} width="92" height="92" rx="16"/>
-      <path d="M{left_of(from) + 50} {top_of(from) + 50}L{left_of(to) + 50} {top_of(to) + 50}"/>
+      <rect
+        x={left_of(to) + patch_inset}
+        y={top_of(to) + patch_inset}
+        width={patch_width}
+        height={patch_width}
+        rx="16"
+      />
+      <path d="M{start.0} {start.1}L{end.0} {end.1}"/>
     </g>
   }
 }

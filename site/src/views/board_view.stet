@@ -1,6 +1,7 @@
 // The board is a picture, with a grid of clear buttons laid over it. The animals stand on top of
-// those, so that no mark on a square can hide a size.
-import ../art/coast { left_of, top_of }
+// those, so that no mark on a square can hide a size. All three layers take their places from
+// art/measures.stet. If one had a frame of its own, the buttons would slip off their squares.
+import ../art/measures { center_of, frame, grid_width, left_margin, left_of, top_of }
 import ../rules/board { Board }
 import ../rules/land { squares }
 import ../rules/history { Report }
@@ -15,7 +16,7 @@ pub view BoardView(board: Board, recent: [Report], old_turns: Int) {
   live news = recent.filter(it => it.extinction is not none or it.turn == recent.last()?.turn)
 
   <div class="board">
-    <svg viewBox="-32 -28 764 764" aria-hidden="true">
+    <svg viewBox={frame} aria-hidden="true">
       <pattern id="tide" width="25" height="14" patternUnits="userSpaceOnUse">
         <path class="ripple" d="M0 7q6.25-6 12.5 0t12.5 0"/>
       </pattern>
@@ -36,7 +37,7 @@ pub view BoardView(board: Board, recent: [Report], old_turns: Int) {
       for report in @news { <Ghosts report={report}/> }
     </svg>
     <SquareButtons/>
-    <svg class="animals" viewBox="-32 -28 764 764" aria-hidden="true">
+    <svg class="animals" viewBox={frame} aria-hidden="true">
       for animal in board.animals {
         <Piece animal={animal} doom={forecast.doom_of(animal)?.cause}/>
       }
@@ -49,12 +50,20 @@ pub view BoardView(board: Board, recent: [Report], old_turns: Int) {
   </div>
 }
 
+// The letters stand this far below the grid, and the numbers this far inside the frame. A number's
+// baseline is a little below the middle of its row.
+const letters_drop = 30
+const numbers_inset = 11
+const baseline_drop = 5
+
 // The lines between the squares, and the letters and numbers that name them.
 view Graticule() {
   for square in squares.filter(it => it.column == it.row) key square.index() {
-    (x, y, name) = (left_of(square), top_of(square), square.name())
-    if x > 0 { <path class="line" d="M{x} 0V700M0 {x}H700"/> }
-    <text x={x + 50} y="730">{name[..1]}</text>
-    <text x="-21" y={y + 55}>{name[1..]}</text>
+    (edge, (x, y), name) = (left_of(square), center_of(square), square.name())
+    if edge > 0 {
+      <path class="line" d="M{edge} 0V{grid_width}M0 {edge}H{grid_width}"/>
+    }
+    <text x={x} y={grid_width + letters_drop}>{name[..1]}</text>
+    <text x={numbers_inset - left_margin} y={y + baseline_drop}>{name[1..]}</text>
   }
 }

@@ -1,7 +1,7 @@
-import test_tabs { css, open_tab, wait }
+import test_tabs { BoundingBox, css, open_tab, wait }
 import ../helpers {
-  hatch_child, is_inside, least_line_height, let_turns_pass, move_piece, square, squares_with,
-  two_players,
+  hatch_child, is_inside, least_line_height, let_turns_pass, load_on_desktop, load_on_phone,
+  move_piece, square, squares_with, two_players, waited,
 }
 
 with test_tabs
@@ -31,4 +31,24 @@ test "on a phone, the board's own labels can be read" {
   tab = open_tab("/")
   tab.resize(390, 800)
   for box in tab.bounding_boxes(css(".board text")) { expect box.height >= least_line_height }
+}
+
+fn center(box: BoundingBox) -> (F64, F64) { (box.x + box.width / 2.0, box.y + box.height / 2.0) }
+
+test "the buttons and the animals lie on the picture's squares" {
+  set_time_limit(120s)
+  tab = if each(false, true) { load_on_phone(waited(0)) } else { load_on_desktop(waited(0)) }
+  tab.set_reduced_motion(true)
+
+  // These end near opposite corners, where a slip in the frame would be greatest.
+  for (from, to) in [("b1", "a2"), ("f7", "g6")] {
+    move_piece(tab, from, to)
+    wait(1s)
+    button = tab.bounding_box(square(to))
+    (x, y) = center(button)
+    (patch_x, patch_y) = center(tab.bounding_box(css(".tracks rect")))
+    (shadow_x, _) = center(tab.bounding_box(css(".piece[data-square={to}] .shadow")))
+    expect [patch_x - x, patch_y - y, shadow_x - x].all(slip => slip.abs() < 0.5)
+    expect is_inside(tab.bounding_box(css(".piece[data-square={to}] .shadow")), button)
+  }
 }

@@ -1,4 +1,4 @@
-import ../art/coast { left_of, top_of }
+import ../art/measures { left_of, top_of }
 import ../art/silhouette { Form }
 import ../rules/board { Animal }
 import ../rules/extinction { Cause }

@@ -1,12 +1,8 @@
-/* These fractions match the board's viewBox. */
+/* The view sets its place and its columns, from the board's measures. */
 .squares {
   position: absolute;
-  top: calc(100% * 28 / 764);
-  left: calc(100% * 32 / 764);
-  width: calc(100% * 700 / 764);
-  height: calc(100% * 700 / 764);
   display: grid;
-  grid-template: repeat(7, minmax(0, 1fr)) / repeat(7, minmax(0, 1fr));
+  grid-template: repeat(var(--columns), minmax(0, 1fr)) / repeat(var(--columns), minmax(0, 1fr));
 }
 
 button { position: relative; min-width: 0; min-height: 0; border: 0; border-radius: 14%; background: none }

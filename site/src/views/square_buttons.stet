@@ -1,6 +1,7 @@
 // The clear buttons over the board. Tab stops at one of them, and the arrow keys reach the rest.
+import ../art/measures { frame_width, grid_width, left_margin, top_margin }
 import ../rules/board { Board }
-import ../rules/land { Square, squares }
+import ../rules/land { Square, board_width, squares }
 import ../state/controls
 import ../state/forecast
 import ../state/selection
@@ -18,6 +19,11 @@ pub view SquareButtons() {
   <div
     class="squares"
     class.nesting={selection.mutation is not none}
+    style.top="calc(100% * {top_margin} / {frame_width})"
+    style.left="calc(100% * {left_margin} / {frame_width})"
+    style.width="calc(100% * {grid_width} / {frame_width})"
+    style.height="calc(100% * {grid_width} / {frame_width})"
+    style.--columns={board_width}
     role="group"
     aria-label="Board"
     on.keydown.left.prevent={step(-1, 0)}

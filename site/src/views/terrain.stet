@@ -1,4 +1,5 @@
-import ../art/coast { contour, left_of, top_of }
+import ../art/coast { contour }
+import ../art/measures { grid_width, left_of, square_width, top_of }
 import ../rules/land { Ground, Land, squares }
 
 // The island as a stack of layers, for use inside an <svg>. Those up to the waterline are sunk, and
@@ -20,8 +21,11 @@ pub view Terrain(
   }
 }
 
+// A small map has half a square of sea on every side.
 pub view Minimap(land: Frozen<Land>, waterline: Ground) {
-  <svg class="minimap" viewBox="-50 -50 800 800" aria-hidden="true">
+  (margin, width) = (square_width / 2, grid_width + square_width)
+
+  <svg class="minimap" viewBox="-{margin} -{margin} {width} {width}" aria-hidden="true">
     <Terrain land={land} waterline={waterline} has_detail={false}/>
   </svg>
 }
