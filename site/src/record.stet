@@ -3,10 +3,9 @@ import json { Json }
 import ./opponent/search { Skill }
 import ./rules/board { Side }
 import ./rules/history {
-  Report, carries_out, is_allowed, position_at, replay,
-  replaying_the_first_turns_gives_the_position_then,
+  Report, carries_out, position_at, replay, replaying_the_first_turns_gives_the_position_then,
 }
-import ./rules/position { Play, Turn }
+import ./rules/position { Play, Turn, is_allowed }
 import ./rules/repeat { repeat }
 import ./rules/undo { last_turn_by_person }
 import ./rules/worlds { World }

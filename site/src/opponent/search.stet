@@ -1,7 +1,7 @@
 // The opponent's search. Moves and hatchings are branches of one tree, and compete at every level.
 import json { Json }
 import random
-import ../rules/position { Play, Position }
+import ../rules/position { Play, Position, is_allowed }
 import ./outlook { Outlook }
 
 // `depth` is in turns. `whim` is the most that chance adds to the score of a play.
@@ -32,7 +32,7 @@ type Branch { choice: Play?, position: Position, score: F64 }
 
 pub fn decide(position: Position, skill: Skill, seed: Int) -> Decision {
   require not position.is_over()
-  claim is_open(position, result.choice)
+  claim is_allowed(position, result.choice)
 
   var search = Search { outlook: Outlook(position) }
   var rng = random.stream(seed, position.turn)
@@ -53,10 +53,6 @@ pub fn decide(position: Position, skill: Skill, seed: Int) -> Decision {
   }
 }
 
-spec fn is_open(position: Position, choice: Play?) -> Bool {
-  if choice is some(play) { position.allows(play) } else { true }
-}
-
 fn Search.branch(edit self, from: Position, choice: Play?) -> Branch {
   claim result.choice == choice
 
@@ -67,7 +63,7 @@ fn Search.branch(edit self, from: Position, choice: Play?) -> Branch {
 }
 
 fn Search.best_branches(edit self, position: Position, most: Size) -> List<Branch> {
-  claim every branch in result { is_open(position, branch.choice) }
+  claim every branch in result { is_allowed(position, branch.choice) }
 
   var branches = List<Branch>()
   for play in position.plays() { branches.push(@branch(position, play)) }

@@ -57,26 +57,17 @@ pub fn Board.is_dry(self, square: Square) -> Bool { @land.ground(square).is_abov
 
 // This is told nothing about the mover but its traits, its side and where it stands.
 pub fn Board.can_move(self, body: Body, side: Side, from: Square, to: Square) -> Bool {
-  spec limit = body.stride + (if body.plumage is :gliding | :flight { 1 } else { 0 })
-  spec is_land = Int(@land.ground(to)) > Int(@waterline)
-  claim if result {
-    -limit <= to.column - from.column <= limit and -limit <= to.row - from.row <= limit
-  }
+  claim result == is_legal_move(self, body, side, from, to)
 
-  claim if result and body.plumage != :flight { is_land }
-  claim if result and @animal_at(to) is some(prey) {
-    prey.side != side and prey.body.size < body.size
-  }
-
-  // Any animal can step onto the dry ground beside it, and take a smaller enemy there.
-  claim if from.distance(to) == 1 and is_land {
+  // Any animal can step onto the dry ground beside it, and take a smaller enemy there. The whole
+  // rule only says so by way of its bearings, so this stays as a check that those don't forbid a
+  // step.
+  claim if from.distance(to) == 1 and Int(@land.ground(to)) > Int(@waterline) {
     result == match @animal_at(to) {
       some(prey) => prey.side != side and prey.body.size < body.size
       none => true
     }
   }
-
-  claim result == is_legal_move(self, body, side, from, to)
 
   1 <= from.distance(to) <= body.reach()
     and are_in_line(from, to)

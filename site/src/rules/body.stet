@@ -21,11 +21,6 @@ pub table Mutation | size: Int | stride: Int | plumage: Int {
 
 pub Mutation is Json
 
-// The fewest generations that can separate two bodies.
-pub fn steps_between(a: Body, b: Body) -> Int {
-  (a.size - b.size).abs() + (a.stride - b.stride).abs() + (Int(a.plumage) - Int(b.plumage)).abs()
-}
-
 pub spec fn is_one_step_apart(a: Body, b: Body) -> Bool {
   change = (a.size - b.size, a.stride - b.stride, Int(a.plumage) - Int(b.plumage))
   change is (1 | -1, 0, 0) | (0, 1 | -1, 0) | (0, 0, 1 | -1)

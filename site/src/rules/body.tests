@@ -14,6 +14,11 @@ test "weight has to be given up before wings can grow" {
   expect Body { size: 2, stride: 1, plumage: :gliding }.child(:more_plumage)?.can_fly() == true
 }
 
+// The fewest generations that can separate two bodies.
+fn steps_between(a: Body, b: Body) -> Int {
+  (a.size - b.size).abs() + (a.stride - b.stride).abs() + (Int(a.plumage) - Int(b.plumage)).abs()
+}
+
 test "a child is one generation from its parent" (parent: Body, mutation: Mutation) {
   child = parent.child(mutation) else return
   expect steps_between(parent, child) == 1

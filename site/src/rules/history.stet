@@ -4,7 +4,7 @@ import ./body { Body, Mutation, founder, is_one_step_apart }
 import ./calendar { Age }
 import ./extinction { Cause, fate }
 import ./land { Square }
-import ./position { Play, Position }
+import ./position { Play, Position, is_allowed }
 import ./worlds { World }
 
 // `born` is the number of the turn, counting from 1. A founder has 0, and no parent.
@@ -65,7 +65,7 @@ fn life_of(animal: Animal, parent: Size?, born: Int) -> Life {
 // Returns false, and changes nothing, if the rules don't allow it. None is a wait.
 pub fn History.take_turn(edit self, choice: Play?) -> Bool {
   spec start = old @position
-  claim result == (not start.is_over() and (if choice is some(play) { start.allows(play) }))
+  claim result == is_allowed(start, choice)
   claim if result { @position == start.after(choice) } else { identical(self, old self) }
 
   // The past is never rewritten. A hatching adds one life, whose parent is the animal that laid it.
@@ -100,7 +100,7 @@ pub fn History.take_turn(edit self, choice: Play?) -> Bool {
 }
 
 fn report_of(position: Position, choice: Play?) -> Report {
-  proved require not position.is_over() and (if choice is some(play) { position.allows(play) })
+  proved require is_allowed(position, choice)
   claim result.turn == position.turn + 1
   claim carries_out(position, choice, result.deed)
   claim (result.extinction is not none) == (result.turn % 10 == 0)
@@ -181,7 +181,7 @@ pub fn replay(world: World, choices: [Play?]) -> History {
   claim result.position.calendar == world.opening().calendar
   claim result.position.turn <= choices.size
   claim if choices.get(result.position.turn) is some(refused) {
-    result.position.is_over() or (refused is some(play) and not result.position.allows(play))
+    not is_allowed(result.position, refused)
   }
 
   // It plays those very turns, and keeps the board that each of them led to.
@@ -225,10 +225,6 @@ pub spec fn position_at(world: World, choices: [Play?], turn: Int) -> Position {
   if turn <= 0 or turn > choices.size { return world.opening() }
   (before, choice) = (position_at(world, choices, turn - 1), choices[turn - 1])
   if is_allowed(before, choice) { before.after(choice) } else { before }
-}
-
-pub spec fn is_allowed(position: Position, choice: Play?) -> Bool {
-  not position.is_over() and (if choice is some(play) { position.allows(play) })
 }
 
 // This is how the page finds an earlier turn.

@@ -80,6 +80,11 @@ pub spec fn is_legal_play(position: Position, play: Play) -> Bool {
   is_legal_move(position.board, animal.body, animal.side, play.from, play.to)
 }
 
+// Whether this turn can be taken. None is a wait.
+pub spec fn is_allowed(position: Position, choice: Play?) -> Bool {
+  not position.is_over() and (if choice is some(play) { position.allows(play) })
+}
+
 // Every move and every hatching that's open to the side whose turn it is.
 pub fn Position.plays(self) -> List<Play> {
   claim every play in result { @allows(play) }
@@ -217,6 +222,7 @@ pub fn Position.closing_age(self) -> Age? {
 }
 
 pub fn Position.after(self, choice: Play?) -> Position {
+  // This is is_allowed, spelled out because it's checked as the page runs.
   require not @is_over() and (if choice is some(play) { @allows(play) })
   claim never panics
   claim result.turn == @turn + 1 and result.calendar == @calendar

@@ -1,7 +1,7 @@
 // Doing again what was done in another line of the match.
 import ./body { Mutation }
-import ./history { Deed, carries_out, is_allowed }
-import ./position { Play, Position }
+import ./history { Deed, carries_out }
+import ./position { Play, Position, is_allowed }
 
 // A turn to take. None is a wait.
 pub data Repeat { choice: Play? }
