@@ -10,6 +10,26 @@ test "a match opens with three heavy dinosaurs a side, on dry land" {
   expect tab.count(css(".board .layer")) == 4 and tab.count(css(".board .sunk")) == 0
 }
 
+test "README.md's five turns go as it shows" {
+  tab = open_tab("/")
+  for button in ["New match", "A friend", "Begin"] { tab.click(button) }
+  hatch_child(tab, "d1", "longer_stride", "d2")
+  hatch_child(tab, "d7", "smaller", "d6")
+  move_piece(tab, "d2", "d4")
+  tab.click("Wait")
+  move_piece(tab, "d4", "d6")
+  expect tab.texts(css(".prompt p")) == ["Rust to play. Pick one of your animals."]
+  expect tab.texts(css(".alive")) == ["4 alive", "3 alive"]
+  expect tab.texts(css("#notes p")) == [
+    "Indigo Brute took a Prowler on d6.",
+    "Rust waited.",
+    "Indigo Brute went from d2 to d4.",
+    "Rust Prowler hatched on d6: smaller.",
+    "Indigo Brute hatched on d2: longer stride.",
+    "The match began.",
+  ]
+}
+
 test "picking an animal marks its moves, and picking one of those makes it" {
   tab = open_tab("/")
   tab.click(square("b1"))
